@@ -1,0 +1,98 @@
+// What the office enters for one day: the owners and their rafts, the orders and the closures.
+import json { Json }
+import time { Date }
+import unicode
+
+// Whole kilograms, up to the largest number that every JSON reader holds exactly.
+pub type Kg = Int where 0 <= it < 1 << 53
+pub type PositiveKg = Kg where it > 0
+pub type Percent = Int where 0 <= it <= 100
+pub type Trips = Int where it >= 1
+
+// Size grades, from the smallest mussels to the largest.
+pub type Grade = small | medium | large | extra
+
+pub data Owner {
+  boat_kg: PositiveKg,   // what the boat carries on one trip
+  trips: Trips? = none,  // the most trips that it can make today, if there's a limit
+}
+
+pub data Raft { owner: Text, zone: Text, grade: Grade, stock_kg: Kg }
+
+// `grade` is the smallest that the buyer accepts.
+pub data Order { buyer: Text, grade: Grade, kg: PositiveKg }
+
+// Both dates are closed days. With no `through`, the zone is closed until further notice.
+pub data Closure { zone: Text, from: Date, through: Date? = none }
+
+// Owners, rafts and orders are keyed by their names.
+pub data Day {
+  date: Date,
+  min_load_kg: PositiveKg,  // the smallest load that's worth a trip
+  zones: List<Text>,
+  closures: List<Closure>,
+  owners: Map<Text, Owner>,
+  rafts: Map<Text, Raft>,
+  orders: Map<Text, Order>,
+}
+
+pub Day is Json
+
+// A slip in what the office entered.
+pub type Mistake =
+  | repeated_name(name: Text)
+  | unknown_zone(zone: Text)
+  | unknown_owner(owner: Text)
+  | backward_closure(zone: Text)
+
+pub Mistake is Shown {
+  fn text(self) -> Text {
+    match self {
+      :repeated_name(name) => "\"{name}\" is listed twice"
+      :unknown_zone(zone) => "\"{zone}\" isn't one of the zones"
+      :unknown_owner(owner) => "\"{owner}\" isn't one of the owners"
+      :backward_closure(zone) => "a closure of \"{zone}\" ends before it begins"
+    }
+  }
+}
+
+pub fn Grade.meets(self, wanted: Grade) -> Bool { Int(self) >= Int(wanted) }
+
+pub fn Day.is_closed(self, zone: Str) -> Bool {
+  @closures.any(closure => closure.zone == zone and closure.covers(@date))
+}
+
+fn Closure.covers(self, date: Date) -> Bool { @from <= date <= (@through else date) }
+
+// Names have to match exactly, since a misspelled closure would otherwise leave its waters open.
+pub fn Day.check(self) {
+  claim if succeeds {
+    every _, raft in @rafts { @owners.has(raft.owner) and @zones.has(raft.zone) }
+  }
+
+  claim if succeeds {
+    every closure in @closures { @zones.has(closure.zone) }
+  }
+
+  for names in [@zones, @owners.keys(), @rafts.keys(), @orders.keys()] { check_distinct(names) }
+
+  for _, raft in @rafts {
+    if not @owners.has(raft.owner) { fail Mistake.unknown_owner(raft.owner) }
+    if not @zones.has(raft.zone) { fail Mistake.unknown_zone(raft.zone) }
+  }
+
+  for closure in @closures {
+    if not @zones.has(closure.zone) { fail Mistake.unknown_zone(closure.zone) }
+    if closure.through is some(last) and last < closure.from {
+      fail Mistake.backward_closure(closure.zone)
+    }
+  }
+}
+
+// Refuses two names that a person would read as one, such as "Cangas F" and "cangas f".
+pub fn check_distinct(names: [Text]) {
+  var seen = Set<Text>()
+  for name in names {
+    if not seen.add(unicode.name_key(name)) { fail Mistake.repeated_name(name) }
+  }
+}

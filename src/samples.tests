@@ -1,0 +1,32 @@
+// A small cooperative for the tests to start from.
+import time { Date }
+import ./day { Closure, Day, Grade, Kg, Order, Owner, PositiveKg, Raft }
+
+pub fn march(day: Int) -> Date { Date.of(2027, 3, day) else panic("March has that day") }
+
+pub fn raft(owner: Str, zone: Str, grade: Grade = :medium, stock_kg: Kg = 100_000) -> Raft {
+  Raft { owner, zone, grade, stock_kg }
+}
+
+pub fn order(kg: PositiveKg, grade: Grade = :medium) -> Order {
+  Order { buyer: "Cannery", grade, kg }
+}
+
+pub fn closed(zone: Str) -> Closure { Closure { zone, from: march(1) } }
+
+// Ana has a raft in Cangas, and Brais and Carme have one each in Bueu. One order is waiting.
+pub fn sample_day(ordered_kg: PositiveKg = 4000) -> Day {
+  Day {
+    date: march(10),
+    min_load_kg: 1000,
+    zones: ["Cangas", "Bueu"],
+    closures: [],
+    owners: Map.of(["Ana", "Brais", "Carme"], name => (Text(name), Owner { boat_kg: 4000 })),
+    rafts: Map.of_pairs([
+      ("A1", raft("Ana", "Cangas")),
+      ("B1", raft("Brais", "Bueu")),
+      ("C1", raft("Carme", "Bueu")),
+    ]),
+    orders: Map.of_pairs([("first", order(ordered_kg))]),
+  }
+}
