@@ -1,0 +1,48 @@
+// What's carried from one day to the next: how much of the rotation each owner has had.
+import json { Json }
+import time { Date }
+import ./day { Kg, check_distinct }
+
+pub data Account { sold_kg: Kg = 0 }
+
+pub data Standing {
+  last_day: Date? = none,        // the latest day whose harvest is counted here
+  accounts: Map<Text, Account>,  // by the owner's name
+}
+
+pub Standing is Json { is_saved = true }
+
+// A sale that no harvest list has counted.
+pub data Sale { owner: Text, kg: Kg }
+
+pub Sale is Json
+
+pub data TooManyKilograms {}
+
+pub TooManyKilograms is Shown {
+  fn text(self) -> Text { "a total is too large to keep exactly" }
+}
+
+pub fn checked_kg(amount: i128) -> Kg { Kg.of(amount) else fail TooManyKilograms {} }
+
+pub fn Standing.empty() -> Standing { Standing { accounts: Map() } }
+
+// Adds past sales, and opens an account for any owner who is new.
+pub fn Standing.with_sales(take self, sales: [Sale]) -> Standing {
+  for sale in sales {
+    edit account = @accounts.get_or_insert(sale.owner, Account {})
+    account.sold_kg = checked_kg(account.sold_kg + sale.kg)
+  }
+
+  check_distinct(@accounts.keys())
+  self
+}
+
+// Kilograms per raft, kept as a fraction so that rounding never decides whose turn it is.
+pub data PerRaft { kg: Size, rafts: Size }
+
+pub fn PerRaft.is_behind(self, other: PerRaft) -> Bool {
+  claim result == (@kg * other.rafts < other.kg * @rafts)
+
+  i128(@kg) * other.rafts < i128(other.kg) * @rafts
+}
