@@ -1,6 +1,7 @@
 // A small cooperative for the tests to start from.
 import time { Date }
 import ./day { Closure, Day, Grade, Kg, Order, Owner, PositiveKg, Raft }
+import ./standing { Sale, Standing }
 
 pub fn march(day: Int) -> Date { Date.of(2027, 3, day) else panic("March has that day") }
 
@@ -29,4 +30,12 @@ pub fn sample_day(ordered_kg: PositiveKg = 4000) -> Day {
     ]),
     orders: Map.of_pairs([("first", order(ordered_kg))]),
   }
+}
+
+pub fn sold(ana: Kg = 0, brais: Kg = 0, carme: Kg = 0) -> Standing {
+  Standing.empty().with_sales([
+    Sale { owner: "Ana", kg: ana },
+    Sale { owner: "Brais", kg: brais },
+    Sale { owner: "Carme", kg: carme },
+  ])
 }

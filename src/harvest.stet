@@ -1,0 +1,52 @@
+// The day's harvest list, and the rules that it has to keep.
+import json { Json }
+import ./day { Day, Kg }
+
+// One boat trip from one raft, for one order.
+pub data Load { order: Text, owner: Text, raft: Text, kg: Kg }
+
+pub data HarvestList {
+  loads: List<Load>,           // in the order that they were offered
+  unfilled_kg: Map<Text, Kg>,  // by order, for those that are short
+}
+
+pub HarvestList is Json
+
+// The rules below are for proofs. They're written from SPEC.md, and call none of the code that they
+// judge.
+
+pub spec fn is_from_open_waters(day: Day, load: Load) -> Bool {
+  day.rafts.get(load.raft) is some(raft)
+    and raft.owner == load.owner
+    and every closure in day.closures {
+      closure.zone != raft.zone
+        or day.date < closure.from
+        or (closure.through is some(last) and last < day.date)
+    }
+}
+
+pub spec fn meets_the_grade(day: Day, load: Load) -> Bool {
+  day.rafts.get(load.raft) is some(raft)
+    and day.orders.get(load.order) is some(order)
+    and Int(raft.grade) >= Int(order.grade)
+}
+
+pub spec fn is_a_boatload(day: Day, load: Load) -> Bool {
+  day.owners.get(load.owner) is some(owner) and day.min_load_kg <= load.kg <= owner.boat_kg
+}
+
+pub spec fn is_allowed(day: Day, load: Load) -> Bool {
+  is_from_open_waters(day, load) and meets_the_grade(day, load) and is_a_boatload(day, load)
+}
+
+pub spec fn kg_from_raft(loads: [Load], raft: Str) -> Int {
+  loads.sum(load => if load.raft == raft { load.kg } else { 0 })
+}
+
+pub spec fn kg_for_order(loads: [Load], order: Str) -> Int {
+  loads.sum(load => if load.order == order { load.kg } else { 0 })
+}
+
+pub spec fn kg_of_owner(loads: [Load], owner: Str) -> Int {
+  loads.sum(load => if load.owner == owner { load.kg } else { 0 })
+}

@@ -1,0 +1,200 @@
+// Shares a day's orders among the rafts. `plan_day` is the library's main call.
+import time { Date }
+import ./day { Day, Grade, Kg, Order, Raft }
+import ./harvest { HarvestList, Load, is_allowed, kg_for_order, kg_from_raft, kg_of_owner }
+import ./queue { Candidate, first_in_line }
+import ./standing { Account, PerRaft, Standing, checked_kg }
+
+pub data Plan { list: HarvestList, tomorrow: Standing }
+
+// The standing doesn't go with the day.
+pub type WrongStanding = already_counted(last_day: Date) | no_account(owner: Text)
+
+pub WrongStanding is Shown {
+  fn text(self) -> Text {
+    match self {
+      :already_counted(last_day) => "the standing already counts the harvest of {last_day}"
+      :no_account(owner) => "\"{owner}\" isn't in the standing: enter their past sales, even if 0"
+    }
+  }
+}
+
+// Returns the harvest list and tomorrow's standing. The same inputs always give the same plan.
+pub fn plan_day(day: Day, standing: Standing) -> Plan {
+  // No load is from closed waters, below the buyer's grade, or the wrong size for a trip.
+  claim if succeeds {
+    every load in result.list.loads { is_allowed(day, load) }
+  }
+
+  // No raft gives more than its stock, and no buyer gets more than they ordered.
+  claim if succeeds {
+    every name, raft in day.rafts { kg_from_raft(result.list.loads, name) <= raft.stock_kg }
+  }
+
+  claim if succeeds {
+    every name, order in day.orders { kg_for_order(result.list.loads, name) <= order.kg }
+  }
+
+  // Every account is carried forward, and charged for exactly its own loads.
+  claim if succeeds {
+    every owner, before in standing.accounts {
+      result.tomorrow.accounts.get(owner) is some(after)
+        and after.sold_kg == before.sold_kg + kg_of_owner(result.list.loads, owner)
+    }
+  }
+
+  day.check()
+  check_standing(day, standing)
+  var rotation = Rotation.new(day, standing)
+
+  // Larger grades go first, or their mussels could be used up by buyers who don't need them.
+  for grade in reverse Grade.all {
+    for name, order in day.orders {
+      if order.grade == grade { rotation.fill(name) }
+    }
+  }
+
+  rotation.into_plan()
+}
+
+fn check_standing(day: Day, standing: Standing) {
+  if standing.last_day is some(last_day) and day.date <= last_day {
+    fail WrongStanding.already_counted(last_day)
+  }
+
+  // Starting a misspelled owner from zero would hand them every order.
+  for owner, _ in day.owners {
+    if not standing.accounts.has(owner) { fail WrongStanding.no_account(owner) }
+  }
+}
+
+// A day, part of the way through its offers.
+type Rotation {
+  day: read Day,
+  morning: read Standing,
+  raft_counts: Map<Text, Int>,
+  accounts: Map<Text, Account>,
+  loads: List<Load> = [],
+  harvested_kg: Map<Text, Int> = Map(),  // by raft
+  delivered_kg: Map<Text, Int> = Map(),  // by order
+  trips: Map<Text, Int> = Map(),         // by owner
+}
+  claim every load in @loads { is_allowed(@day, load) }
+  claim every name, raft in @day.rafts {
+    kg_from_raft(@loads, name) == (@harvested_kg.get(name) else 0) <= raft.stock_kg
+  }
+  claim every name, order in @day.orders {
+    kg_for_order(@loads, name) == (@delivered_kg.get(name) else 0) <= order.kg
+  }
+  claim every owner, before in @morning.accounts {
+    @accounts.get(owner) is some(now) and now.sold_kg == before.sold_kg + kg_of_owner(@loads, owner)
+  }
+  claim every method {
+    identical(@day, old @day) and identical(@morning, old @morning)
+  }
+
+fn Rotation.new(day: Day, morning: Standing) -> Rotation {
+  var raft_counts = Map<Text, Int>()
+  for _, raft in day.rafts { raft_counts.increment(raft.owner) }
+  Rotation { day, morning, raft_counts, accounts: morning.accounts }
+}
+
+fn Rotation.fill(edit self, order: Str) {
+  while @next_offer(order) is some(offer) { @assign(offer) }
+}
+
+// Returns the load for whoever is first in line for the order, or none if nobody can supply one.
+fn Rotation.next_offer(self, order: Str) -> Load? {
+  claim if result is some(load) { @has_room_for(load) }
+
+  candidates = @candidates(order).filter(candidate => candidate.is_open)
+  first = try first_in_line(candidates)
+  Load { order, owner: first.owner, raft: first.raft, kg: first.load_kg }
+}
+
+spec fn Rotation.has_room_for(self, load: Load) -> Bool {
+  is_allowed(@day, load)
+    and (@harvested_kg.get(load.raft) else 0) + load.kg <= @day.rafts[load.raft].stock_kg
+    and (@delivered_kg.get(load.order) else 0) + load.kg <= @day.orders[load.order].kg
+}
+
+spec fn Rotation.is_sound(self, candidate: Candidate, order: Str) -> Bool {
+  if candidate.is_open {
+    @has_room_for(Load {
+      order,
+      owner: candidate.owner,
+      raft: candidate.raft,
+      kg: candidate.load_kg,
+    })
+  }
+}
+
+fn Rotation.candidates(self, order: Str) -> List<Candidate> {
+  claim every candidate in result { @is_sound(candidate, order) }
+
+  var candidates = List<Candidate>()
+  for raft, _ in @day.rafts {
+    invariant every candidate in candidates { @is_sound(candidate, order) }
+
+    if @candidate(order, raft) is some(candidate) { candidates.push(candidate) }
+  }
+
+  candidates
+}
+
+// Returns none unless the raft has a worthwhile load for the order, and a boat to bring it.
+fn Rotation.candidate(self, order: Str, name: Str) -> Candidate? {
+  claim if result is some(candidate) { @is_sound(candidate, order) }
+
+  raft = @day.rafts[name]
+  if not raft.grade.meets(@day.orders[order].grade) or not @can_sail(raft.owner) { return none }
+  stock_kg = raft.stock_kg - (@harvested_kg.get(name) else 0)
+  load_kg = min(min(stock_kg, @wanted_kg(order)), @day.owners[raft.owner].boat_kg)
+  if load_kg < @day.min_load_kg { return none }
+
+  Candidate {
+    owner: raft.owner,
+    place: @place(raft.owner),
+    raft: name,
+    is_open: not @day.is_closed(raft.zone),
+    grade: raft.grade,
+    stock_kg,
+    load_kg,
+  }
+}
+
+fn Rotation.wanted_kg(self, order: Str) -> Kg {
+  @day.orders[order].kg - (@delivered_kg.get(order) else 0)
+}
+
+fn Rotation.can_sail(self, owner: Str) -> Bool {
+  limit = @day.owners[owner].trips else return true
+  (@trips.get(owner) else 0) < limit
+}
+
+fn Rotation.place(self, owner: Str) -> PerRaft {
+  PerRaft { kg: @accounts[owner].sold_kg, rafts: @raft_counts[owner] }
+}
+
+fn Rotation.assign(edit self, take load: Load) {
+  proved require @has_room_for(load)
+
+  edit account = @accounts[load.owner]
+  account.sold_kg = checked_kg(account.sold_kg + load.kg)
+  @harvested_kg.get_or_insert(load.raft, 0) += load.kg
+  @delivered_kg.get_or_insert(load.order, 0) += load.kg
+  @trips.increment(load.owner)
+  @loads.push(load)
+}
+
+fn Rotation.into_plan(take self) -> Plan {
+  var unfilled_kg = Map<Text, Kg>()
+  for order, _ in @day.orders {
+    if @wanted_kg(order) > 0 { unfilled_kg[order] = @wanted_kg(order) }
+  }
+
+  Plan {
+    list: HarvestList { loads: @loads, unfilled_kg },
+    tomorrow: Standing { last_day: @day.date, accounts: @accounts },
+  }
+}

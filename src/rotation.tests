@@ -1,0 +1,74 @@
+import ./samples { closed, march, order, raft, sample_day, sold }
+
+fn Plan.summary(self) -> Text { @list.loads.map(load => "{load.raft} {load.kg}").join(", ") }
+
+test "level owners take turns, and tomorrow starts where today stopped" {
+  plan = plan_day(sample_day(8000), sold())
+  expect plan.summary() == "A1 4000, B1 4000"
+  expect plan.tomorrow == Standing { ..sold(4000, 4000, 0), last_day: march(10) }
+
+  next_day = Day { ..sample_day(8000), date: march(11) }
+  expect plan_day(next_day, plan.tomorrow).summary() == "C1 4000, A1 4000"
+}
+
+test "the turn goes to whoever is furthest behind per raft, counting closed and empty rafts" {
+  var day = Day { ..sample_day(), closures: [closed("Cangas")] }
+  day.rafts["C2"] = raft("Carme", "Cangas")
+  day.rafts["C3"] = raft("Carme", "Bueu", stock_kg: 0)
+  expect plan_day(day, sold(brais: 5000, carme: 14_999)).summary() == "C1 4000"
+  expect plan_day(day, sold(brais: 5000, carme: 15_001)).summary() == "B1 4000"
+}
+
+test "closed waters supply nothing, even if the order goes unfilled" {
+  plan = plan_day(Day { ..sample_day(), closures: [closed("Cangas"), closed("Bueu")] }, sold())
+  expect plan.summary() == ""
+  expect plan.list.unfilled_kg == Map.of_pairs([("first", Kg(4000))])
+  expect plan.tomorrow.accounts == sold().accounts
+}
+
+test "large mussels go to the buyer who needs them" {
+  var day = sample_day()
+  day.rafts["A1"] = raft("Ana", "Cangas", :large, 4000)
+  day.orders["second"] = order(6000, :large)
+  plan = plan_day(day, sold())
+  expect plan.summary() == "A1 4000, B1 4000"
+  expect plan.list.unfilled_kg == Map.of_pairs([("second", Kg(2000))])
+}
+
+test "an owner supplies from the closest grade, and then the fullest raft" {
+  var day = sample_day()
+  day.rafts["A1"] = raft("Ana", "Cangas", :extra)
+  day.rafts["A2"] = raft("Ana", "Cangas", :medium, 5000)
+  day.rafts["A3"] = raft("Ana", "Cangas", :medium, 6000)
+  day.rafts["A4"] = raft("Ana", "Cangas", :small)
+  expect plan_day(day, sold()).summary() == "A3 4000"
+}
+
+test "stock that isn't worth a trip stays on the raft" {
+  var day = sample_day(9000)
+  day.rafts["A1"] = raft("Ana", "Cangas", stock_kg: 4999)
+  day.rafts["B1"] = raft("Brais", "Bueu", stock_kg: 1000)
+  expect plan_day(day, sold(carme: 50_000)).summary() == "A1 4000, B1 1000, C1 4000"
+}
+
+test "a boat makes no more trips than it can" {
+  var day = sample_day(12_000)
+  day.owners["Ana"].trips = 2
+  expect plan_day(day, sold(0, 50_000, 50_000)).summary() == "A1 4000, A1 4000, B1 4000"
+}
+
+test "a day can't be counted twice" {
+  tomorrow = plan_day(sample_day(), sold()).tomorrow
+  expect plan_day(
+    Day { ..sample_day(), date: march(each(9, 10)) },
+    tomorrow,
+  ) fails WrongStanding.already_counted(_)
+}
+
+test "an owner needs an account, and one who isn't listed today keeps theirs" {
+  expect plan_day(sample_day(), Standing.empty()) fails WrongStanding.no_account("Ana")
+
+  var standing = sold()
+  standing.accounts["Xoán"] = Account { sold_kg: 7 }
+  expect plan_day(sample_day(), standing).tomorrow.accounts["Xoán"] == Account { sold_kg: 7 }
+}
