@@ -64,6 +64,13 @@ pub fn Day.is_closed(self, zone: Str) -> Bool {
 
 fn Closure.covers(self, date: Date) -> Bool { @from <= date <= (@through else date) }
 
+// Returns how many rafts each owner has, whether they're open or closed, stocked or empty.
+pub fn Day.raft_counts(self) -> Map<Text, Int> {
+  var counts = Map<Text, Int>()
+  for _, raft in @rafts { counts.increment(raft.owner) }
+  counts
+}
+
 // Names have to match exactly, since a misspelled closure would otherwise leave its waters open.
 pub fn Day.check(self) {
   claim if succeeds {

@@ -94,9 +94,7 @@ type Rotation {
   }
 
 fn Rotation.new(day: Day, morning: Standing) -> Rotation {
-  var raft_counts = Map<Text, Int>()
-  for _, raft in day.rafts { raft_counts.increment(raft.owner) }
-  Rotation { day, morning, raft_counts, accounts: morning.accounts }
+  Rotation { day, morning, raft_counts: day.raft_counts(), accounts: morning.accounts }
 }
 
 fn Rotation.fill(edit self, order: Str) {

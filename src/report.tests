@@ -1,0 +1,33 @@
+import ./rotation { plan_day }
+import ./samples { closed, order, raft, sample_day, sold }
+import ./standing { Account }
+
+test "a report has the loads, what's unfilled and the standing" {
+  var day = sample_day(7000), standing = sold(ana: 9000, brais: 1000)
+  day.rafts["A2"] = raft("Ana", "Cangas")
+  day.orders["second"] = order(2000, :extra)
+  standing.accounts["Xoán"] = Account { sold_kg: 7 }
+  expect report(day, plan_day(day, standing)) == """
+    Harvest list for 2027-03-10
+    Order  Buyer    Owner  Raft  Zone  Grade     kg
+    first  Cannery  Carme  C1    Bueu  medium  4000
+    first  Cannery  Brais  B1    Bueu  medium  3000
+
+    Unfilled
+    Order   Buyer    Grade    kg
+    second  Cannery  extra  2000
+
+    Standing for tomorrow, next in line first
+    Owner  Rafts  Sold  Per raft
+    Brais      1  4000      4000
+    Carme      1  4000      4000
+    Ana        2  9000      4500
+    Xoán       0     7
+
+    """
+}
+
+test "a day with no loads says so" {
+  day = Day { ..sample_day(), closures: [closed("Cangas"), closed("Bueu")] }
+  expect report(day, plan_day(day, sold())).starts_with("Harvest list for 2027-03-10\n(none)\n")
+}
