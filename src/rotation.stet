@@ -1,4 +1,5 @@
 // Shares a day's orders among the rafts. `plan_day` is the library's main call.
+import json { Json }
 import time { Date }
 import ./day { Day, Grade, Kg, Order, Raft }
 import ./harvest { HarvestList, Load, is_allowed, kg_for_order, kg_from_raft, kg_of_owner }
@@ -6,6 +7,8 @@ import ./queue { Candidate, first_in_line }
 import ./standing { Account, PerRaft, Standing, checked_kg }
 
 pub data Plan { list: HarvestList, tomorrow: Standing }
+
+pub Plan is Json
 
 // The standing doesn't go with the day.
 pub type WrongStanding = already_counted(last_day: Date) | no_account(owner: Text)
