@@ -25,6 +25,9 @@ pub data Order { buyer: Text, grade: Grade, kg: PositiveKg }
 // Both dates are closed days. With no `through`, the zone is closed until further notice.
 pub data Closure { zone: Text, from: Date, through: Date? = none }
 
+// The owner takes `after_loads` loads today, and turns down the next one that they're offered.
+pub data Decline { owner: Text, after_loads: Size = 0 }
+
 // Owners, rafts and orders are keyed by their names.
 pub data Day {
   date: Date,
@@ -34,6 +37,7 @@ pub data Day {
   owners: Map<Text, Owner>,
   rafts: Map<Text, Raft>,
   orders: Map<Text, Order>,
+  declines: List<Decline> = [],
 }
 
 pub Day is Json
@@ -93,6 +97,10 @@ pub fn Day.check(self) {
     if closure.through is some(last) and last < closure.from {
       fail Mistake.backward_closure(closure.zone)
     }
+  }
+
+  for decline in @declines {
+    if not @owners.has(decline.owner) { fail Mistake.unknown_owner(decline.owner) }
   }
 }
 

@@ -28,8 +28,10 @@ test "a misspelled zone is refused, in a closure or a raft" {
   expect day.check() fails :unknown_zone("Canjas")
 }
 
-test "a raft needs a listed owner" {
+test "a raft or a decline needs a listed owner" {
   var day = sample_day()
+  expect Day { ..day, declines: [Decline { owner: "Uxía" }] }.check() fails :unknown_owner("Uxía")
+
   day.rafts["X1"] = raft("Xoán", "Bueu")
   expect day.check() fails :unknown_owner("Xoán")
 }

@@ -7,6 +7,7 @@ pub data Load { order: Text, owner: Text, raft: Text, kg: Kg }
 
 pub data HarvestList {
   loads: List<Load>,           // in the order that they were offered
+  declined: List<Load>,        // offers that their owners turned down
   unfilled_kg: Map<Text, Kg>,  // by order, for those that are short
 }
 

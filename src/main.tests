@@ -70,7 +70,7 @@ test "a slip in the day's file is named, and nothing is saved" with scenarios {
     ),
     (`"closures":[],`, "", `day: closures: is needed`),
     (`"B1"`, `"A1"`, `day: rafts.A1: appears twice`),
-    (`}}}`, "}}\n\n", `day: line 3: must be JSON, but ends too soon`),
+    (`[]}`, "[]\n\n", `day: line 3: must be JSON, but ends too soon`),
     (`"zone":"Cangas"`, `"zone":"Canjas"`, `"Canjas" isn't one of the zones`),
   )
   with_tool(() => {

@@ -3,11 +3,15 @@ import unicode { Align }
 import ./day { Day }
 import ./harvest { Load }
 import ./rotation { Plan }
-import ./standing { PerRaft, Standing }
+import ./standing { Account, Standing }
 
 // The plan has to be the one that was made for this day.
 pub fn report(day: Day, plan: Plan) -> Text {
   var sections: List<Text> = ["Harvest list for {day.date}\n" + load_table(day, plan.list.loads)]
+  if not plan.list.declined.is_empty() {
+    sections.push("Declined\n" + load_table(day, plan.list.declined))
+  }
+
   if not plan.list.unfilled_kg.is_empty() {
     sections.push("Unfilled\n" + unfilled_table(day, plan))
   }
@@ -36,29 +40,34 @@ fn unfilled_table(day: Day, plan: Plan) -> Text {
   format(["Order", "Buyer", "Grade"], ["kg"], rows)
 }
 
-data Member { name: Str, place: PerRaft }
+data Member { name: Str, account: Account, rafts: Size }
 
 fn standing_table(day: Day, standing: Standing) -> Text {
-  var members = List<Member>()
   raft_counts = day.raft_counts()
-  for name, rafts in raft_counts {
-    members.push(Member { name, place: PerRaft { kg: standing.accounts[name].sold_kg, rafts } })
+  var members = standing.accounts.map((name, account) => Member {
+    name,
+    account,
+    rafts: raft_counts.get(name) else 0,
+  })
+
+  members.sort_with((a, b) => a.is_listed_before(b))
+  format(["Owner"], ["Rafts", "Sold", "Declined", "Per raft"], members.map(member => member.row()))
+}
+
+// Those who have no rafts today aren't in the queue, and are listed last.
+fn Member.is_listed_before(self, other: Member) -> Bool {
+  if @rafts == 0 or other.rafts == 0 {
+    return (@rafts == 0, @name) < (other.rafts == 0, other.name)
   }
 
-  members.sort_by(member => member.name)
-  members.sort_with((a, b) => a.place.is_behind(b.place))
+  mine = @account.place(@rafts)
+  theirs = other.account.place(other.rafts)
+  mine.is_behind(theirs) or (not theirs.is_behind(mine) and @name < other.name)
+}
 
-  var rows = List<List<Text>>()
-  for member in members {
-    place = member.place
-    rows.push([member.name, "{place.rafts}", "{place.kg}", "{place.kg / place.rafts}"])
-  }
-
-  for name, account in standing.accounts {
-    if not raft_counts.has(name) { rows.push([name, "0", "{account.sold_kg}"]) }
-  }
-
-  format(["Owner"], ["Rafts", "Sold", "Per raft"], rows)
+fn Member.row(self) -> List<Text> {
+  per_raft = if @rafts == 0 { "-" } else { "{@account.place(@rafts).kg / @rafts}" }
+  [@name, "{@rafts}", "{@account.sold_kg}", "{@account.declined_kg}", per_raft]
 }
 
 // Columns of words come first, and then columns of numbers.

@@ -1,16 +1,21 @@
+import ./day { Decline }
 import ./rotation { plan_day }
 import ./samples { closed, order, raft, sample_day, sold }
-import ./standing { Account }
 
-test "a report has the loads, what's unfilled and the standing" {
+test "a report has the loads, what's declined or unfilled, and the standing" {
   var day = sample_day(7000), standing = sold(ana: 9000, brais: 1000)
   day.rafts["A2"] = raft("Ana", "Cangas")
   day.orders["second"] = order(2000, :extra)
+  day.declines.push(Decline { owner: "Brais" })
   standing.accounts["Xoán"] = Account { sold_kg: 7 }
   expect report(day, plan_day(day, standing)) == """
     Harvest list for 2027-03-10
     Order  Buyer    Owner  Raft  Zone  Grade     kg
     first  Cannery  Carme  C1    Bueu  medium  4000
+    first  Cannery  Carme  C1    Bueu  medium  3000
+
+    Declined
+    Order  Buyer    Owner  Raft  Zone  Grade     kg
     first  Cannery  Brais  B1    Bueu  medium  3000
 
     Unfilled
@@ -18,11 +23,11 @@ test "a report has the loads, what's unfilled and the standing" {
     second  Cannery  extra  2000
 
     Standing for tomorrow, next in line first
-    Owner  Rafts  Sold  Per raft
-    Brais      1  4000      4000
-    Carme      1  4000      4000
-    Ana        2  9000      4500
-    Xoán       0     7
+    Owner  Rafts  Sold  Declined  Per raft
+    Brais      1  1000      3000      4000
+    Ana        2  9000         0      4500
+    Carme      1  7000         0      7000
+    Xoán       0     7         0         -
 
     """
 }

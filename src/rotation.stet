@@ -38,11 +38,12 @@ pub fn plan_day(day: Day, standing: Standing) -> Plan {
     every name, order in day.orders { kg_for_order(result.list.loads, name) <= order.kg }
   }
 
-  // Every account is carried forward, and charged for exactly its own loads.
+  // Every account is carried forward, and charged for exactly its own loads and declined offers.
   claim if succeeds {
     every owner, before in standing.accounts {
       result.tomorrow.accounts.get(owner) is some(after)
         and after.sold_kg == before.sold_kg + kg_of_owner(result.list.loads, owner)
+        and after.declined_kg == before.declined_kg + kg_of_owner(result.list.declined, owner)
     }
   }
 
@@ -78,6 +79,8 @@ type Rotation {
   raft_counts: Map<Text, Int>,
   accounts: Map<Text, Account>,
   loads: List<Load> = [],
+  declined: List<Load> = [],
+  has_declined: Set<Text> = Set(),
   harvested_kg: Map<Text, Int> = Map(),  // by raft
   delivered_kg: Map<Text, Int> = Map(),  // by order
   trips: Map<Text, Int> = Map(),         // by owner
@@ -90,7 +93,9 @@ type Rotation {
     kg_for_order(@loads, name) == (@delivered_kg.get(name) else 0) <= order.kg
   }
   claim every owner, before in @morning.accounts {
-    @accounts.get(owner) is some(now) and now.sold_kg == before.sold_kg + kg_of_owner(@loads, owner)
+    @accounts.get(owner) is some(now)
+      and now.sold_kg == before.sold_kg + kg_of_owner(@loads, owner)
+      and now.declined_kg == before.declined_kg + kg_of_owner(@declined, owner)
   }
   claim every method {
     identical(@day, old @day) and identical(@morning, old @morning)
@@ -101,7 +106,9 @@ fn Rotation.new(day: Day, morning: Standing) -> Rotation {
 }
 
 fn Rotation.fill(edit self, order: Str) {
-  while @next_offer(order) is some(offer) { @assign(offer) }
+  while @next_offer(order) is some(offer) {
+    if @will_decline(offer.owner) { @decline(offer) } else { @assign(offer) }
+  }
 }
 
 // Returns the load for whoever is first in line for the order, or none if nobody can supply one.
@@ -169,13 +176,17 @@ fn Rotation.wanted_kg(self, order: Str) -> Kg {
 }
 
 fn Rotation.can_sail(self, owner: Str) -> Bool {
+  if @has_declined.has(owner) { return false }
   limit = @day.owners[owner].trips else return true
   (@trips.get(owner) else 0) < limit
 }
 
-fn Rotation.place(self, owner: Str) -> PerRaft {
-  PerRaft { kg: @accounts[owner].sold_kg, rafts: @raft_counts[owner] }
+fn Rotation.will_decline(self, owner: Str) -> Bool {
+  trips = @trips.get(owner) else 0
+  @day.declines.any(decline => decline.owner == owner and decline.after_loads == trips)
 }
+
+fn Rotation.place(self, owner: Str) -> PerRaft { @accounts[owner].place(@raft_counts[owner]) }
 
 fn Rotation.assign(edit self, take load: Load) {
   proved require @has_room_for(load)
@@ -188,6 +199,14 @@ fn Rotation.assign(edit self, take load: Load) {
   @loads.push(load)
 }
 
+// The owner isn't asked again today, so one refusal costs one turn however far behind they are.
+fn Rotation.decline(edit self, take offer: Load) {
+  edit account = @accounts[offer.owner]
+  account.declined_kg = checked_kg(account.declined_kg + offer.kg)
+  @has_declined.add(offer.owner)
+  @declined.push(offer)
+}
+
 fn Rotation.into_plan(take self) -> Plan {
   var unfilled_kg = Map<Text, Kg>()
   for order, _ in @day.orders {
@@ -195,7 +214,7 @@ fn Rotation.into_plan(take self) -> Plan {
   }
 
   Plan {
-    list: HarvestList { loads: @loads, unfilled_kg },
+    list: HarvestList { loads: @loads, declined: @declined, unfilled_kg },
     tomorrow: Standing { last_day: @day.date, accounts: @accounts },
   }
 }

@@ -1,3 +1,4 @@
+import ./day { Decline }
 import ./samples { closed, march, order, raft, sample_day, sold }
 
 fn Plan.summary(self) -> Text { @list.loads.map(load => "{load.raft} {load.kg}").join(", ") }
@@ -71,4 +72,23 @@ test "an owner needs an account, and one who isn't listed today keeps theirs" {
   var standing = sold()
   standing.accounts["Xoán"] = Account { sold_kg: 7 }
   expect plan_day(sample_day(), standing).tomorrow.accounts["Xoán"] == Account { sold_kg: 7 }
+}
+
+test "a declined load goes to the next owner, and the turn doesn't come back" {
+  plan = plan_day(Day { ..sample_day(), declines: [Decline { owner: "Ana" }] }, sold())
+  expect plan.summary() == "B1 4000"
+  expect plan.tomorrow.accounts["Ana"] == Account { declined_kg: 4000 }
+  expect plan_day(Day { ..sample_day(), date: march(11) }, plan.tomorrow).summary() == "C1 4000"
+}
+
+test "declining costs one turn, however far behind the owner is" {
+  day = Day { ..sample_day(16_000), declines: [Decline { owner: "Ana", after_loads: 1 }] }
+  plan = plan_day(day, sold(0, 50_000, 50_000))
+  expect plan.summary() == "A1 4000, B1 4000, C1 4000, B1 4000"
+  expect plan.tomorrow.accounts["Ana"] == Account { sold_kg: 4000, declined_kg: 4000 }
+}
+
+test "an owner whose turn doesn't come has declined nothing" {
+  day = Day { ..sample_day(), declines: [Decline { owner: "Carme" }] }
+  expect plan_day(day, sold()) == plan_day(sample_day(), sold())
 }

@@ -3,7 +3,10 @@ import json { Json }
 import time { Date }
 import ./day { Kg, check_distinct }
 
-pub data Account { sold_kg: Kg = 0 }
+pub data Account {
+  sold_kg: Kg = 0,
+  declined_kg: Kg = 0,  // turns that were offered and refused, which don't come back
+}
 
 pub data Standing {
   last_day: Date? = none,        // the latest day whose harvest is counted here
@@ -36,6 +39,11 @@ pub fn Standing.with_sales(take self, sales: [Sale]) -> Standing {
 
   check_distinct(@accounts.keys())
   self
+}
+
+// Returns the owner's place in the queue, where less goes first.
+pub fn Account.place(self, rafts: Size) -> PerRaft {
+  PerRaft { kg: @sold_kg + @declined_kg, rafts }
 }
 
 // Kilograms per raft, kept as a fraction so that rounding never decides whose turn it is.
