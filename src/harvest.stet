@@ -8,6 +8,7 @@ pub data Load { order: Text, owner: Text, raft: Text, kg: Kg }
 pub data HarvestList {
   loads: List<Load>,           // in the order that they were offered
   declined: List<Load>,        // offers that their owners turned down
+  lost_kg: Map<Text, Kg>,      // the turns that were lost to closures today, by owner
   unfilled_kg: Map<Text, Kg>,  // by order, for those that are short
 }
 

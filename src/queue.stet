@@ -1,11 +1,27 @@
-// The order in which rafts are offered a load.
+// The order in which owners and their rafts are offered a load.
 import ./day { Grade, Kg }
-import ./standing { PerRaft }
+import ./standing { Account, PerRaft }
 
-// A raft that could supply a worthwhile load.
+// Where an owner stands in the queue.
+pub data Rank { owner: Str, place: PerRaft, had: PerRaft }
+
+pub fn Rank.of(owner: Str, account: Account, rafts: Size) -> Rank {
+  Rank { owner, place: account.place(rafts), had: account.had(rafts) }
+}
+
+// A tie goes to whoever has really had less, and then by name, so that the order of the office's
+// lists doesn't matter.
+pub fn Rank.goes_before(self, other: Rank) -> Bool {
+  if @place.is_behind(other.place) { return true }
+  if other.place.is_behind(@place) { return false }
+  if @had.is_behind(other.had) { return true }
+  if other.had.is_behind(@had) { return false }
+  @owner < other.owner
+}
+
+// A raft that has a worthwhile load for an order.
 pub data Candidate {
-  owner: Str,
-  place: PerRaft,  // the owner's place in the queue, where less goes first
+  rank: Rank,
   raft: Str,
   is_open: Bool,
   grade: Grade,
@@ -14,18 +30,21 @@ pub data Candidate {
 }
 
 pub fn first_in_line(candidates: [Candidate]) -> read Candidate? {
-  require every candidate in candidates { candidate.place.rafts > 0 }
+  require every candidate in candidates { candidate.rank.place.rafts > 0 }
 
   claim (result is none) == candidates.is_empty()
   claim if result is some(first) {
-    candidates.has(first) and every other in candidates { not other.place.is_behind(first.place) }
+    candidates.has(first)
+      and every other in candidates { not other.rank.place.is_behind(first.rank.place) }
   }
 
   if candidates.is_empty() { return none }
   var first = 0
   for at, candidate in candidates {
     invariant 0 <= first < candidates.size
-    invariant every other in candidates[..at] { not other.place.is_behind(candidates[first].place) }
+    invariant every other in candidates[..at] {
+      not other.rank.place.is_behind(candidates[first].rank.place)
+    }
 
     if candidate.goes_before(candidates[first]) { first = at }
   }
@@ -33,12 +52,26 @@ pub fn first_in_line(candidates: [Candidate]) -> read Candidate? {
   candidates[first]
 }
 
+// Among one owner's rafts, this saves larger mussels for the buyers who need them, and then prefers
+// the fullest raft.
 fn Candidate.goes_before(self, other: Candidate) -> Bool {
-  if @place.is_behind(other.place) { return true }
-  if other.place.is_behind(@place) { return false }
-  @tie_breaker() < other.tie_breaker()
+  if @rank.goes_before(other.rank) { return true }
+  if other.rank.goes_before(@rank) { return false }
+  (Int(@grade), -@stock_kg, @raft) < (Int(other.grade), -other.stock_kg, other.raft)
 }
 
-// Among one owner's rafts, this saves larger mussels for the buyers who need them, and then prefers
-// the fullest raft. Names settle the rest, so the order of the office's lists doesn't matter.
-fn Candidate.tie_breaker(self) -> (Str, Int, Int, Str) { (@owner, Int(@grade), -@stock_kg, @raft) }
+// Returns the turn that a closed owner loses when a load goes past them to `taker`. It's the same
+// per raft as the load, so that a closure opens no gap that could be made up outside the agreed
+// part. But it stops one load beyond where the taker stood, as the owner's real turn would have.
+pub fn lost_turn_kg(closed: PerRaft, taker: PerRaft, load_kg: Kg) -> i128 {
+  require taker.rafts > 0 and not taker.is_behind(closed)
+
+  claim result >= 0
+
+  // The closed owner never ends up behind the one who took their turn.
+  claim (closed.kg + result) * taker.rafts <= (taker.kg + load_kg) * closed.rafts
+
+  same_per_raft = i128(load_kg) * closed.rafts / taker.rafts
+  lead = i128(taker.kg) * closed.rafts / taker.rafts - closed.kg
+  min(same_per_raft, lead + load_kg)
+}

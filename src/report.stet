@@ -2,6 +2,7 @@
 import unicode { Align }
 import ./day { Day }
 import ./harvest { Load }
+import ./queue { Rank }
 import ./rotation { Plan }
 import ./standing { Account, Standing }
 
@@ -10,6 +11,11 @@ pub fn report(day: Day, plan: Plan) -> Text {
   var sections: List<Text> = ["Harvest list for {day.date}\n" + load_table(day, plan.list.loads)]
   if not plan.list.declined.is_empty() {
     sections.push("Declined\n" + load_table(day, plan.list.declined))
+  }
+
+  if not plan.list.lost_kg.is_empty() {
+    rows: List<List<Text>> = plan.list.lost_kg.map((owner, kg) => [owner, "{kg}"])
+    sections.push("Turns lost to closures\n" + format(["Owner"], ["kg"], rows))
   }
 
   if not plan.list.unfilled_kg.is_empty() {
@@ -51,7 +57,11 @@ fn standing_table(day: Day, standing: Standing) -> Text {
   })
 
   members.sort_with((a, b) => a.is_listed_before(b))
-  format(["Owner"], ["Rafts", "Sold", "Declined", "Per raft"], members.map(member => member.row()))
+  format(
+    ["Owner"],
+    ["Rafts", "Sold", "Declined", "Owed", "Per raft"],
+    members.map(member => member.row()),
+  )
 }
 
 // Those who have no rafts today aren't in the queue, and are listed last.
@@ -60,14 +70,21 @@ fn Member.is_listed_before(self, other: Member) -> Bool {
     return (@rafts == 0, @name) < (other.rafts == 0, other.name)
   }
 
-  mine = @account.place(@rafts)
-  theirs = other.account.place(other.rafts)
-  mine.is_behind(theirs) or (not theirs.is_behind(mine) and @name < other.name)
+  @rank().goes_before(other.rank())
 }
 
+fn Member.rank(self) -> Rank { Rank.of(@name, @account, @rafts) }
+
 fn Member.row(self) -> List<Text> {
-  per_raft = if @rafts == 0 { "-" } else { "{@account.place(@rafts).kg / @rafts}" }
-  [@name, "{@rafts}", "{@account.sold_kg}", "{@account.declined_kg}", per_raft]
+  per_raft = if @rafts == 0 { "-" } else { "{@rank().place.kg / @rafts}" }
+  [
+    @name,
+    "{@rafts}",
+    "{@account.sold_kg}",
+    "{@account.declined_kg}",
+    "{@account.owed_kg}",
+    per_raft,
+  ]
 }
 
 // Columns of words come first, and then columns of numbers.

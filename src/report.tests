@@ -2,9 +2,10 @@ import ./day { Decline }
 import ./rotation { plan_day }
 import ./samples { closed, order, raft, sample_day, sold }
 
-test "a report has the loads, what's declined or unfilled, and the standing" {
-  var day = sample_day(7000), standing = sold(ana: 9000, brais: 1000)
+test "a report has the loads, what's declined, lost or unfilled, and the standing" {
+  var day = sample_day(7000), standing = sold(ana: 8000, brais: 1000)
   day.rafts["A2"] = raft("Ana", "Cangas")
+  day.closures.push(closed("Cangas"))
   day.orders["second"] = order(2000, :extra)
   day.declines.push(Decline { owner: "Brais" })
   standing.accounts["Xoán"] = Account { sold_kg: 7 }
@@ -18,16 +19,20 @@ test "a report has the loads, what's declined or unfilled, and the standing" {
     Order  Buyer    Owner  Raft  Zone  Grade     kg
     first  Cannery  Brais  B1    Bueu  medium  3000
 
+    Turns lost to closures
+    Owner    kg
+    Ana    3000
+
     Unfilled
     Order   Buyer    Grade    kg
     second  Cannery  extra  2000
 
     Standing for tomorrow, next in line first
-    Owner  Rafts  Sold  Declined  Per raft
-    Brais      1  1000      3000      4000
-    Ana        2  9000         0      4500
-    Carme      1  7000         0      7000
-    Xoán       0     7         0         -
+    Owner  Rafts  Sold  Declined  Owed  Per raft
+    Brais      1  1000      3000     0      4000
+    Ana        2  8000         0  3000      5500
+    Carme      1  7000         0     0      7000
+    Xoán       0     7         0     0         -
 
     """
 }

@@ -3,8 +3,8 @@ import json { Json }
 import time { Date }
 import ./day { Day, Grade, Kg, Order, Raft }
 import ./harvest { HarvestList, Load, is_allowed, kg_for_order, kg_from_raft, kg_of_owner }
-import ./queue { Candidate, first_in_line }
-import ./standing { Account, PerRaft, Standing, checked_kg }
+import ./queue { Candidate, Rank, first_in_line, lost_turn_kg }
+import ./standing { Account, Standing, checked_kg }
 
 pub data Plan { list: HarvestList, tomorrow: Standing }
 
@@ -47,6 +47,14 @@ pub fn plan_day(day: Day, standing: Standing) -> Plan {
     }
   }
 
+  // A turn that's lost to a closure is added to what's owed.
+  claim if succeeds {
+    every owner, before in standing.accounts {
+      result.tomorrow.accounts[owner].owed_kg
+        == before.owed_kg + (result.list.lost_kg.get(owner) else 0)
+    }
+  }
+
   day.check()
   check_standing(day, standing)
   var rotation = Rotation.new(day, standing)
@@ -83,6 +91,7 @@ type Rotation {
   has_declined: Set<Text> = Set(),
   harvested_kg: Map<Text, Int> = Map(),  // by raft
   delivered_kg: Map<Text, Int> = Map(),  // by order
+  lost_kg: Map<Text, Kg> = Map(),        // by owner
   trips: Map<Text, Int> = Map(),         // by owner
 }
   claim every load in @loads { is_allowed(@day, load) }
@@ -96,6 +105,7 @@ type Rotation {
     @accounts.get(owner) is some(now)
       and now.sold_kg == before.sold_kg + kg_of_owner(@loads, owner)
       and now.declined_kg == before.declined_kg + kg_of_owner(@declined, owner)
+      and now.owed_kg == before.owed_kg + (@lost_kg.get(owner) else 0)
   }
   claim every method {
     identical(@day, old @day) and identical(@morning, old @morning)
@@ -107,7 +117,14 @@ fn Rotation.new(day: Day, morning: Standing) -> Rotation {
 
 fn Rotation.fill(edit self, order: Str) {
   while @next_offer(order) is some(offer) {
-    if @will_decline(offer.owner) { @decline(offer) } else { @assign(offer) }
+    if @will_decline(offer.owner) {
+      @decline(offer)
+      continue
+    }
+
+    lost_turns = @turns_lost_to(offer)
+    @assign(offer)
+    for owner, kg in lost_turns { @remember(owner, kg) }
   }
 }
 
@@ -117,7 +134,7 @@ fn Rotation.next_offer(self, order: Str) -> Load? {
 
   candidates = @candidates(order).filter(candidate => candidate.is_open)
   first = try first_in_line(candidates)
-  Load { order, owner: first.owner, raft: first.raft, kg: first.load_kg }
+  Load { order, owner: first.rank.owner, raft: first.raft, kg: first.load_kg }
 }
 
 spec fn Rotation.has_room_for(self, load: Load) -> Bool {
@@ -130,7 +147,7 @@ spec fn Rotation.is_sound(self, candidate: Candidate, order: Str) -> Bool {
   if candidate.is_open {
     @has_room_for(Load {
       order,
-      owner: candidate.owner,
+      owner: candidate.rank.owner,
       raft: candidate.raft,
       kg: candidate.load_kg,
     })
@@ -161,8 +178,7 @@ fn Rotation.candidate(self, order: Str, name: Str) -> Candidate? {
   if load_kg < @day.min_load_kg { return none }
 
   Candidate {
-    owner: raft.owner,
-    place: @place(raft.owner),
+    rank: Rank.of(raft.owner, @accounts[raft.owner], @raft_counts[raft.owner]),
     raft: name,
     is_open: not @day.is_closed(raft.zone),
     grade: raft.grade,
@@ -176,17 +192,20 @@ fn Rotation.wanted_kg(self, order: Str) -> Kg {
 }
 
 fn Rotation.can_sail(self, owner: Str) -> Bool {
-  if @has_declined.has(owner) { return false }
-  limit = @day.owners[owner].trips else return true
-  (@trips.get(owner) else 0) < limit
+  not @has_declined.has(owner) and @boat_room_kg(owner) != 0
+}
+
+// Returns what the owner's remaining trips could carry, or none if they have no limit.
+fn Rotation.boat_room_kg(self, name: Str) -> i128? {
+  owner = @day.owners[name]
+  trips_left = (try owner.trips) - (@trips.get(name) else 0)
+  i128(trips_left) * owner.boat_kg
 }
 
 fn Rotation.will_decline(self, owner: Str) -> Bool {
   trips = @trips.get(owner) else 0
   @day.declines.any(decline => decline.owner == owner and decline.after_loads == trips)
 }
-
-fn Rotation.place(self, owner: Str) -> PerRaft { @accounts[owner].place(@raft_counts[owner]) }
 
 fn Rotation.assign(edit self, take load: Load) {
   proved require @has_room_for(load)
@@ -207,6 +226,35 @@ fn Rotation.decline(edit self, take offer: Load) {
   @declined.push(offer)
 }
 
+// Returns what each owner loses if this load goes past them only because their waters are closed.
+fn Rotation.turns_lost_to(self, load: Load) -> Map<Text, Kg> {
+  taker = @candidate(load.order, load.raft) else panic("the load was offered to a candidate")
+  var closed_stock_kg = Map<Text, i128>()
+  for candidate in @candidates(load.order) {
+    if not candidate.is_open and candidate.rank.goes_before(taker.rank) {
+      closed_stock_kg.get_or_insert(candidate.rank.owner, 0) += candidate.stock_kg
+    }
+  }
+
+  var lost = Map<Text, Kg>()
+  for owner, stock_kg in closed_stock_kg {
+    turn_kg = lost_turn_kg(@accounts[owner].place(@raft_counts[owner]), taker.rank.place, load.kg)
+
+    // An owner can't lose more in a day than they could have brought in.
+    reach_kg = min(stock_kg, @boat_room_kg(owner) else stock_kg) - (@lost_kg.get(owner) else 0)
+    if min(turn_kg, reach_kg) > 0 { lost[owner] = checked_kg(min(turn_kg, reach_kg)) }
+  }
+
+  lost
+}
+
+fn Rotation.remember(edit self, owner: Str, kg: Kg) {
+  lost_today_kg = checked_kg((@lost_kg.get(owner) else 0) + kg)
+  edit account = @accounts[owner]
+  account.owed_kg = checked_kg(account.owed_kg + kg)
+  @lost_kg[owner] = lost_today_kg
+}
+
 fn Rotation.into_plan(take self) -> Plan {
   var unfilled_kg = Map<Text, Kg>()
   for order, _ in @day.orders {
@@ -214,7 +262,7 @@ fn Rotation.into_plan(take self) -> Plan {
   }
 
   Plan {
-    list: HarvestList { loads: @loads, declined: @declined, unfilled_kg },
+    list: HarvestList { loads: @loads, declined: @declined, lost_kg: @lost_kg, unfilled_kg },
     tomorrow: Standing { last_day: @day.date, accounts: @accounts },
   }
 }

@@ -1,4 +1,4 @@
-import ./day { Decline }
+import ./day { Decline, PositiveKg }
 import ./samples { closed, march, order, raft, sample_day, sold }
 
 fn Plan.summary(self) -> Text { @list.loads.map(load => "{load.raft} {load.kg}").join(", ") }
@@ -91,4 +91,51 @@ test "declining costs one turn, however far behind the owner is" {
 test "an owner whose turn doesn't come has declined nothing" {
   day = Day { ..sample_day(), declines: [Decline { owner: "Carme" }] }
   expect plan_day(day, sold()) == plan_day(sample_day(), sold())
+}
+
+fn cangas_closed(ordered_kg: PositiveKg) -> Day {
+  Day { ..sample_day(ordered_kg), closures: [closed("Cangas")] }
+}
+
+test "a closed owner is owed each turn that goes past them" {
+  plan = plan_day(cangas_closed(16_000), sold())
+  expect plan.summary() == "B1 4000, C1 4000, B1 4000, C1 4000"
+  expect plan.list.lost_kg == Map.of_pairs([("Ana", Kg(8000))])
+  expect plan.tomorrow.accounts["Ana"] == Account { owed_kg: 8000 }
+}
+
+test "an owner with more rafts loses more, so that the closure opens no gap" {
+  var day = cangas_closed(24_000)
+  for name in ["A2", "A3", "A4"] { day.rafts[name] = raft("Ana", "Cangas") }
+  expect plan_day(day, sold()).tomorrow.accounts["Ana"].owed_kg == 36_000
+}
+
+test "no turn is lost that wouldn't have come, or couldn't have been taken" {
+  var day = cangas_closed(4000)
+  expect plan_day(day, sold(ana: 1)).list.lost_kg.is_empty()
+
+  day.rafts["A1"] = each(raft("Ana", "Cangas", :small), raft("Ana", "Cangas", stock_kg: 999))
+  expect plan_day(day, sold()).list.lost_kg.is_empty()
+}
+
+test "an owner who takes the turn from another raft loses nothing" {
+  var day = cangas_closed(4000)
+  day.rafts["A2"] = raft("Ana", "Bueu", :large)
+  plan = plan_day(day, sold())
+  expect plan.summary() == "A2 4000" and plan.list.lost_kg.is_empty()
+}
+
+test "an owner loses no more in a day than they could have brought in" {
+  var day = cangas_closed(40_000)
+  day.rafts["A1"].stock_kg = 9000
+  expect plan_day(day, sold(0, 50_000, 50_000)).list.lost_kg["Ana"] == 9000
+
+  day.owners["Ana"].trips = 1
+  expect plan_day(day, sold(0, 50_000, 50_000)).list.lost_kg["Ana"] == 4000
+}
+
+test "an owner who was far behind is still first in line when their waters reopen" {
+  standing = plan_day(cangas_closed(16_000), sold(0, 50_000, 50_000)).tomorrow
+  reopened = Day { ..sample_day(8000), date: march(11) }
+  expect plan_day(reopened, standing).summary() == "A1 4000, A1 4000"
 }

@@ -6,6 +6,7 @@ import ./day { Kg, check_distinct }
 pub data Account {
   sold_kg: Kg = 0,
   declined_kg: Kg = 0,  // turns that were offered and refused, which don't come back
+  owed_kg: Kg = 0,      // turns that were lost to closures, and haven't been made up yet
 }
 
 pub data Standing {
@@ -41,9 +42,13 @@ pub fn Standing.with_sales(take self, sales: [Sale]) -> Standing {
   self
 }
 
-// Returns the owner's place in the queue, where less goes first.
+// Returns what the owner has really had. This is their priority, and no closure changes it.
+pub fn Account.had(self, rafts: Size) -> PerRaft { PerRaft { kg: @sold_kg + @declined_kg, rafts } }
+
+// Returns the owner's place in the queue for ordinary loads, where less goes first. Lost turns
+// count here because they come back as catch-up. Otherwise reopened rafts would take every order.
 pub fn Account.place(self, rafts: Size) -> PerRaft {
-  PerRaft { kg: @sold_kg + @declined_kg, rafts }
+  PerRaft { kg: @sold_kg + @declined_kg + @owed_kg, rafts }
 }
 
 // Kilograms per raft, kept as a fraction so that rounding never decides whose turn it is.

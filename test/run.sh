@@ -31,7 +31,7 @@ expect_loads 'Brais 4000 Brais 4000'
 
 write_day 2027-03-09 '[]'
 "$PROGRAM" plan day.json --standing tuesday.json --save wednesday.json > out
-expect_loads 'Ana 4000 Ana 4000'
+expect_loads 'Ana 4000 Brais 4000'
 
 code=0
 "$PROGRAM" plan day.json --standing wednesday.json 2> err || code=$?
