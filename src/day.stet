@@ -31,7 +31,8 @@ pub data Decline { owner: Text, after_loads: Size = 0 }
 // Owners, rafts and orders are keyed by their names.
 pub data Day {
   date: Date,
-  min_load_kg: PositiveKg,  // the smallest load that's worth a trip
+  min_load_kg: PositiveKg,    // the smallest load that's worth a trip
+  catch_up_percent: Percent,  // the agreed part of the day's ordered kilograms
   zones: List<Text>,
   closures: List<Closure>,
   owners: Map<Text, Owner>,
@@ -67,6 +68,11 @@ pub fn Day.is_closed(self, zone: Str) -> Bool {
 }
 
 fn Closure.covers(self, date: Date) -> Bool { @from <= date <= (@through else date) }
+
+// Returns the most that catch-up loads may take today.
+pub fn Day.catch_up_limit_kg(self) -> i128 {
+  @orders.values().sum(order => i128(order.kg)) * @catch_up_percent / 100
+}
 
 // Returns how many rafts each owner has, whether they're open or closed, stocked or empty.
 pub fn Day.raft_counts(self) -> Map<Text, Int> {

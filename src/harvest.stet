@@ -2,8 +2,11 @@
 import json { Json }
 import ./day { Day, Kg }
 
+// A catch-up turn makes up for one that was lost to a closure.
+pub type Turn = ordinary | catch_up
+
 // One boat trip from one raft, for one order.
-pub data Load { order: Text, owner: Text, raft: Text, kg: Kg }
+pub data Load { order: Text, owner: Text, raft: Text, kg: Kg, turn: Turn }
 
 pub data HarvestList {
   loads: List<Load>,           // in the order that they were offered
@@ -51,4 +54,12 @@ pub spec fn kg_for_order(loads: [Load], order: Str) -> Int {
 
 pub spec fn kg_of_owner(loads: [Load], owner: Str) -> Int {
   loads.sum(load => if load.owner == owner { load.kg } else { 0 })
+}
+
+pub spec fn catch_up_kg(loads: [Load]) -> Int {
+  loads.sum(load => if load.turn is :catch_up { load.kg } else { 0 })
+}
+
+pub spec fn catch_up_kg_of_owner(loads: [Load], owner: Str) -> Int {
+  loads.sum(load => if load.turn is :catch_up and load.owner == owner { load.kg } else { 0 })
 }

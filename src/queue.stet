@@ -1,12 +1,15 @@
 // The order in which owners and their rafts are offered a load.
 import ./day { Grade, Kg }
+import ./harvest { Turn }
 import ./standing { Account, PerRaft }
 
 // Where an owner stands in the queue.
 pub data Rank { owner: Str, place: PerRaft, had: PerRaft }
 
-pub fn Rank.of(owner: Str, account: Account, rafts: Size) -> Rank {
-  Rank { owner, place: account.place(rafts), had: account.had(rafts) }
+// Catch-up has a queue of its own, which goes by what each owner has really had.
+pub fn Rank.of(owner: Str, account: Account, rafts: Size, turn: Turn) -> Rank {
+  had = account.had(rafts)
+  Rank { owner, place: if turn is :catch_up { had } else { account.place(rafts) }, had }
 }
 
 // A tie goes to whoever has really had less, and then by name, so that the order of the office's

@@ -9,6 +9,11 @@ import ./standing { Account, Standing }
 // The plan has to be the one that was made for this day.
 pub fn report(day: Day, plan: Plan) -> Text {
   var sections: List<Text> = ["Harvest list for {day.date}\n" + load_table(day, plan.list.loads)]
+  if plan.list.loads.any(load => load.turn is :catch_up)
+      or plan.tomorrow.accounts.any((_, account) => account.owed_kg > 0) {
+    sections.push(catch_up_line(day, plan.list.loads))
+  }
+
   if not plan.list.declined.is_empty() {
     sections.push("Declined\n" + load_table(day, plan.list.declined))
   }
@@ -29,11 +34,17 @@ pub fn report(day: Day, plan: Plan) -> Text {
 fn load_table(day: Day, loads: [Load]) -> Text {
   rows: List<List<Text>> = loads.map(load => {
     raft = day.rafts[load.raft]
+    turn = if load.turn is :catch_up { "catch-up" } else { "ordinary" }
     buyer = day.orders[load.order].buyer
-    [load.order, buyer, load.owner, load.raft, raft.zone, raft.grade.name, "{load.kg}"]
+    [load.order, buyer, load.owner, load.raft, raft.zone, raft.grade.name, turn, "{load.kg}"]
   })
 
-  format(["Order", "Buyer", "Owner", "Raft", "Zone", "Grade"], ["kg"], rows)
+  format(["Order", "Buyer", "Owner", "Raft", "Zone", "Grade", "Turn"], ["kg"], rows)
+}
+
+fn catch_up_line(day: Day, loads: [Load]) -> Text {
+  used_kg = loads.sum(load => if load.turn is :catch_up { i128(load.kg) } else { 0 })
+  "Catch-up took {used_kg} kg of the {day.catch_up_limit_kg()} kg allowed\n"
 }
 
 fn unfilled_table(day: Day, plan: Plan) -> Text {
@@ -73,7 +84,7 @@ fn Member.is_listed_before(self, other: Member) -> Bool {
   @rank().goes_before(other.rank())
 }
 
-fn Member.rank(self) -> Rank { Rank.of(@name, @account, @rafts) }
+fn Member.rank(self) -> Rank { Rank.of(@name, @account, @rafts, :ordinary) }
 
 fn Member.row(self) -> List<Text> {
   per_raft = if @rafts == 0 { "-" } else { "{@rank().place.kg / @rafts}" }

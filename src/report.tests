@@ -11,13 +11,15 @@ test "a report has the loads, what's declined, lost or unfilled, and the standin
   standing.accounts["Xoán"] = Account { sold_kg: 7 }
   expect report(day, plan_day(day, standing)) == """
     Harvest list for 2027-03-10
-    Order  Buyer    Owner  Raft  Zone  Grade     kg
-    first  Cannery  Carme  C1    Bueu  medium  4000
-    first  Cannery  Carme  C1    Bueu  medium  3000
+    Order  Buyer    Owner  Raft  Zone  Grade   Turn        kg
+    first  Cannery  Carme  C1    Bueu  medium  ordinary  4000
+    first  Cannery  Carme  C1    Bueu  medium  ordinary  3000
+
+    Catch-up took 0 kg of the 2250 kg allowed
 
     Declined
-    Order  Buyer    Owner  Raft  Zone  Grade     kg
-    first  Cannery  Brais  B1    Bueu  medium  3000
+    Order  Buyer    Owner  Raft  Zone  Grade   Turn        kg
+    first  Cannery  Brais  B1    Bueu  medium  ordinary  3000
 
     Turns lost to closures
     Owner    kg

@@ -2,7 +2,10 @@
 import json { Json }
 import time { Date }
 import ./day { Day, Grade, Kg, Order, Raft }
-import ./harvest { HarvestList, Load, is_allowed, kg_for_order, kg_from_raft, kg_of_owner }
+import ./harvest {
+  HarvestList, Load, Turn, catch_up_kg, catch_up_kg_of_owner, is_allowed, kg_for_order,
+  kg_from_raft, kg_of_owner,
+}
 import ./queue { Candidate, Rank, first_in_line, lost_turn_kg }
 import ./standing { Account, Standing, checked_kg }
 
@@ -47,12 +50,20 @@ pub fn plan_day(day: Day, standing: Standing) -> Plan {
     }
   }
 
-  // A turn that's lost to a closure is added to what's owed.
+  // What's owed grows only by lost turns, and shrinks only by the owner's own catch-up offers.
   claim if succeeds {
     every owner, before in standing.accounts {
-      result.tomorrow.accounts[owner].owed_kg
-        == before.owed_kg + (result.list.lost_kg.get(owner) else 0)
+      spec due = before.owed_kg + (result.list.lost_kg.get(owner) else 0)
+      spec offered = catch_up_kg_of_owner(result.list.loads, owner)
+        + catch_up_kg_of_owner(result.list.declined, owner)
+      due - offered <= result.tomorrow.accounts[owner].owed_kg <= due
     }
+  }
+
+  // Catch-up takes no more than the agreed part of the day's orders.
+  claim if succeeds {
+    100 * catch_up_kg(result.list.loads)
+      <= day.catch_up_percent * day.orders.values().sum(order => order.kg)
   }
 
   day.check()
@@ -62,7 +73,10 @@ pub fn plan_day(day: Day, standing: Standing) -> Plan {
   // Larger grades go first, or their mussels could be used up by buyers who don't need them.
   for grade in reverse Grade.all {
     for name, order in day.orders {
-      if order.grade == grade { rotation.fill(name) }
+      if order.grade == grade {
+        rotation.fill(name, :catch_up)
+        rotation.fill(name, :ordinary)
+      }
     }
   }
 
@@ -86,6 +100,7 @@ type Rotation {
   morning: read Standing,
   raft_counts: Map<Text, Int>,
   accounts: Map<Text, Account>,
+  catch_up_left_kg: i128,
   loads: List<Load> = [],
   declined: List<Load> = [],
   has_declined: Set<Text> = Set(),
@@ -105,80 +120,105 @@ type Rotation {
     @accounts.get(owner) is some(now)
       and now.sold_kg == before.sold_kg + kg_of_owner(@loads, owner)
       and now.declined_kg == before.declined_kg + kg_of_owner(@declined, owner)
-      and now.owed_kg == before.owed_kg + (@lost_kg.get(owner) else 0)
+      and now.owed_kg <= before.owed_kg + (@lost_kg.get(owner) else 0)
+      and now.owed_kg
+        >= before.owed_kg
+          + (@lost_kg.get(owner) else 0)
+          - catch_up_kg_of_owner(@loads, owner)
+          - catch_up_kg_of_owner(@declined, owner)
   }
+  claim @catch_up_left_kg >= 0
+  claim 100 * (catch_up_kg(@loads) + @catch_up_left_kg)
+    <= @day.catch_up_percent * @day.orders.values().sum(order => order.kg)
   claim every method {
     identical(@day, old @day) and identical(@morning, old @morning)
   }
 
 fn Rotation.new(day: Day, morning: Standing) -> Rotation {
-  Rotation { day, morning, raft_counts: day.raft_counts(), accounts: morning.accounts }
+  Rotation {
+    day,
+    morning,
+    raft_counts: day.raft_counts(),
+    accounts: morning.accounts,
+    catch_up_left_kg: day.catch_up_limit_kg(),
+  }
 }
 
-fn Rotation.fill(edit self, order: Str) {
-  while @next_offer(order) is some(offer) {
+fn Rotation.fill(edit self, order: Str, turn: Turn) {
+  while @next_offer(order, turn) is some(offer) {
     if @will_decline(offer.owner) {
       @decline(offer)
       continue
     }
 
-    lost_turns = @turns_lost_to(offer)
+    lost_turns = if turn is :ordinary { @turns_lost_to(offer) } else { Map<Text, Kg>() }
     @assign(offer)
     for owner, kg in lost_turns { @remember(owner, kg) }
   }
 }
 
 // Returns the load for whoever is first in line for the order, or none if nobody can supply one.
-fn Rotation.next_offer(self, order: Str) -> Load? {
+fn Rotation.next_offer(self, order: Str, turn: Turn) -> Load? {
   claim if result is some(load) { @has_room_for(load) }
 
-  candidates = @candidates(order).filter(candidate => candidate.is_open)
+  candidates = @candidates(order, turn).filter(candidate => candidate.is_open)
   first = try first_in_line(candidates)
-  Load { order, owner: first.rank.owner, raft: first.raft, kg: first.load_kg }
+  Load { order, owner: first.rank.owner, raft: first.raft, kg: first.load_kg, turn }
 }
 
 spec fn Rotation.has_room_for(self, load: Load) -> Bool {
   is_allowed(@day, load)
     and (@harvested_kg.get(load.raft) else 0) + load.kg <= @day.rafts[load.raft].stock_kg
     and (@delivered_kg.get(load.order) else 0) + load.kg <= @day.orders[load.order].kg
+    and (load.turn is :ordinary or load.kg <= @catch_up_left_kg)
 }
 
-spec fn Rotation.is_sound(self, candidate: Candidate, order: Str) -> Bool {
+spec fn Rotation.is_sound(self, candidate: Candidate, order: Str, turn: Turn) -> Bool {
   if candidate.is_open {
     @has_room_for(Load {
       order,
       owner: candidate.rank.owner,
       raft: candidate.raft,
       kg: candidate.load_kg,
+      turn,
     })
   }
 }
 
-fn Rotation.candidates(self, order: Str) -> List<Candidate> {
-  claim every candidate in result { @is_sound(candidate, order) }
+fn Rotation.candidates(self, order: Str, turn: Turn) -> List<Candidate> {
+  claim every candidate in result { @is_sound(candidate, order, turn) }
 
   var candidates = List<Candidate>()
   for raft, _ in @day.rafts {
-    invariant every candidate in candidates { @is_sound(candidate, order) }
+    invariant every candidate in candidates { @is_sound(candidate, order, turn) }
 
-    if @candidate(order, raft) is some(candidate) { candidates.push(candidate) }
+    if @candidate(order, raft, turn) is some(candidate) { candidates.push(candidate) }
   }
 
   candidates
 }
 
 // Returns none unless the raft has a worthwhile load for the order, and a boat to bring it.
-fn Rotation.candidate(self, order: Str, name: Str) -> Candidate? {
-  claim if result is some(candidate) { @is_sound(candidate, order) }
+fn Rotation.candidate(self, order: Str, name: Str, turn: Turn) -> Candidate? {
+  claim if result is some(candidate) { @is_sound(candidate, order, turn) }
 
   raft = @day.rafts[name]
   if not raft.grade.meets(@day.orders[order].grade) or not @can_sail(raft.owner) { return none }
   stock_kg = raft.stock_kg - (@harvested_kg.get(name) else 0)
-  load_kg = min(min(stock_kg, @wanted_kg(order)), @day.owners[raft.owner].boat_kg)
+  var load_kg = min(min(stock_kg, @wanted_kg(order)), @day.owners[raft.owner].boat_kg)
+  account = @accounts[raft.owner]
+  if turn is :catch_up {
+    if account.owed_kg == 0 { return none }
+
+    // The last of a debt is rounded up to a worthwhile load, or it could never be paid.
+    load_kg = min(load_kg, max(account.owed_kg, @day.min_load_kg))
+    if load_kg > @catch_up_left_kg { load_kg = Int(@catch_up_left_kg) }
+  }
+
   if load_kg < @day.min_load_kg { return none }
 
   Candidate {
-    rank: Rank.of(raft.owner, @accounts[raft.owner], @raft_counts[raft.owner]),
+    rank: Rank.of(raft.owner, account, @raft_counts[raft.owner], turn),
     raft: name,
     is_open: not @day.is_closed(raft.zone),
     grade: raft.grade,
@@ -212,6 +252,11 @@ fn Rotation.assign(edit self, take load: Load) {
 
   edit account = @accounts[load.owner]
   account.sold_kg = checked_kg(account.sold_kg + load.kg)
+  if load.turn is :catch_up {
+    account.owed_kg -= min(account.owed_kg, load.kg)
+    @catch_up_left_kg -= load.kg
+  }
+
   @harvested_kg.get_or_insert(load.raft, 0) += load.kg
   @delivered_kg.get_or_insert(load.order, 0) += load.kg
   @trips.increment(load.owner)
@@ -222,15 +267,17 @@ fn Rotation.assign(edit self, take load: Load) {
 fn Rotation.decline(edit self, take offer: Load) {
   edit account = @accounts[offer.owner]
   account.declined_kg = checked_kg(account.declined_kg + offer.kg)
+  if offer.turn is :catch_up { account.owed_kg -= min(account.owed_kg, offer.kg) }
   @has_declined.add(offer.owner)
   @declined.push(offer)
 }
 
 // Returns what each owner loses if this load goes past them only because their waters are closed.
 fn Rotation.turns_lost_to(self, load: Load) -> Map<Text, Kg> {
-  taker = @candidate(load.order, load.raft) else panic("the load was offered to a candidate")
+  taker =
+    @candidate(load.order, load.raft, :ordinary) else panic("the load was offered to a candidate")
   var closed_stock_kg = Map<Text, i128>()
-  for candidate in @candidates(load.order) {
+  for candidate in @candidates(load.order, :ordinary) {
     if not candidate.is_open and candidate.rank.goes_before(taker.rank) {
       closed_stock_kg.get_or_insert(candidate.rank.owner, 0) += candidate.stock_kg
     }

@@ -1,7 +1,12 @@
 import ./day { Decline, PositiveKg }
 import ./samples { closed, march, order, raft, sample_day, sold }
 
-fn Plan.summary(self) -> Text { @list.loads.map(load => "{load.raft} {load.kg}").join(", ") }
+// A star marks a catch-up load.
+fn Plan.summary(self) -> Text {
+  @list.loads
+    .map(load => "{load.raft} {load.kg}{if load.turn is :catch_up { "*" } else { "" }}")
+    .join(", ")
+}
 
 test "level owners take turns, and tomorrow starts where today stopped" {
   plan = plan_day(sample_day(8000), sold())
@@ -137,5 +142,48 @@ test "an owner loses no more in a day than they could have brought in" {
 test "an owner who was far behind is still first in line when their waters reopen" {
   standing = plan_day(cangas_closed(16_000), sold(0, 50_000, 50_000)).tomorrow
   reopened = Day { ..sample_day(8000), date: march(11) }
-  expect plan_day(reopened, standing).summary() == "A1 4000, A1 4000"
+  expect plan_day(reopened, standing).summary() == "A1 2000*, A1 4000, A1 2000"
+}
+
+// Everyone is level in the ordinary queue, but Ana and Brais may have lost some of their turns.
+fn owed(ana: Kg, brais: Kg = 0) -> Standing {
+  var standing = sold(20_000 - ana, 20_000 - brais, 20_000)
+  standing.accounts["Ana"].owed_kg = ana
+  standing.accounts["Brais"].owed_kg = brais
+  standing
+}
+
+test "catch-up goes first, and stops at the agreed part" {
+  plan = plan_day(sample_day(20_003), owed(20_000))
+  expect plan.summary() == "A1 4000*, A1 1000*, A1 4000, B1 4000, C1 4000, A1 3003"
+  expect plan.tomorrow.accounts["Ana"] == Account { sold_kg: 12_003, owed_kg: 15_000 }
+}
+
+test "the agreed part covers all orders and owners, and goes to whoever has had least" {
+  var day = sample_day(4000)
+  day.orders["second"] = order(28_000)
+  plan = plan_day(day, owed(8000, 9000))
+  expect plan.summary().starts_with("B1 4000*, A1 4000*, B1 4000, A1 4000, C1 4000")
+  expect plan.list.loads.count(load => load.turn is :catch_up) == 2
+}
+
+test "what's owed waits while the waters are closed, or the agreed part is too small" {
+  day = each(cangas_closed(20_000), sample_day(3999), Day { ..sample_day(), catch_up_percent: 0 })
+  plan = plan_day(day, owed(8000))
+  expect plan.list.loads.all(load => load.turn is :ordinary)
+  expect plan.tomorrow.accounts["Ana"].owed_kg == 8000 + (plan.list.lost_kg.get("Ana") else 0)
+}
+
+test "the last of a debt is paid with a worthwhile load" {
+  plan = plan_day(sample_day(9000), owed(1))
+  expect plan.summary() == "A1 1000*, B1 4000, C1 4000"
+  expect plan.tomorrow.accounts["Ana"] == Account { sold_kg: 20_999 }
+}
+
+test "a declined catch-up load is forgotten, and leaves the agreed part for others" {
+  day = Day { ..sample_day(12_000), declines: [Decline { owner: "Ana" }] }
+  plan = plan_day(day, owed(9000, 5000))
+  expect plan.summary().starts_with("B1 3000*, B1 4000")
+  expect plan.tomorrow.accounts["Ana"]
+    == Account { sold_kg: 11_000, declined_kg: 3000, owed_kg: 6000 }
 }

@@ -20,6 +20,7 @@ pub fn sample_day(ordered_kg: PositiveKg = 4000) -> Day {
   Day {
     date: march(10),
     min_load_kg: 1000,
+    catch_up_percent: 25,
     zones: ["Cangas", "Bueu"],
     closures: [],
     owners: Map.of(["Ana", "Brais", "Carme"], name => (Text(name), Owner { boat_kg: 4000 })),

@@ -5,7 +5,7 @@ set -eu
 write_day() {
   cat > day.json <<END
 {
-  "date": "$1", "min_load_kg": 1000,
+  "date": "$1", "min_load_kg": 1000, "catch_up_percent": 25,
   "zones": ["Cangas", "Bueu"], "closures": $2,
   "owners": {"Ana": {"boat_kg": 4000}, "Brais": {"boat_kg": 4000}},
   "rafts": {
@@ -27,11 +27,11 @@ echo '[{"owner": "Ana", "kg": 0}, {"owner": "Brais", "kg": 100}]' > sales.json
 
 write_day 2027-03-08 '[{"zone": "Cangas", "from": "2027-03-08"}]'
 "$PROGRAM" plan day.json --standing monday.json --save tuesday.json > out
-expect_loads 'Brais 4000 Brais 4000'
+expect_loads 'Brais ordinary 4000 Brais ordinary 4000'
 
 write_day 2027-03-09 '[]'
 "$PROGRAM" plan day.json --standing tuesday.json --save wednesday.json > out
-expect_loads 'Ana 4000 Brais 4000'
+expect_loads 'Ana catch-up 2000 Ana ordinary 4000 Brais ordinary 2000'
 
 code=0
 "$PROGRAM" plan day.json --standing wednesday.json 2> err || code=$?
