@@ -10,7 +10,7 @@ SPEC.md is a short brief, so these were decided here. The cooperative should con
 3. **What if the agreed part is less than a worthwhile load?** There's no catch-up that day, and the
    lost turns stay owed. If every day is that small, they're never made up.
 4. **Is a boat's capacity for one trip or for the day?** One trip. The office may also give the
-   number of trips that a boat can make.
+   most that a boat can bring in during the day.
 5. **When do old sales stop counting?** Never, and they're divided by the rafts that the owner has
    today. So a new member with no sales, or an owner who buys a raft, goes first until level.
 

@@ -7,14 +7,13 @@ import unicode
 pub type Kg = Int where 0 <= it < 1 << 53
 pub type PositiveKg = Kg where it > 0
 pub type Percent = Int where 0 <= it <= 100
-pub type Trips = Int where it >= 1
 
 // Size grades, from the smallest mussels to the largest.
 pub type Grade = small | medium | large | extra
 
 pub data Owner {
-  boat_kg: PositiveKg,   // what the boat carries on one trip
-  trips: Trips? = none,  // the most trips that it can make today, if there's a limit
+  boat_kg: PositiveKg,           // what the boat carries on one trip
+  daily_kg: PositiveKg? = none,  // the most that it can bring in today, if there's a limit
 }
 
 pub data Raft { owner: Text, zone: Text, grade: Grade, stock_kg: Kg }

@@ -1,6 +1,6 @@
 // The day's harvest list, and the rules that it has to keep.
 import json { Json }
-import ./day { Day, Kg }
+import ./day { Day, Kg, Owner }
 
 // A catch-up turn makes up for one that was lost to a closure.
 pub type Turn = ordinary | catch_up
@@ -42,6 +42,10 @@ pub spec fn is_a_boatload(day: Day, load: Load) -> Bool {
 
 pub spec fn is_allowed(day: Day, load: Load) -> Bool {
   is_from_open_waters(day, load) and meets_the_grade(day, load) and is_a_boatload(day, load)
+}
+
+pub spec fn fits_the_day(owner: Owner, kg: Int) -> Bool {
+  if owner.daily_kg is some(limit) { kg <= limit }
 }
 
 pub spec fn kg_from_raft(loads: [Load], raft: Str) -> Int {

@@ -65,8 +65,8 @@ test "a slip in the day's file is named, and nothing is saved" with scenarios {
     (`"stock_kg":100000`, `"stock_kg":-1`, `day: rafts.A1.stock_kg: must be 0 to 9007199254740991`),
     (
       `"boat_kg":4000`,
-      `"boat_kg":4000,"trip":1`,
-      `day: owners.Ana.trip: line 1: trip isn't allowed here. Did you mean trips?`,
+      `"boat_kg":4000,"daly_kg":1`,
+      `day: owners.Ana.daly_kg: line 1: daly_kg isn't allowed here. Did you mean daily_kg?`,
     ),
     (`"closures":[],`, "", `day: closures: is needed`),
     (`"B1"`, `"A1"`, `day: rafts.A1: appears twice`),

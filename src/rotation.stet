@@ -3,8 +3,8 @@ import json { Json }
 import time { Date }
 import ./day { Day, Grade, Kg, Order, Raft }
 import ./harvest {
-  HarvestList, Load, Turn, catch_up_kg, catch_up_kg_of_owner, is_allowed, kg_for_order,
-  kg_from_raft, kg_of_owner,
+  HarvestList, Load, Turn, fits_the_day, catch_up_kg, catch_up_kg_of_owner, is_allowed,
+  kg_for_order, kg_from_raft, kg_of_owner,
 }
 import ./queue { Candidate, Rank, first_in_line, lost_turn_kg }
 import ./standing { Account, Standing, checked_kg }
@@ -39,6 +39,11 @@ pub fn plan_day(day: Day, standing: Standing) -> Plan {
 
   claim if succeeds {
     every name, order in day.orders { kg_for_order(result.list.loads, name) <= order.kg }
+  }
+
+  // No boat brings in more than it can in a day.
+  claim if succeeds {
+    every name, owner in day.owners { fits_the_day(owner, kg_of_owner(result.list.loads, name)) }
   }
 
   // Every account is carried forward, and charged for exactly its own loads and declined offers.
@@ -107,7 +112,7 @@ type Rotation {
   harvested_kg: Map<Text, Int> = Map(),  // by raft
   delivered_kg: Map<Text, Int> = Map(),  // by order
   lost_kg: Map<Text, Kg> = Map(),        // by owner
-  trips: Map<Text, Int> = Map(),         // by owner
+  carried_kg: Map<Text, Int> = Map(),    // by owner
 }
   claim every load in @loads { is_allowed(@day, load) }
   claim every name, raft in @day.rafts {
@@ -115,6 +120,10 @@ type Rotation {
   }
   claim every name, order in @day.orders {
     kg_for_order(@loads, name) == (@delivered_kg.get(name) else 0) <= order.kg
+  }
+  claim every name, owner in @day.owners {
+    kg_of_owner(@loads, name) == (@carried_kg.get(name) else 0)
+      and fits_the_day(owner, kg_of_owner(@loads, name))
   }
   claim every owner, before in @morning.accounts {
     @accounts.get(owner) is some(now)
@@ -170,6 +179,7 @@ spec fn Rotation.has_room_for(self, load: Load) -> Bool {
   is_allowed(@day, load)
     and (@harvested_kg.get(load.raft) else 0) + load.kg <= @day.rafts[load.raft].stock_kg
     and (@delivered_kg.get(load.order) else 0) + load.kg <= @day.orders[load.order].kg
+    and fits_the_day(@day.owners[load.owner], (@carried_kg.get(load.owner) else 0) + load.kg)
     and (load.turn is :ordinary or load.kg <= @catch_up_left_kg)
 }
 
@@ -203,16 +213,17 @@ fn Rotation.candidate(self, order: Str, name: Str, turn: Turn) -> Candidate? {
   claim if result is some(candidate) { @is_sound(candidate, order, turn) }
 
   raft = @day.rafts[name]
-  if not raft.grade.meets(@day.orders[order].grade) or not @can_sail(raft.owner) { return none }
+  if not raft.grade.meets(@day.orders[order].grade) or @has_declined.has(raft.owner) { return none }
   stock_kg = raft.stock_kg - (@harvested_kg.get(name) else 0)
-  var load_kg = min(min(stock_kg, @wanted_kg(order)), @day.owners[raft.owner].boat_kg)
+  trip_kg = min(min(stock_kg, @wanted_kg(order)), @day.owners[raft.owner].boat_kg)
+  var load_kg = @within_reach(raft.owner, trip_kg)
   account = @accounts[raft.owner]
   if turn is :catch_up {
     if account.owed_kg == 0 { return none }
 
     // The last of a debt is rounded up to a worthwhile load, or it could never be paid.
     load_kg = min(load_kg, max(account.owed_kg, @day.min_load_kg))
-    if load_kg > @catch_up_left_kg { load_kg = Int(@catch_up_left_kg) }
+    load_kg = min(load_kg, @catch_up_left_kg)
   }
 
   if load_kg < @day.min_load_kg { return none }
@@ -223,7 +234,7 @@ fn Rotation.candidate(self, order: Str, name: Str, turn: Turn) -> Candidate? {
     is_open: not @day.is_closed(raft.zone),
     grade: raft.grade,
     stock_kg,
-    load_kg,
+    load_kg: Int(load_kg),
   }
 }
 
@@ -231,20 +242,15 @@ fn Rotation.wanted_kg(self, order: Str) -> Kg {
   @day.orders[order].kg - (@delivered_kg.get(order) else 0)
 }
 
-fn Rotation.can_sail(self, owner: Str) -> Bool {
-  not @has_declined.has(owner) and @boat_room_kg(owner) != 0
-}
-
-// Returns what the owner's remaining trips could carry, or none if they have no limit.
-fn Rotation.boat_room_kg(self, name: Str) -> i128? {
-  owner = @day.owners[name]
-  trips_left = (try owner.trips) - (@trips.get(name) else 0)
-  i128(trips_left) * owner.boat_kg
+// Returns how much of `kg` the owner's boat could still bring in today.
+fn Rotation.within_reach(self, owner: Str, kg: i128) -> i128 {
+  daily_kg = @day.owners[owner].daily_kg else return kg
+  min(kg, daily_kg - (@carried_kg.get(owner) else 0))
 }
 
 fn Rotation.will_decline(self, owner: Str) -> Bool {
-  trips = @trips.get(owner) else 0
-  @day.declines.any(decline => decline.owner == owner and decline.after_loads == trips)
+  loads = @loads.count(load => load.owner == owner)
+  @day.declines.any(decline => decline.owner == owner and decline.after_loads == loads)
 }
 
 fn Rotation.assign(edit self, take load: Load) {
@@ -259,7 +265,7 @@ fn Rotation.assign(edit self, take load: Load) {
 
   @harvested_kg.get_or_insert(load.raft, 0) += load.kg
   @delivered_kg.get_or_insert(load.order, 0) += load.kg
-  @trips.increment(load.owner)
+  @carried_kg.get_or_insert(load.owner, 0) += load.kg
   @loads.push(load)
 }
 
@@ -288,7 +294,7 @@ fn Rotation.turns_lost_to(self, load: Load) -> Map<Text, Kg> {
     turn_kg = lost_turn_kg(@accounts[owner].place(@raft_counts[owner]), taker.rank.place, load.kg)
 
     // An owner can't lose more in a day than they could have brought in.
-    reach_kg = min(stock_kg, @boat_room_kg(owner) else stock_kg) - (@lost_kg.get(owner) else 0)
+    reach_kg = @within_reach(owner, stock_kg) - (@lost_kg.get(owner) else 0)
     if min(turn_kg, reach_kg) > 0 { lost[owner] = checked_kg(min(turn_kg, reach_kg)) }
   }
 

@@ -57,10 +57,10 @@ test "stock that isn't worth a trip stays on the raft" {
   expect plan_day(day, sold(carme: 50_000)).summary() == "A1 4000, B1 1000, C1 4000"
 }
 
-test "a boat makes no more trips than it can" {
+test "a boat brings in no more than it can in a day" {
   var day = sample_day(12_000)
-  day.owners["Ana"].trips = 2
-  expect plan_day(day, sold(0, 50_000, 50_000)).summary() == "A1 4000, A1 4000, B1 4000"
+  day.owners["Ana"].daily_kg = 7000
+  expect plan_day(day, sold(0, 50_000, 50_000)).summary() == "A1 4000, A1 3000, B1 4000, C1 1000"
 }
 
 test "a day can't be counted twice" {
@@ -135,7 +135,7 @@ test "an owner loses no more in a day than they could have brought in" {
   day.rafts["A1"].stock_kg = 9000
   expect plan_day(day, sold(0, 50_000, 50_000)).list.lost_kg["Ana"] == 9000
 
-  day.owners["Ana"].trips = 1
+  day.owners["Ana"].daily_kg = 4000
   expect plan_day(day, sold(0, 50_000, 50_000)).list.lost_kg["Ana"] == 4000
 }
 
@@ -186,4 +186,10 @@ test "a declined catch-up load is forgotten, and leaves the agreed part for othe
   expect plan.summary().starts_with("B1 3000*, B1 4000")
   expect plan.tomorrow.accounts["Ana"]
     == Account { sold_kg: 11_000, declined_kg: 3000, owed_kg: 6000 }
+}
+
+test "a small catch-up load doesn't cost an owner the rest of their boat's day" {
+  var day = sample_day()
+  day.owners["Ana"].daily_kg = 4000
+  expect plan_day(day, owed(8000)).summary() == "A1 1000*, A1 3000"
 }
