@@ -172,7 +172,31 @@ fn Rotation.next_offer(self, order: Str, turn: Turn) -> Load? {
 
   candidates = @candidates(order, turn).filter(candidate => candidate.is_open)
   first = try first_in_line(candidates)
-  Load { order, owner: first.rank.owner, raft: first.raft, kg: first.load_kg, turn }
+  var kg = first.load_kg
+
+  // A full load may leave the order short by less than anyone would sail for.
+  wanted_kg = @wanted_kg(order)
+  if 0 < wanted_kg - kg < @day.min_load_kg {
+    if wanted_kg >= 2 * @day.min_load_kg and @can_finish_after(order, first) {
+      kg = wanted_kg - @day.min_load_kg
+    } else if turn is :catch_up {
+      return none  // An ordinary load may fill the order, and the catch-up can wait.
+    }
+  }
+
+  Load { order, owner: first.rank.owner, raft: first.raft, kg, turn }
+}
+
+// Returns true if someone could bring the order's last worthwhile load, once `first` has brought
+// the rest.
+fn Rotation.can_finish_after(self, order: Str, first: Candidate) -> Bool {
+  wanted_kg = @wanted_kg(order)
+  can_carry_both = @within_reach(first.rank.owner, wanted_kg) == wanted_kg
+  @candidates(order, :ordinary).any(
+    last => last.is_open
+      and (last.rank.owner != first.rank.owner or can_carry_both)
+      and (last.raft != first.raft or last.stock_kg >= wanted_kg)
+  )
 }
 
 spec fn Rotation.has_room_for(self, load: Load) -> Bool {

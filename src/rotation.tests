@@ -193,3 +193,26 @@ test "a small catch-up load doesn't cost an owner the rest of their boat's day" 
   day.owners["Ana"].daily_kg = 4000
   expect plan_day(day, owed(8000)).summary() == "A1 1000*, A1 3000"
 }
+
+test "a load is trimmed so that the rest of the order is worth a trip" {
+  expect plan_day(sample_day(8001), sold()).summary() == "A1 4000, B1 3001, C1 1000"
+}
+
+test "a load isn't trimmed if nobody could bring the rest" {
+  var day = Day { ..sample_day(4500), closures: [closed("Bueu")] }
+  expect plan_day(day, sold()).summary() == "A1 3500, A1 1000"
+
+  if each(true, false) {
+    day.rafts["A1"].stock_kg = 4499
+  } else {
+    day.owners["Ana"].daily_kg = 4499
+  }
+
+  expect plan_day(day, sold()).summary() == "A1 4000"
+}
+
+test "catch-up never leaves a buyer with a remainder that nobody would bring" {
+  plan = plan_day(Day { ..sample_day(1500), catch_up_percent: 80 }, owed(8000))
+  expect plan.summary() == "A1 1500"
+  expect plan.tomorrow.accounts["Ana"].owed_kg == 8000
+}
