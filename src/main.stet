@@ -5,7 +5,7 @@ import json { Json }
 import system
 import ./day { Day }
 import ./report { report }
-import ./rotation { plan_day }
+import ./plan { plan_day }
 import ./standing { Sale, Standing }
 
 // Shares buyers' orders among a mussel cooperative's rafts.

@@ -2,7 +2,7 @@
 import server/scenarios {
   CommandResult, check_all_or_nothing, check_concurrent, read_file, run_command, write_file,
 }
-import ./rotation { Plan }
+import ./plan { Plan }
 import ./samples { sample_day, sold }
 
 fn with_tool(scene: fn()) {

@@ -3,7 +3,7 @@ import unicode { Align }
 import ./day { Day }
 import ./harvest { Load }
 import ./queue { Rank }
-import ./rotation { Plan }
+import ./plan { Plan }
 import ./standing { Account, Standing }
 
 // The plan has to be the one that was made for this day.

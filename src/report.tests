@@ -1,5 +1,5 @@
 import ./day { Decline }
-import ./rotation { plan_day }
+import ./plan { plan_day }
 import ./samples { closed, order, raft, sample_day, sold }
 
 test "a report has the loads, what's declined, lost or unfilled, and the standing" {

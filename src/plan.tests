@@ -1,5 +1,6 @@
-import ./day { Decline, PositiveKg }
+import ./day { Decline, Kg, PositiveKg }
 import ./samples { closed, march, order, raft, sample_day, sold }
+import ./standing { Account }
 
 // A star marks a catch-up load.
 fn Plan.summary(self) -> Text {

@@ -1,0 +1,103 @@
+// The library's main call, `plan_day`, and what it promises.
+import json { Json }
+import time { Date }
+import ./day { Day, Grade }
+import ./harvest {
+  HarvestList, catch_up_kg, catch_up_kg_of_owner, fits_the_day, is_allowed, kg_for_order,
+  kg_from_raft, kg_of_owner,
+}
+import ./rotation { Rotation }
+import ./standing { Standing }
+
+pub data Plan { list: HarvestList, tomorrow: Standing }
+
+pub Plan is Json
+
+// The standing doesn't go with the day.
+pub type WrongStanding = already_counted(last_day: Date) | no_account(owner: Text)
+
+pub WrongStanding is Shown {
+  fn text(self) -> Text {
+    match self {
+      :already_counted(last_day) => "the standing already counts the harvest of {last_day}"
+      :no_account(owner) => "\"{owner}\" isn't in the standing: enter their past sales, even if 0"
+    }
+  }
+}
+
+// Returns the harvest list and tomorrow's standing. The same inputs always give the same plan.
+pub fn plan_day(day: Day, standing: Standing) -> Plan {
+  // No load is from closed waters, below the buyer's grade, or the wrong size for a trip.
+  claim if succeeds {
+    every load in result.list.loads { is_allowed(day, load) }
+  }
+
+  // No raft gives more than its stock, and no buyer gets more than they ordered.
+  claim if succeeds {
+    every name, raft in day.rafts { kg_from_raft(result.list.loads, name) <= raft.stock_kg }
+  }
+
+  claim if succeeds {
+    every name, order in day.orders { kg_for_order(result.list.loads, name) <= order.kg }
+  }
+
+  // No boat brings in more than it can in a day.
+  claim if succeeds {
+    every name, owner in day.owners { fits_the_day(owner, kg_of_owner(result.list.loads, name)) }
+  }
+
+  // Every account is carried forward, and charged for exactly its own loads and declined offers.
+  claim if succeeds {
+    every owner, before in standing.accounts {
+      result.tomorrow.accounts.get(owner) is some(after)
+        and after.sold_kg == before.sold_kg + kg_of_owner(result.list.loads, owner)
+        and after.declined_kg == before.declined_kg + kg_of_owner(result.list.declined, owner)
+    }
+  }
+
+  // What's owed grows only by lost turns, and shrinks only by the owner's own catch-up offers.
+  claim if succeeds {
+    every owner, before in standing.accounts {
+      spec due = before.owed_kg + (result.list.lost_kg.get(owner) else 0)
+      spec offered = catch_up_kg_of_owner(result.list.loads, owner)
+        + catch_up_kg_of_owner(result.list.declined, owner)
+      due - offered <= result.tomorrow.accounts[owner].owed_kg <= due
+    }
+  }
+
+  // Catch-up takes no more than the agreed part of the day's orders.
+  claim if succeeds {
+    100 * catch_up_kg(result.list.loads)
+      <= day.catch_up_percent * day.orders.values().sum(order => order.kg)
+  }
+
+  day.check()
+  check_standing(day, standing)
+  var rotation = Rotation.new(day, standing)
+
+  // Larger grades go first, or their mussels could be used up by buyers who don't need them.
+  for grade in reverse Grade.all {
+    for name, order in day.orders {
+      if order.grade == grade {
+        rotation.fill(name, :catch_up)
+        rotation.fill(name, :ordinary)
+      }
+    }
+  }
+
+  Plan {
+    list: rotation.list(),
+    tomorrow: Standing { last_day: day.date, accounts: rotation.accounts },
+  }
+}
+
+fn check_standing(day: Day, standing: Standing) {
+  if standing.last_day is some(last_day) and day.date <= last_day {
+    fail WrongStanding.already_counted(last_day)
+  }
+
+  // Starting a misspelled owner from zero would hand them every order.
+  for owner, _ in day.owners {
+    if not standing.accounts.has(owner) { fail WrongStanding.no_account(owner) }
+  }
+}
