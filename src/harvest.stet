@@ -1,6 +1,6 @@
 // The day's harvest list, and the rules that it has to keep.
 import json { Json }
-import ./day { Day, Kg, Owner }
+import ./day { Day, Kg, Owner, Raft }
 
 // A catch-up turn makes up for one that was lost to a closure.
 pub type Turn = ordinary | catch_up
@@ -20,14 +20,20 @@ pub HarvestList is Json
 // The rules below are for proofs. They're written from SPEC.md, and call none of the code that they
 // judge.
 
+pub spec fn is_open(day: Day, raft: Raft) -> Bool {
+  every closure in day.closures {
+    closure.zone != raft.zone
+      or day.date < closure.from
+      or (closure.through is some(last) and last < day.date)
+  }
+}
+
+pub spec fn is_shut_in(day: Day, owner: Str) -> Bool {
+  every _, raft in day.rafts { raft.owner != owner or not is_open(day, raft) }
+}
+
 pub spec fn is_from_open_waters(day: Day, load: Load) -> Bool {
-  day.rafts.get(load.raft) is some(raft)
-    and raft.owner == load.owner
-    and every closure in day.closures {
-      closure.zone != raft.zone
-        or day.date < closure.from
-        or (closure.through is some(last) and last < day.date)
-    }
+  day.rafts.get(load.raft) is some(raft) and raft.owner == load.owner and is_open(day, raft)
 }
 
 pub spec fn meets_the_grade(day: Day, load: Load) -> Bool {

@@ -3,8 +3,8 @@ import json { Json }
 import time { Date }
 import ./day { Day, Grade }
 import ./harvest {
-  HarvestList, catch_up_kg, catch_up_kg_of_owner, fits_the_day, is_allowed, kg_for_order,
-  kg_from_raft, kg_of_owner,
+  HarvestList, catch_up_kg, catch_up_kg_of_owner, fits_the_day, is_allowed, is_shut_in,
+  kg_for_order, kg_from_raft, kg_of_owner,
 }
 import ./rotation { Rotation }
 import ./standing { Standing }
@@ -62,6 +62,18 @@ pub fn plan_day(day: Day, standing: Standing) -> Plan {
       spec offered = catch_up_kg_of_owner(result.list.loads, owner)
         + catch_up_kg_of_owner(result.list.declined, owner)
       due - offered <= result.tomorrow.accounts[owner].owed_kg <= due
+    }
+  }
+
+  // An owner whose waters are all closed is charged nothing, and is owed no less than before.
+  claim if succeeds {
+    every owner, before in standing.accounts {
+      spec after = result.tomorrow.accounts[owner]
+      if is_shut_in(day, owner) {
+        after.sold_kg == before.sold_kg
+          and after.declined_kg == before.declined_kg
+          and after.owed_kg >= before.owed_kg
+      }
     }
   }
 

@@ -23,6 +23,7 @@ pub type Rotation {
   carried_kg: Map<Text, Int> = Map(),    // by owner
 }
   claim every load in @loads { is_allowed(@day, load) }
+  claim every offer in @declined { is_allowed(@day, offer) }
   claim every name, raft in @day.rafts {
     kg_from_raft(@loads, name) == (@harvested_kg.get(name) else 0) <= raft.stock_kg
   }
@@ -204,6 +205,8 @@ fn Rotation.assign(edit self, take load: Load) {
 
 // The owner isn't asked again today, so one refusal costs one turn however far behind they are.
 fn Rotation.decline(edit self, take offer: Load) {
+  proved require is_allowed(@day, offer)
+
   edit account = @accounts[offer.owner]
   account.declined_kg = checked_kg(account.declined_kg + offer.kg)
   if offer.turn is :catch_up { account.owed_kg -= min(account.owed_kg, offer.kg) }
