@@ -75,8 +75,18 @@ pub fn Day.catch_up_limit_kg(self) -> i128 {
 
 // Returns how many rafts each owner has, whether they're open or closed, stocked or empty.
 pub fn Day.raft_counts(self) -> Map<Text, Int> {
+  claim every owner, count in result { count == @rafts.values().count(raft => raft.owner == owner) }
+
   var counts = Map<Text, Int>()
-  for _, raft in @rafts { counts.increment(raft.owner) }
+  rafts = @rafts.values()
+  for at, raft in rafts {
+    invariant every owner: Text {
+      (counts.get(owner) else 0) == rafts[..at].count(each => each.owner == owner)
+    }
+
+    counts.increment(raft.owner)
+  }
+
   counts
 }
 

@@ -45,6 +45,9 @@ pub type Rotation {
           - catch_up_kg_of_owner(@loads, owner)
           - catch_up_kg_of_owner(@declined, owner)
   }
+  claim every owner, count in @raft_counts {
+    count == @day.rafts.values().count(raft => raft.owner == owner)
+  }
   claim @catch_up_left_kg >= 0
   claim 100 * (catch_up_kg(@loads) + @catch_up_left_kg)
     <= @day.catch_up_percent * @day.orders.values().sum(order => order.kg)
@@ -79,6 +82,15 @@ pub fn Rotation.fill(edit self, order: Str, turn: Turn) {
 // Returns the load for whoever is first in line for the order, or none if nobody can supply one.
 fn Rotation.next_offer(self, order: Str, turn: Turn) -> Load? {
   claim if result is some(load) { @has_room_for(load) }
+
+  // An ordinary load is offered whenever one can be, and passes over nobody who is further behind.
+  claim if turn is :ordinary {
+    every name, raft in @day.rafts {
+      if @could_supply(order, name) {
+        result is some(load) and not @is_further_behind(raft.owner, load.owner)
+      }
+    }
+  }
 
   candidates = @candidates(order, turn).filter(candidate => candidate.is_open)
   first = try first_in_line(candidates)
@@ -117,20 +129,47 @@ spec fn Rotation.has_room_for(self, load: Load) -> Bool {
     and (load.turn is :ordinary or load.kg <= @catch_up_left_kg)
 }
 
+spec fn Rotation.could_supply(self, order: Str, raft: Str) -> Bool {
+  owner = @day.rafts[raft].owner
+  not @has_declined.has(owner)
+    and @has_room_for(Load { order, owner, raft, kg: @day.min_load_kg, turn: :ordinary })
+}
+
+spec fn Rotation.turns_kg(self, owner: Str) -> Int {
+  account = @accounts[owner]
+  account.sold_kg + account.declined_kg + account.owed_kg
+}
+
+spec fn Rotation.is_further_behind(self, owner: Str, other: Str) -> Bool {
+  @turns_kg(owner) * @raft_counts[other] < @turns_kg(other) * @raft_counts[owner]
+}
+
+spec fn Rotation.is_in_place(self, rank: Rank) -> Bool {
+  @accounts.has(rank.owner)
+    and rank.place.kg == @turns_kg(rank.owner)
+    and @raft_counts.get(rank.owner) == rank.place.rafts
+}
+
 spec fn Rotation.is_sound(self, candidate: Candidate, order: Str, turn: Turn) -> Bool {
-  if candidate.is_open {
-    @has_room_for(Load {
-      order,
-      owner: candidate.rank.owner,
-      raft: candidate.raft,
-      kg: candidate.load_kg,
-      turn,
-    })
-  }
+  (turn is :catch_up or @is_in_place(candidate.rank))
+    and if candidate.is_open {
+      @has_room_for(Load {
+        order,
+        owner: candidate.rank.owner,
+        raft: candidate.raft,
+        kg: candidate.load_kg,
+        turn,
+      })
+    }
 }
 
 fn Rotation.candidates(self, order: Str, turn: Turn) -> List<Candidate> {
   claim every candidate in result { @is_sound(candidate, order, turn) }
+  claim every name, raft in @day.rafts {
+    if turn is :ordinary and @could_supply(order, name) {
+      any candidate in result { candidate.is_open and candidate.rank.owner == raft.owner }
+    }
+  }
 
   var candidates = List<Candidate>()
   for raft, _ in @day.rafts {
@@ -145,6 +184,11 @@ fn Rotation.candidates(self, order: Str, turn: Turn) -> List<Candidate> {
 // Returns none unless the raft has a worthwhile load for the order, and a boat to bring it.
 fn Rotation.candidate(self, order: Str, name: Str, turn: Turn) -> Candidate? {
   claim if result is some(candidate) { @is_sound(candidate, order, turn) }
+  claim if turn is :ordinary and @could_supply(order, name) {
+    result is some(candidate)
+      and candidate.is_open
+      and candidate.rank.owner == @day.rafts[name].owner
+  }
 
   raft = @day.rafts[name]
   if not raft.grade.meets(@day.orders[order].grade) or @has_declined.has(raft.owner) { return none }
