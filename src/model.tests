@@ -1,0 +1,233 @@
+// A slow, plain version of the rules, which calls none of the real code. It works out everything
+// afresh from the lists, and compares owners in twelfths, which is exact for up to four rafts each.
+import random
+import ./day { Closure, Day, Decline, Grade, Order, Owner, Raft }
+import ./harvest { HarvestList, Load, Turn }
+import ./plan { plan_day }
+import ./samples { march }
+import ./standing { Account, Standing }
+
+type Model { day: Day, accounts: Map<Text, Account>, list: HarvestList }
+
+fn Model.kg(self, matches: fn(Load) -> Bool) -> Int {
+  @list.loads.filter(matches).sum(load => load.kg)
+}
+
+fn Model.wanted(self, order: Str) -> Int {
+  @day.orders[order].kg - @kg(load => load.order == order)
+}
+
+fn Model.stock(self, raft: Str) -> Int {
+  @day.rafts[raft].stock_kg - @kg(load => load.raft == raft)
+}
+
+fn Model.reach(self, owner: Str) -> Int {
+  (@day.owners[owner].daily_kg else 1_000_000) - @kg(load => load.owner == owner)
+}
+
+fn Model.is_open(self, raft: Str) -> Bool {
+  @day.closures.all(
+    closure => closure.zone != @day.rafts[raft].zone
+      or @day.date < closure.from
+      or (closure.through else march(31)) < @day.date
+  )
+}
+
+fn Model.rafts(self, owner: Str) -> Int { @day.rafts.count((_, raft) => raft.owner == owner) }
+
+fn Model.rank(self, owner: Str, turn: Turn) -> (Int, Int, Text) {
+  account = @accounts[owner]
+  had = (account.sold_kg + account.declined_kg) * 12 / @rafts(owner)
+  owed = if turn is :ordinary { account.owed_kg * 12 / @rafts(owner) } else { 0 }
+  (had + owed, had, owner)
+}
+
+// Returns the worthwhile load that each raft has for the order, open or closed, best first.
+fn Model.possible(self, order: Str, turn: Turn) -> List<Load> {
+  allowed = @day.orders.values().sum(each => each.kg) * @day.catch_up_percent / 100
+  var loads = List<Load>()
+  for name, raft in @day.rafts {
+    owner = raft.owner
+    var limits: List<Int> = [
+      @wanted(order),
+      @stock(name),
+      @day.owners[owner].boat_kg,
+      @reach(owner),
+    ]
+    if turn is :catch_up {
+      owed = @accounts[owner].owed_kg
+      limits.push(if owed == 0 { 0 } else { max(owed, @day.min_load_kg) })
+      limits.push(allowed - @kg(load => load.turn is :catch_up))
+    }
+
+    kg = limits.sorted()[0]
+    if kg >= @day.min_load_kg
+        and Int(raft.grade) >= Int(@day.orders[order].grade)
+        and @list.declined.all(offer => offer.owner != owner) {
+      loads.push(Load { order, owner, raft: name, kg, turn })
+    }
+  }
+
+  loads.sorted_by(
+    load => (
+      @rank(load.owner, turn),
+      Int(@day.rafts[load.raft].grade),
+      -@stock(load.raft),
+      copy load.raft,
+    )
+  )
+}
+
+fn Model.offer(self, order: Str, turn: Turn) -> Load? {
+  full = try @possible(order, turn).filter(load => @is_open(load.raft)).first()
+  rest = @wanted(order) - full.kg
+  if rest == 0 or rest >= @day.min_load_kg { return full }
+
+  trimmed = Load { ..full, kg: @wanted(order) - @day.min_load_kg }
+  var trial = copy self
+  trial.list.loads.push(trimmed)
+  if trimmed.kg >= @day.min_load_kg
+      and trial.possible(order, :ordinary).any(load => @is_open(load.raft)) {
+    return trimmed
+  }
+
+  if turn is :ordinary { full } else { none }
+}
+
+fn Model.lose_turns(edit self, taken: Load) {
+  closed = @possible(taken.order, :ordinary).filter(load => not @is_open(load.raft))
+  taker = @rank(taken.owner, :ordinary)
+  for owner in Set.of(closed.map(load => load.owner)) {
+    rank = @rank(owner, :ordinary)
+    if rank >= taker { continue }
+    stock = closed.filter(load => load.owner == owner).sum(load => @stock(load.raft))
+    limits: List<Int> = [
+      taken.kg * @rafts(owner) / @rafts(taken.owner),
+      (taker.0 - rank.0) * @rafts(owner) / 12 + taken.kg,
+      min(stock, @reach(owner)) - (@list.lost_kg.get(owner) else 0),
+    ]
+    kg = limits.sorted()[0]
+    if kg > 0 {
+      @accounts[owner].owed_kg += kg
+      @list.lost_kg.get_or_insert(owner, 0) += kg
+    }
+  }
+}
+
+fn Model.settle(edit self, offer: Load) {
+  after_loads = @list.loads.count(load => load.owner == offer.owner)
+  if @day.declines.has(Decline { owner: offer.owner, after_loads }) {
+    @accounts[offer.owner].declined_kg += offer.kg
+    @list.declined.push(offer)
+  } else {
+    if offer.turn is :ordinary { @lose_turns(offer) }
+    @accounts[offer.owner].sold_kg += offer.kg
+    @list.loads.push(offer)
+  }
+
+  edit account = @accounts[offer.owner]
+  if offer.turn is :catch_up { account.owed_kg = max(account.owed_kg - offer.kg, 0) }
+}
+
+fn modeled(day: Day, standing: Standing) -> Model {
+  list = HarvestList { loads: [], declined: [], lost_kg: Map(), unfilled_kg: Map() }
+  var model = Model { day, accounts: standing.accounts, list }
+  for order in day.orders.keys().sorted_by(name => -Int(day.orders[name].grade)) {
+    for turn in [Turn.catch_up, Turn.ordinary] {
+      while model.offer(order, turn) is some(offer) { model.settle(offer) }
+    }
+
+    if model.wanted(order) > 0 { model.list.unfilled_kg[order] = model.wanted(order) }
+  }
+
+  model
+}
+
+const owners: List<Text> = ["Carme", "Ana", "Duarte", "Brais"]
+const zones: List<Text> = ["Cangas", "Bueu", "Vigo"]
+
+// The numbers are small, so that ties and exact fits are common.
+fn random_day(edit rng: random.Rng, date: Int) -> Day {
+  var day = Day {
+    date: march(date),
+    min_load_kg: 1 + rng.below(4),
+    catch_up_percent: rng.below(101),
+    zones,
+    closures: [],
+    owners: Map(),
+    rafts: Map(),
+    orders: Map(),
+  }
+
+  for owner in owners {
+    day.owners[owner] = Owner { boat_kg: 1 + rng.below(10) }
+    if rng.below(3) == 0 { day.owners[owner].daily_kg = 1 + rng.below(15) }
+    if rng.below(4) == 0 {
+      day.declines.push(Decline { owner, after_loads: rng.below(3) })
+    }
+
+    for number in 0..rng.below(5) {
+      day.rafts["{owner} {number}"] = Raft {
+        owner,
+        zone: zones[rng.below(3)],
+        grade: Grade.all[rng.below(4)],
+        stock_kg: rng.below(20),
+      }
+    }
+  }
+
+  for _ in 0..rng.below(4) {
+    from = date - 2 + rng.below(4)
+    through = if rng.below(3) == 0 { none } else { some(march(from + rng.below(3))) }
+    day.closures.push(Closure { zone: zones[rng.below(3)], from: march(from), through })
+  }
+
+  for number in 0..rng.below(5) {
+    day.orders["{number}"] = Order {
+      buyer: "Cannery",
+      grade: Grade.all[rng.below(4)],
+      kg: 1 + rng.below(30),
+    }
+  }
+
+  day
+}
+
+fn level_standing() -> Standing {
+  Standing { accounts: Map.of(owners, owner => (copy owner, Account {})) }
+}
+
+test "ten random days agree with the plain model" (seed: u64) {
+  var rng = random.new(seed), standing = level_standing()
+  for date in 10..20 {
+    day = random_day(edit rng, date)
+    plan = plan_day(day, standing)
+    model = modeled(day, standing)
+    expect plan.list == model.list
+    expect plan.tomorrow == Standing { last_day: day.date, accounts: model.accounts }
+    standing = plan.tomorrow
+  }
+}
+
+test "the order in which rafts are entered changes nothing" (seed: u64) {
+  var rng = random.new(seed)
+  day = random_day(edit rng, 10)
+  var names = day.rafts.keys()
+  rng.shuffle(edit names)
+  shuffled = Day { ..day, rafts: Map.of(names, name => (copy name, day.rafts[name])) }
+  expect plan_day(shuffled, level_standing()) == plan_day(day, level_standing())
+}
+
+test "entering a decline leaves the loads above it as they were" (seed: u64) {
+  var rng = random.new(seed)
+  var day = random_day(edit rng, 10)
+  loads = plan_day(day, level_standing()).list.loads
+  for at, load in loads {
+    after_loads = loads[..at].count(earlier => earlier.owner == load.owner)
+    again = plan_day(
+      Day { ..day, declines: day.declines + [Decline { owner: load.owner, after_loads }] },
+      level_standing(),
+    )
+    expect again.list.loads[..at] == loads[..at] and again.list.declined.has(load)
+  }
+}
