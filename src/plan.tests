@@ -1,6 +1,6 @@
 import ./day { Decline, Kg, PositiveKg }
 import ./samples { closed, march, order, raft, sample_day, sold }
-import ./standing { Account }
+import ./standing { Account, TooManyKilograms }
 
 // A star marks a catch-up load.
 fn Plan.summary(self) -> Text {
@@ -216,4 +216,19 @@ test "catch-up never leaves a buyer with a remainder that nobody would bring" {
   plan = plan_day(Day { ..sample_day(1500), catch_up_percent: 80 }, owed(8000))
   expect plan.summary() == "A1 1500"
   expect plan.tomorrow.accounts["Ana"].owed_kg == 8000
+}
+
+test "the largest amounts are planned exactly, or refused" {
+  most = (1 << 53) - 1
+  var day = cangas_closed(most)
+  for name in day.owners.keys() { day.owners[name].boat_kg = most }
+  for name in day.rafts.keys() { day.rafts[name].stock_kg = most }
+  plan = plan_day(day, sold())
+  expect plan.summary() == "B1 {most}" and plan.tomorrow.accounts["Ana"].owed_kg == most
+  expect plan_day(day, sold(1, 1, 1)) fails TooManyKilograms {}
+}
+
+test "a day with no orders or no rafts changes no account" {
+  day = each(Day { ..sample_day(), orders: Map() }, Day { ..sample_day(), rafts: Map() })
+  expect plan_day(day, owed(8000)).tomorrow.accounts == owed(8000).accounts
 }

@@ -1,0 +1,61 @@
+#!/usr/bin/env python3
+# Plans a day for a cooperative as large as all of Galicia, about 3,300 rafts, and audits the list.
+import json
+import os
+import random
+import subprocess
+from collections import Counter
+
+GRADES = ["small", "medium", "large", "extra"]
+rng = random.Random(1)
+zones = [f"zone {n}" for n in range(50)]
+closed = zones[:20]
+owners = {f"owner {n}": {"boat_kg": rng.randrange(5000, 20000)} for n in range(2000)}
+names = list(owners)
+rafts = {
+    f"raft {n}": {
+        "owner": names[n % len(names)],
+        "zone": rng.choice(zones),
+        "grade": rng.choice(GRADES),
+        "stock_kg": rng.randrange(40000),
+    }
+    for n in range(3300)
+}
+orders = {
+    f"order {n}": {"buyer": "Cannery", "grade": rng.choice(GRADES), "kg": rng.randrange(2000, 40000)}
+    for n in range(200)
+}
+
+
+def plan(date, standing, tomorrow):
+    with open("day.json", "w") as file:
+        json.dump({
+            "date": date, "min_load_kg": 1000, "catch_up_percent": 25, "zones": zones,
+            "closures": [{"zone": z, "from": "2027-03-01", "through": "2027-03-10"} for z in closed],
+            "owners": owners, "rafts": rafts, "orders": orders,
+        }, file)
+    command = [os.environ["PROGRAM"], "plan", "day.json", "--standing", standing, "--save", tomorrow]
+    loads = json.loads(subprocess.check_output(command + ["--json"]))["list"]["loads"]
+
+    harvested, delivered = Counter(), Counter()
+    for load in loads:
+        raft, order = rafts[load["raft"]], orders[load["order"]]
+        assert GRADES.index(raft["grade"]) >= GRADES.index(order["grade"])
+        assert 1000 <= load["kg"] <= owners[raft["owner"]]["boat_kg"]
+        harvested[load["raft"]] += load["kg"]
+        delivered[load["order"]] += load["kg"]
+    assert all(kg <= rafts[name]["stock_kg"] for name, kg in harvested.items())
+    assert all(order["kg"] - 1000 < delivered[name] <= order["kg"] for name, order in orders.items())
+    return loads
+
+
+with open("sales.json", "w") as file:
+    json.dump([{"owner": name, "kg": rng.randrange(50000)} for name in names], file)
+subprocess.check_call([os.environ["PROGRAM"], "sales", "sales.json", "--save", "start.json"])
+
+loads = plan("2027-03-10", "start.json", "closed.json")
+assert not any(rafts[load["raft"]]["zone"] in closed for load in loads)
+
+loads = plan("2027-03-11", "closed.json", "reopened.json")
+agreed = sum(order["kg"] for order in orders.values()) // 4
+assert agreed - 1000 < sum(load["kg"] for load in loads if load["turn"] == "catch_up") <= agreed
