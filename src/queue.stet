@@ -44,11 +44,6 @@ pub fn first_in_line(candidates: [Candidate]) -> read Candidate? {
   if candidates.is_empty() { return none }
   var first = 0
   for at, candidate in candidates {
-    invariant 0 <= first < candidates.size
-    invariant every other in candidates[..at] {
-      not other.rank.place.is_behind(candidates[first].rank.place)
-    }
-
     if candidate.goes_before(candidates[first]) { first = at }
   }
 

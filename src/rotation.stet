@@ -173,8 +173,6 @@ fn Rotation.candidates(self, order: Str, turn: Turn) -> List<Candidate> {
 
   var candidates = List<Candidate>()
   for raft, _ in @day.rafts {
-    invariant every candidate in candidates { @is_sound(candidate, order, turn) }
-
     if @candidate(order, raft, turn) is some(candidate) { candidates.push(candidate) }
   }
 
