@@ -1,0 +1,101 @@
+// What a closure does to an owner's lead over the front of the line.
+import ./day { Day, Decline, Kg, Owner, PositiveKg }
+import ./plan { Plan, plan_day }
+import ./samples { closed, march, order, raft, sample_day }
+import ./standing { Account, Standing }
+
+// Each owner has one raft. Ana's is in Cangas, which is closed, and the others are in Bueu.
+fn ana_closed(standing: Standing, ordered_kg: PositiveKg) -> Day {
+  var day = Day {
+    ..sample_day(ordered_kg),
+    min_load_kg: 1500,
+    closures: [closed("Cangas")],
+    owners: Map(),
+    rafts: Map(),
+  }
+
+  for owner, _ in standing.accounts {
+    day.owners[owner] = Owner { boat_kg: 4000 }
+    day.rafts["{owner} 1"] = raft(owner, if owner == "Ana" { "Cangas" } else { "Bueu" })
+  }
+
+  day
+}
+
+const names: List<Text> = ["Ana", "Brais", "Carme", "Dores", "Eloi", "Flora"]
+
+// Takes what each owner has sold, in the order of `names`.
+fn after_selling(sold_kg: List<Kg>) -> Standing {
+  var standing = Standing.empty()
+  for at, kg in sold_kg { standing.accounts[names[at]] = Account { sold_kg: kg } }
+  standing
+}
+
+fn reopened(day: Day) -> Day { Day { ..day, date: march(11), closures: [] } }
+
+fn takers(plan: Plan) -> Text { plan.list.loads.map(load => load.owner).join(", ") }
+
+fn losers(plan: Plan) -> Text {
+  plan.list.lost_kg.map((owner, kg) => "{owner} {kg}").join(", ")
+}
+
+test "a one-day closure doesn't cost an owner her place in line" {
+  standing = after_selling([0, 1000, 2000])
+  day = ana_closed(standing, 4000)
+  monday = plan_day(day, standing)
+  tuesday = plan_day(reopened(day), monday.tomorrow)
+  expect takers(monday) == "Brais"
+  expect takers(tuesday) == "Ana"
+  expect losers(monday) == "Ana 1000"
+  expect tuesday.tomorrow.accounts["Ana"] == Account { sold_kg: 4000, owed_kg: 1000 }
+}
+
+test "no turn is lost while the front of the line stays where it was" {
+  standing = after_selling([8000, 20_000, 20_000, 20_000, 20_000])
+  day = ana_closed(standing, 12_000)
+  plan = plan_day(day, standing)
+  expect takers(plan) == "Brais, Carme, Dores"
+  expect losers(plan) == ""
+  expect plan.tomorrow.accounts["Ana"] == Account { sold_kg: 8000 }
+  expect takers(plan_day(reopened(day), plan.tomorrow)) == "Ana, Ana, Ana"
+}
+
+test "a whole round of loads is one lost turn" {
+  standing = after_selling([8000, 20_000, 20_000, 20_000, 20_000])
+  plan = plan_day(ana_closed(standing, 20_000), standing)
+  expect takers(plan) == "Brais, Carme, Dores, Eloi, Brais"
+  expect losers(plan) == "Ana 4000"
+}
+
+test "the line is those who could have supplied the load, and haven't declined" {
+  standing = after_selling([0, 4500, 4600, 4700, 7500, 1000])
+  var day = Day { ..ana_closed(standing, 4000), declines: [Decline { owner: "Flora" }] }
+  day.rafts["Carme 1"].grade = :small
+  day.rafts["Dores 1"].stock_kg = 1499
+  plan = plan_day(day, standing)
+  expect takers(plan) == "Brais"
+  expect losers(plan) == "Ana 3000"
+}
+
+test "a lost turn counts each of the closed owner's rafts, and is rounded down once" {
+  standing = after_selling([1000, 3000, 9000])
+  var day = ana_closed(standing, 4000)
+  day.rafts["Ana 2"] = raft("Ana", "Cangas")
+  for name in ["Brais 2", "Brais 3"] { day.rafts[name] = raft("Brais", "Bueu") }
+  expect losers(plan_day(day, standing)) == "Ana 2666"
+
+  // The front moves from 1000 to 2333 1/3, and three rafts make that whole.
+  day.rafts["Ana 3"] = raft("Ana", "Cangas")
+  expect losers(plan_day(day, standing)) == "Ana 4000"
+}
+
+test "a taker who is alone in line moves it by the whole load, up to each owner's daily limit" {
+  standing = after_selling([3000, 1000, 0])
+  var day = ana_closed(standing, 4000)
+  day.owners["Carme"].daily_kg = 8000
+  for owner in ["Ana", "Carme"] {
+    for number in 1..=3 { day.rafts["{owner} {number}"] = raft(owner, "Cangas") }
+  }
+
+  expect losers(plan_day(day, standing)) == "Ana 12000, Carme 8000"
+}
