@@ -76,6 +76,7 @@ pub fn Day.catch_up_limit_kg(self) -> i128 {
 // Returns how many rafts each owner has, whether they're open or closed, stocked or empty.
 pub fn Day.raft_counts(self) -> Map<Text, Int> {
   claim every owner, count in result { count == @rafts.values().count(raft => raft.owner == owner) }
+  claim every _, count in result { count > 0 }
 
   var counts = Map<Text, Int>()
   rafts = @rafts.values()

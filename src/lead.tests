@@ -1,4 +1,5 @@
 // What a closure does to an owner's lead over the front of the line.
+import random
 import ./day { Day, Decline, Kg, Owner, PositiveKg }
 import ./plan { Plan, plan_day }
 import ./samples { closed, march, order, raft, sample_day }
@@ -98,4 +99,38 @@ test "a taker who is alone in line moves it by the whole load, up to each owner'
   }
 
   expect losers(plan_day(day, standing)) == "Ana 12000, Carme 8000"
+}
+
+// Returns Ana's lead in twelfths of a kilogram per raft, which is exact for up to four rafts each.
+fn lead_of_ana(day: Day, standing: Standing) -> Int {
+  places = standing.accounts.map((owner, account) => {
+    rafts = day.rafts.count((_, each) => each.owner == owner)
+    (account.sold_kg + account.declined_kg + account.owed_kg) * 12 / rafts
+  })
+
+  places[1..].sorted()[0] - places[0]
+}
+
+// Everyone but Ana could supply every load, so the line has the same owners throughout.
+test "however long a closure lasts, a lead stays as it was but for rounding" (seed: u64) {
+  var rng = random.new(seed)
+  var standing =
+    after_selling([0] + List.filled_by(1 + rng.below(5), _ => Kg(1 + rng.below(20_000))))
+  var day = ana_closed(standing, 4000)
+  for owner, _ in standing.accounts {
+    day.owners[owner].boat_kg = 1500 + rng.below(5000)
+    day.rafts["{owner} 1"].stock_kg = 1_000_000
+    for number in 2..=1 + rng.below(4) { day.rafts["{owner} {number}"] = day.rafts["{owner} 1"] }
+  }
+
+  for date in 10..20 {
+    day.date = march(date)
+    day.orders["first"] = order(1500 + rng.below(20_000))
+    plan = plan_day(day, standing)
+    gained = lead_of_ana(day, plan.tomorrow) - lead_of_ana(day, standing)
+
+    // Each lost turn is rounded down by less than a kilogram.
+    expect 0 <= gained < 12 * plan.list.loads.size
+    standing = plan.tomorrow
+  }
 }

@@ -46,7 +46,7 @@ pub type Rotation {
           - catch_up_kg_of_owner(@declined, owner)
   }
   claim every owner, count in @raft_counts {
-    count == @day.rafts.values().count(raft => raft.owner == owner)
+    0 < count == @day.rafts.values().count(raft => raft.owner == owner)
   }
   claim @catch_up_left_kg >= 0
   claim 100 * (catch_up_kg(@loads) + @catch_up_left_kg)
@@ -68,15 +68,27 @@ pub fn Rotation.new(day: Day, morning: Standing) -> Rotation {
 // Offers loads of one kind for the order, until nobody can supply another.
 pub fn Rotation.fill(edit self, order: Str, turn: Turn) {
   while @next_offer(order, turn) is some(offer) {
-    if @will_decline(offer.owner) {
-      @decline(offer)
-      continue
-    }
-
-    lost_turns = if turn is :ordinary { @turns_lost_to(offer) } else { Map<Text, Kg>() }
-    @assign(offer)
-    for owner, kg in lost_turns { @remember(owner, kg) }
+    if @will_decline(offer.owner) { @decline(offer) } else { @accept(offer) }
   }
+}
+
+// Puts the load on the list, and remembers the turns that closed owners lose to it.
+fn Rotation.accept(edit self, offer: Load) {
+  proved require @has_room_for(offer)
+  proved require offer.turn is :catch_up or @is_at_the_front(offer.order, offer.owner)
+
+  // An ordinary load shrinks nobody else's lead over the front of the line.
+  claim if succeeds and offer.turn is :ordinary {
+    every owner, _ in @accounts {
+      if owner != offer.owner and (old self).has_a_place(owner) {
+        @keeps_lead(old self, offer, owner)
+      }
+    }
+  }
+
+  lost_turns = if offer.turn is :ordinary { @turns_lost_to(offer) } else { Map<Text, Kg>() }
+  @assign(offer)
+  for owner, kg in lost_turns { @remember(owner, kg) }
 }
 
 // Returns the load for whoever is first in line for the order, or none if nobody can supply one.
@@ -143,6 +155,43 @@ spec fn Rotation.turns_kg(self, owner: Str) -> Int {
 spec fn Rotation.is_further_behind(self, owner: Str, other: Str) -> Bool {
   @turns_kg(owner) * @raft_counts[other] < @turns_kg(other) * @raft_counts[owner]
 }
+
+spec fn Rotation.is_at_the_front(self, order: Str, owner: Str) -> Bool {
+  @has_a_place(owner) and every name, raft in @day.rafts {
+    if @could_supply(order, name) {
+      @has_a_place(raft.owner) and not @is_further_behind(raft.owner, owner)
+    }
+  }
+}
+
+spec fn Rotation.has_a_place(self, owner: Str) -> Bool {
+  @accounts.has(owner) and @raft_counts.has(owner)
+}
+
+// The line is those who could have supplied the load. The taker was at its front, and any of them
+// may be there now.
+spec fn Rotation.keeps_lead(self, before: Rotation, load: Load, owner: Str) -> Bool {
+  every name, raft in before.day.rafts {
+    if before.could_supply(load.order, name) {
+      before.lead(owner, load.owner).is_at_most(@lead(owner, raft.owner))
+    }
+  }
+}
+
+spec fn Rotation.lead(self, owner: Str, over: Str) -> Ratio { @place(over).minus(@place(owner)) }
+
+spec fn Rotation.place(self, owner: Str) -> Ratio {
+  Ratio { kg: @turns_kg(owner), rafts: @raft_counts[owner] }
+}
+
+// Exact kilograms per raft, which may be negative.
+spec data Ratio { kg: Int, rafts: Int }
+
+spec fn Ratio.minus(self, other: Ratio) -> Ratio {
+  Ratio { kg: @kg * other.rafts - other.kg * @rafts, rafts: @rafts * other.rafts }
+}
+
+spec fn Ratio.is_at_most(self, other: Ratio) -> Bool { @kg * other.rafts <= other.kg * @rafts }
 
 spec fn Rotation.is_in_place(self, rank: Rank) -> Bool {
   @accounts.has(rank.owner)
