@@ -48,12 +48,16 @@ Each owner's account has the kilograms that they've **sold**, **declined** and a
 - **An ordinary load** goes to the owner with the least of all three per raft, among those who can
   supply it. That's the report's "Per raft".
 - **A turn is lost** when a load goes past an owner only because their waters are closed. It's added
-  to what they're owed.
+  to what they're owed. Its size is how far that load moves the front of the line, times their rafts,
+  rounded down to whole kilograms. That may be nothing, and then it isn't listed.
+- **A closed owner keeps their lead** over the front of the line, so they may take the first ordinary
+  loads when they reopen. The lead is kept only against those who could have supplied the load. It
+  may shrink against an owner who couldn't, such as one with the wrong grade or too little stock.
 - **Catch-up loads** pay what's owed. They come first in each order until the agreed part is used,
   and go to whoever has sold and declined least per raft.
 - **A declined load** counts as if it had been sold, and goes to the next in line.
 
-[NOTES.md](NOTES.md) has the finer rules, and the questions that the brief leaves open.
+[NOTES.md](NOTES.md) has the finer rules.
 
 ## The library
 It does no input or output. `plan_day` in src/plan.stet is the main call, and `Day`, `Standing` and
@@ -87,7 +91,7 @@ supply it, and passes over no owner who could and is further behind.
 **Only tested:** which turns count as lost and how large they are, who gets catch-up and that it's
 paid off in the end, the order in which orders are filled, the exact size of each load, who counts as
 declining, adding up past sales, the report and the command. The tests compare random days with a
-plain model, follow a 120-day season, and audit two days for 3,300 rafts, which take about half a
-second each.
+plain model, follow a 120-day season, and audit a closure and a reopening for 3,300 rafts, where a
+day takes about half a second.
 
 **Checked as it runs:** the input's names, dates and ranges, and that no total grows too large.

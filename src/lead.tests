@@ -76,6 +76,10 @@ test "the line is those who could have supplied the load, and haven't declined" 
   plan = plan_day(day, standing)
   expect takers(plan) == "Brais"
   expect losers(plan) == "Ana 3000"
+
+  // Eloi would decline too, but he isn't asked, so he's still in line.
+  day.declines.push(Decline { owner: "Eloi" })
+  expect plan_day(day, standing) == plan
 }
 
 test "a lost turn counts each of the closed owner's rafts, and is rounded down once" {
@@ -99,6 +103,15 @@ test "a taker who is alone in line moves it by the whole load, up to each owner'
   }
 
   expect losers(plan_day(day, standing)) == "Ana 12000, Carme 8000"
+}
+
+test "an owner who was level with the front stays level, and a tie goes to whoever has had less" {
+  var standing = after_selling([1000, 1000, 0])
+  standing.accounts["Carme"].owed_kg = 2000
+  day = ana_closed(standing, 4000)
+  monday = plan_day(day, standing)
+  expect losers(monday) == "Ana 1000"
+  expect takers(plan_day(reopened(day), monday.tomorrow)) == "Carme"
 }
 
 // Returns Ana's lead in twelfths of a kilogram per raft, which is exact for up to four rafts each.

@@ -94,16 +94,23 @@ fn Model.offer(self, order: Str, turn: Turn) -> Load? {
   if turn is :ordinary { full } else { none }
 }
 
+fn Model.front(self, line: [Text]) -> Int {
+  line.map(owner => @rank(owner, :ordinary).0).sorted()[0]
+}
+
 fn Model.lose_turns(edit self, taken: Load) {
-  closed = @possible(taken.order, :ordinary).filter(load => not @is_open(load.raft))
+  possible = @possible(taken.order, :ordinary)
+  closed = possible.filter(load => not @is_open(load.raft))
+  line = possible.filter(load => @is_open(load.raft)).map(load => load.owner)
+  var trial = copy self
+  trial.accounts[taken.owner].sold_kg += taken.kg
+  distance = trial.front(line) - @front(line)
   taker = @rank(taken.owner, :ordinary)
   for owner in Set.of(closed.map(load => load.owner)) {
-    rank = @rank(owner, :ordinary)
-    if rank >= taker { continue }
+    if @rank(owner, :ordinary) >= taker { continue }
     stock = closed.filter(load => load.owner == owner).sum(load => @stock(load.raft))
     limits: List<Int> = [
-      taken.kg * @rafts(owner) / @rafts(taken.owner),
-      (taker.0 - rank.0) * @rafts(owner) / 12 + taken.kg,
+      distance * @rafts(owner) / 12,
       min(stock, @reach(owner)) - (@list.lost_kg.get(owner) else 0),
     ]
     kg = limits.sorted()[0]

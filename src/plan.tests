@@ -113,7 +113,7 @@ test "a closed owner is owed each turn that goes past them" {
 test "an owner with more rafts loses more, so that the closure opens no gap" {
   var day = cangas_closed(24_000)
   for name in ["A2", "A3", "A4"] { day.rafts[name] = raft("Ana", "Cangas") }
-  expect plan_day(day, sold()).tomorrow.accounts["Ana"].owed_kg == 36_000
+  expect plan_day(day, sold()).tomorrow.accounts["Ana"].owed_kg == 48_000
 }
 
 test "no turn is lost that wouldn't have come, or couldn't have been taken" {
@@ -224,7 +224,8 @@ test "the largest amounts are planned exactly, or refused" {
   for name in day.owners.keys() { day.owners[name].boat_kg = most }
   for name in day.rafts.keys() { day.rafts[name].stock_kg = most }
   plan = plan_day(day, sold())
-  expect plan.summary() == "B1 {most}" and plan.tomorrow.accounts["Ana"].owed_kg == most
+  expect plan.summary() == "B1 {most}" and plan.tomorrow.accounts["Ana"].owed_kg == 0
+  expect plan_day(day, sold(carme: most)).tomorrow.accounts["Ana"].owed_kg == most
   expect plan_day(day, sold(1, 1, 1)) fails TooManyKilograms {}
 }
 

@@ -58,18 +58,44 @@ fn Candidate.goes_before(self, other: Candidate) -> Bool {
   (Int(@grade), -@stock_kg, @raft) < (Int(other.grade), -other.stock_kg, other.raft)
 }
 
-// Returns the turn that a closed owner loses when a load goes past them to `taker`. It's the same
-// per raft as the load, so that a closure opens no gap that could be made up outside the agreed
-// part. But it stops one load beyond where the taker stood, as the owner's real turn would have.
-pub fn lost_turn_kg(closed: PerRaft, taker: PerRaft, load_kg: Kg) -> i128 {
-  require taker.rafts > 0 and not taker.is_behind(closed)
+// Returns where the front of the line will be once `taker` has had a load. The line is the owners
+// of the open candidates, and the taker stays in it even if they have no more to give.
+pub fn front_after(candidates: [Candidate], taker: Rank, load_kg: Kg) -> PerRaft {
+  require taker.place.rafts > 0
 
+  spec moved = PerRaft { ..taker.place, kg: taker.place.kg + load_kg }
+  claim result.rafts > 0
+  claim not moved.is_behind(result)
+  claim every other in candidates {
+    if other.is_open and other.rank.owner != taker.owner { not other.rank.place.is_behind(result) }
+  }
+
+  var front = PerRaft { ..taker.place, kg: taker.place.kg + load_kg }
+  for other in candidates {
+    if other.is_open and other.rank.owner != taker.owner and other.rank.place.is_behind(front) {
+      front = other.rank.place
+    }
+  }
+
+  front
+}
+
+// Returns the turn that a closed owner loses when a load moves the front of the line from `before`
+// to `after`. They move just as far, since any more would eat into their lead, and any less would
+// open a gap that could be made up outside the agreed part.
+pub fn lost_turn_kg(closed: PerRaft, before: PerRaft, after: PerRaft) -> i128 {
+  require before.rafts > 0 and after.rafts > 0
+  require not before.is_behind(closed) and not after.is_behind(before)
+
+  // It's the distance times the owner's rafts, rounded down.
+  spec distance = after.kg * before.rafts - before.kg * after.rafts
+  spec per = before.rafts * after.rafts
   claim result >= 0
+  claim result * per <= distance * closed.rafts < (result + 1) * per
 
-  // The closed owner never ends up behind the one who took their turn.
-  claim (closed.kg + result) * taker.rafts <= (taker.kg + load_kg) * closed.rafts
+  // The closed owner never ends up behind the front of the line.
+  claim (closed.kg + result) * after.rafts <= after.kg * closed.rafts
 
-  same_per_raft = i128(load_kg) * closed.rafts / taker.rafts
-  lead = i128(taker.kg) * closed.rafts / taker.rafts - closed.kg
-  min(same_per_raft, lead + load_kg)
+  moved = i128(after.kg) * before.rafts - i128(before.kg) * after.rafts
+  moved * closed.rafts / (i128(before.rafts) * after.rafts)
 }

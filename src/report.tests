@@ -23,7 +23,7 @@ test "a report has the loads, what's declined, lost or unfilled, and the standin
 
     Turns lost to closures
     Owner    kg
-    Ana    3000
+    Ana    6000
 
     Unfilled
     Order   Buyer    Grade    kg
@@ -32,7 +32,7 @@ test "a report has the loads, what's declined, lost or unfilled, and the standin
     Standing for tomorrow, next in line first
     Owner  Rafts  Sold  Declined  Owed  Per raft
     Brais      1  1000      3000     0      4000
-    Ana        2  8000         0  3000      5500
+    Ana        2  8000         0  6000      7000
     Carme      1  7000         0     0      7000
     Xoán       0     7         0     0         -
 

@@ -4,7 +4,7 @@ import ./harvest {
   HarvestList, Load, Turn, catch_up_kg, catch_up_kg_of_owner, fits_the_day, is_allowed,
   kg_for_order, kg_from_raft, kg_of_owner,
 }
-import ./queue { Candidate, Rank, first_in_line, lost_turn_kg }
+import ./queue { Candidate, Rank, first_in_line, front_after, lost_turn_kg }
 import ./standing { Account, Standing, checked_kg }
 
 // A day, part of the way through its offers.
@@ -309,16 +309,18 @@ fn Rotation.decline(edit self, take offer: Load) {
 fn Rotation.turns_lost_to(self, load: Load) -> Map<Text, Kg> {
   taker =
     @candidate(load.order, load.raft, :ordinary) else panic("the load was offered to a candidate")
+  candidates = @candidates(load.order, :ordinary)
   var closed_stock_kg = Map<Text, i128>()
-  for candidate in @candidates(load.order, :ordinary) {
+  for candidate in candidates {
     if not candidate.is_open and candidate.rank.goes_before(taker.rank) {
       closed_stock_kg.get_or_insert(candidate.rank.owner, 0) += candidate.stock_kg
     }
   }
 
+  front = front_after(candidates, taker.rank, load.kg)
   var lost = Map<Text, Kg>()
   for owner, stock_kg in closed_stock_kg {
-    turn_kg = lost_turn_kg(@accounts[owner].place(@raft_counts[owner]), taker.rank.place, load.kg)
+    turn_kg = lost_turn_kg(@accounts[owner].place(@raft_counts[owner]), taker.rank.place, front)
 
     // An owner can't lose more in a day than they could have brought in.
     reach_kg = @within_reach(owner, stock_kg) - (@lost_kg.get(owner) else 0)

@@ -39,10 +39,13 @@ test "reopened growers catch up in full, and never shut the others out" {
 
   expect bueu_kg[..20].all(kg => kg == ordered_kg)
 
-  // Cangas lost 20 days of orders, which take 80 days to make up at a quarter a day. Meanwhile Bueu
-  // keeps exactly half of the rest. A day ends partway through a round, but four days are three
-  // rounds.
-  for four_days in bueu_kg[20..100].chunks(4) { expect four_days.sum() == 3 * ordered_kg / 2 }
+  // Cangas reopens a little ahead in line, so it takes the first ordinary loads.
+  expect bueu_kg[20] == 6 * boat_kg
+
+  // It lost nearly 20 days of orders, and makes them up at a quarter a day. Meanwhile Bueu keeps
+  // exactly half of the rest. A day ends partway through a round, but four days are three rounds.
+  for first in 21..=95 { expect bueu_kg[first..first + 4].sum() == 3 * ordered_kg / 2 }
+  expect bueu_kg[99] == 47_159  // The debt runs out early on this day.
   expect bueu_kg.all(kg => kg > 0)
 
   // Everyone ends within one boatload per raft of everyone else.

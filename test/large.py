@@ -27,10 +27,10 @@ orders = {
 }
 
 
-def plan(date, standing, tomorrow):
+def plan(date, standing, tomorrow, percent=25):
     with open("day.json", "w") as file:
         json.dump({
-            "date": date, "min_load_kg": 1000, "catch_up_percent": 25, "zones": zones,
+            "date": date, "min_load_kg": 1000, "catch_up_percent": percent, "zones": zones,
             "closures": [{"zone": z, "from": "2027-03-01", "through": "2027-03-10"} for z in closed],
             "owners": owners, "rafts": rafts, "orders": orders,
         }, file)
@@ -49,6 +49,10 @@ def plan(date, standing, tomorrow):
     return loads
 
 
+def catch_up_kg(loads):
+    return sum(load["kg"] for load in loads if load["turn"] == "catch_up")
+
+
 with open("sales.json", "w") as file:
     json.dump([{"owner": name, "kg": rng.randrange(50000)} for name in names], file)
 subprocess.check_call([os.environ["PROGRAM"], "sales", "sales.json", "--save", "start.json"])
@@ -56,6 +60,12 @@ subprocess.check_call([os.environ["PROGRAM"], "sales", "sales.json", "--save", "
 loads = plan("2027-03-10", "start.json", "closed.json")
 assert not any(rafts[load["raft"]]["zone"] in closed for load in loads)
 
+# What's owed is more than a tenth of the next day's orders, and less than a quarter.
+ordered = sum(order["kg"] for order in orders.values())
+loads = plan("2027-03-11", "closed.json", "reopened.json", percent=10)
+assert ordered // 10 - 1000 < catch_up_kg(loads) <= ordered // 10
+
 loads = plan("2027-03-11", "closed.json", "reopened.json")
-agreed = sum(order["kg"] for order in orders.values()) // 4
-assert agreed - 1000 < sum(load["kg"] for load in loads if load["turn"] == "catch_up") <= agreed
+assert 0 < catch_up_kg(loads) <= ordered // 4
+with open("reopened.json") as file:
+    assert all(account["owed_kg"] == 0 for account in json.load(file)["accounts"].values())
