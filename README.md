@@ -85,13 +85,16 @@ pub fn first_morning(day: Day, sales: [Sale]) -> Standing {
   what they're owed falls only by their own catch-up offers. So an owner whose waters are all closed
   is charged nothing, and is owed no less than before.
 
-It's also proved that each time the rotation looks for an ordinary load, it finds one if any raft can
-supply it, and passes over no owner who could and is further behind.
+It's also proved of each step of the rotation:
+- When it looks for an ordinary load, it finds one if any raft can supply it, and passes over no owner
+  who could and is further behind.
+- An ordinary load never shrinks another owner's lead over the front of the line, which is the least
+  exact "Per raft" among those who could have supplied that load.
 
-**Only tested:** which turns count as lost and how large they are, who gets catch-up and that it's
-paid off in the end, the order in which orders are filled, the exact size of each load, who counts as
-declining, adding up past sales, the report and the command. The tests compare random days with a
-plain model, follow a 120-day season, and audit a closure and a reopening for 3,300 rafts, where a
-day takes about half a second.
+**Only tested:** which turns count as lost and that they're no smaller than they should be, who gets
+catch-up and that it's paid off in the end, the order in which orders are filled, the exact size of
+each load, who counts as declining, adding up past sales, the report and the command. The tests
+compare random days with a plain model, follow a lead through random closures, follow a 120-day
+season, and audit a closure and a reopening for 3,300 rafts, where a day takes about half a second.
 
 **Checked as it runs:** the input's names, dates and ranges, and that no total grows too large.

@@ -1,4 +1,6 @@
 // Offers a day's loads one at a time, and keeps the accounts as it goes.
+part proofs/lead
+
 import ./day { Day, Kg }
 import ./harvest {
   HarvestList, Load, Turn, catch_up_kg, catch_up_kg_of_owner, fits_the_day, is_allowed,
@@ -87,8 +89,28 @@ fn Rotation.accept(edit self, offer: Load) {
   }
 
   lost_turns = if offer.turn is :ordinary { @turns_lost_to(offer) } else { Map<Text, Kg>() }
+  spec before = self
   @assign(offer)
-  for owner, kg in lost_turns { @remember(owner, kg) }
+  for owner, kg in lost_turns {
+    invariant identical(@raft_counts, before.raft_counts)
+    invariant every each: Text { @accounts.has(each) == before.accounts.has(each) }
+    invariant if offer.turn is :ordinary {
+      every each, _ in before.accounts {
+        spec remembered_kg = if _rest.has(each) { 0 } else { lost_turns.get(each) else 0 }
+        @turns_kg(each) == before.turns_kg_after(offer, each) + remembered_kg
+      }
+    }
+
+    @remember(owner, kg)
+  }
+
+  prove every owner, _ in @accounts {
+    if offer.turn is :ordinary and owner != offer.owner and before.has_a_place(owner) {
+      @keeps_lead(before, offer, owner)
+    }
+  } by {
+    lead_is_kept(before, self, offer, owner, lost_turns.get(owner) else 0)
+  }
 }
 
 // Returns the load for whoever is first in line for the order, or none if nobody can supply one.
@@ -307,23 +329,38 @@ fn Rotation.decline(edit self, take offer: Load) {
 
 // Returns what each owner loses if this load goes past them only because their waters are closed.
 fn Rotation.turns_lost_to(self, load: Load) -> Map<Text, Kg> {
+  proved require @has_room_for(load) and @is_at_the_front(load.order, load.owner)
+
+  claim if succeeds {
+    every owner, kg in result { @has_a_place(owner) and @is_within_the_move(load, owner, kg) }
+  }
+
   taker =
     @candidate(load.order, load.raft, :ordinary) else panic("the load was offered to a candidate")
   candidates = @candidates(load.order, :ordinary)
   var closed_stock_kg = Map<Text, i128>()
   for candidate in candidates {
+    invariant every owner, _ in closed_stock_kg { @has_a_place(owner) }
+
     if not candidate.is_open and candidate.rank.goes_before(taker.rank) {
       closed_stock_kg.get_or_insert(candidate.rank.owner, 0) += candidate.stock_kg
     }
   }
 
   front = front_after(candidates, taker.rank, load.kg)
+  spec new_front = Ratio { kg: front.kg, rafts: front.rafts }
+  prove @is_in_place(taker.rank) and taker.rank.owner == load.owner
+  prove @is_no_further_than_the_line(load, new_front)
+
   var lost = Map<Text, Kg>()
   for owner, stock_kg in closed_stock_kg {
+    invariant every each, kg in lost { @has_a_place(each) and @is_within_the_move(load, each, kg) }
+
     turn_kg = lost_turn_kg(@accounts[owner].place(@raft_counts[owner]), taker.rank.place, front)
 
     // An owner can't lose more in a day than they could have brought in.
     reach_kg = @within_reach(owner, stock_kg) - (@lost_kg.get(owner) else 0)
+    proof moves_with_the_front(self, load, owner, min(turn_kg, reach_kg), new_front)
     if min(turn_kg, reach_kg) > 0 { lost[owner] = checked_kg(min(turn_kg, reach_kg)) }
   }
 
