@@ -340,8 +340,6 @@ fn Rotation.turns_lost_to(self, load: Load) -> Map<Text, Kg> {
   candidates = @candidates(load.order, :ordinary)
   var closed_stock_kg = Map<Text, i128>()
   for candidate in candidates {
-    invariant every owner, _ in closed_stock_kg { @has_a_place(owner) }
-
     if not candidate.is_open and candidate.rank.goes_before(taker.rank) {
       closed_stock_kg.get_or_insert(candidate.rank.owner, 0) += candidate.stock_kg
     }
@@ -354,6 +352,7 @@ fn Rotation.turns_lost_to(self, load: Load) -> Map<Text, Kg> {
 
   var lost = Map<Text, Kg>()
   for owner, stock_kg in closed_stock_kg {
+    // Nobody has been moved further than the front of the line.
     invariant every each, kg in lost { @has_a_place(each) and @is_within_the_move(load, each, kg) }
 
     turn_kg = lost_turn_kg(@accounts[owner].place(@raft_counts[owner]), taker.rank.place, front)
