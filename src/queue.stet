@@ -72,7 +72,7 @@ pub fn front_after(candidates: [Candidate], taker: Rank, load_kg: Kg) -> PerRaft
 
   var front = PerRaft { ..taker.place, kg: taker.place.kg + load_kg }
   for other in candidates {
-    if other.is_open and other.rank.owner != taker.owner and other.rank.place.is_behind(front) {
+    if other.is_open and other.rank.place.is_behind(front) and other.rank.owner != taker.owner {
       front = other.rank.place
     }
   }

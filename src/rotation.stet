@@ -345,7 +345,10 @@ fn Rotation.turns_lost_to(self, load: Load) -> Map<Text, Kg> {
     }
   }
 
+  if closed_stock_kg.is_empty() { return Map() }
   front = front_after(candidates, taker.rank, load.kg)
+  if not taker.rank.place.is_behind(front) { return Map() }
+
   spec new_front = Ratio { kg: front.kg, rafts: front.rafts }
   prove @is_in_place(taker.rank) and taker.rank.owner == load.owner
   prove @is_no_further_than_the_line(load, new_front)
@@ -356,6 +359,11 @@ fn Rotation.turns_lost_to(self, load: Load) -> Map<Text, Kg> {
     invariant every each, kg in lost { @has_a_place(each) and @is_within_the_move(load, each, kg) }
 
     turn_kg = lost_turn_kg(@accounts[owner].place(@raft_counts[owner]), taker.rank.place, front)
+
+    // Stating this first keeps the proof's search short.
+    prove Ratio { kg: turn_kg, rafts: @raft_counts[owner] }.is_at_most(
+      new_front.minus(@place(load.owner))
+    )
 
     // An owner can't lose more in a day than they could have brought in.
     reach_kg = @within_reach(owner, stock_kg) - (@lost_kg.get(owner) else 0)
