@@ -41,6 +41,17 @@ pub fn plan_day(day: Day, standing: Standing) -> Plan {
     every name, order in day.orders { kg_for_order(result.list.loads, name) <= order.kg }
   }
 
+  // Each order's loads and unfilled kilograms add up to it, and only short orders are listed.
+  claim if succeeds {
+    every name, order in day.orders {
+      kg_for_order(result.list.loads, name) + (result.list.unfilled_kg.get(name) else 0) == order.kg
+    }
+  }
+
+  claim if succeeds {
+    every name, kg in result.list.unfilled_kg { day.orders.has(name) and kg > 0 }
+  }
+
   // No boat brings in more than it can in a day.
   claim if succeeds {
     every name, owner in day.owners { fits_the_day(owner, kg_of_owner(result.list.loads, name)) }
@@ -83,6 +94,11 @@ pub fn plan_day(day: Day, standing: Standing) -> Plan {
       <= day.catch_up_percent * day.orders.values().sum(order => order.kg)
   }
 
+  // No day is counted twice.
+  claim if succeeds {
+    is_new(day, standing) and result.tomorrow.last_day == day.date
+  }
+
   day.check()
   check_standing(day, standing)
   var rotation = Rotation.new(day, standing)
@@ -103,7 +119,14 @@ pub fn plan_day(day: Day, standing: Standing) -> Plan {
   }
 }
 
+spec fn is_new(day: Day, standing: Standing) -> Bool {
+  if standing.last_day is some(last_day) { last_day < day.date }
+}
+
 fn check_standing(day: Day, standing: Standing) {
+  claim succeeds
+    == (is_new(day, standing) and every owner, _ in day.owners { standing.accounts.has(owner) })
+
   if standing.last_day is some(last_day) and day.date <= last_day {
     fail WrongStanding.already_counted(last_day)
   }

@@ -382,6 +382,14 @@ fn Rotation.remember(edit self, owner: Str, kg: Kg) {
 }
 
 pub fn Rotation.list(self) -> HarvestList {
+  claim identical(result.loads, @loads) and identical(result.declined, @declined)
+  claim identical(result.lost_kg, @lost_kg)
+  claim every name, order in @day.orders {
+    kg_for_order(@loads, name) + (result.unfilled_kg.get(name) else 0) == order.kg
+  }
+
+  claim every name, kg in result.unfilled_kg { @day.orders.has(name) and kg > 0 }
+
   var unfilled_kg = Map<Text, Kg>()
   for order, _ in @day.orders {
     if @wanted_kg(order) > 0 { unfilled_kg[order] = @wanted_kg(order) }
