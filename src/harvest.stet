@@ -54,6 +54,13 @@ pub spec fn fits_the_day(owner: Owner, kg: Int) -> Bool {
   if owner.daily_kg is some(limit) { kg <= limit }
 }
 
+// Returns true if the office entered that the owner declines once they've had these loads.
+pub spec fn is_entered(day: Day, loads: [Load], owner: Str) -> Bool {
+  any decline in day.declines {
+    decline.owner == owner and decline.after_loads == loads.count(load => load.owner == owner)
+  }
+}
+
 pub spec fn kg_from_raft(loads: [Load], raft: Str) -> Int {
   loads.sum(load => if load.raft == raft { load.kg } else { 0 })
 }

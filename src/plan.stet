@@ -1,9 +1,10 @@
 // The library's main call, `plan_day`, and what it promises.
 import json { Json }
 import time { Date }
-import ./day { Day, Grade }
+import ./books { Books }
+import ./day { Day }
 import ./harvest {
-  HarvestList, catch_up_kg, catch_up_kg_of_owner, fits_the_day, is_allowed, is_shut_in,
+  HarvestList, catch_up_kg, catch_up_kg_of_owner, fits_the_day, is_allowed, is_entered, is_shut_in,
   kg_for_order, kg_from_raft, kg_of_owner,
 }
 import ./rotation { Rotation }
@@ -50,6 +51,16 @@ pub fn plan_day(day: Day, standing: Standing) -> Plan {
 
   claim if succeeds {
     every name, kg in result.list.unfilled_kg { day.orders.has(name) and kg > 0 }
+  }
+
+  // An order is only left short if no open raft has a worthwhile load for it, apart from the rafts
+  // of those who declined. And they're only those whose declines the office entered.
+  claim if succeeds {
+    every order, _ in day.orders { evening(day, result).is_done_with(order) }
+  }
+
+  claim if succeeds {
+    every offer in result.list.declined { is_entered(day, result.list.loads, offer.owner) }
   }
 
   // No boat brings in more than it can in a day.
@@ -103,19 +114,21 @@ pub fn plan_day(day: Day, standing: Standing) -> Plan {
   check_standing(day, standing)
   var rotation = Rotation.new(day, standing)
 
-  // Larger grades go first, or their mussels could be used up by buyers who don't need them.
-  for grade in reverse Grade.all {
-    for name, order in day.orders {
-      if order.grade == grade {
-        rotation.fill(name, :catch_up)
-        rotation.fill(name, :ordinary)
-      }
-    }
-  }
+  rotation.fill_orders()
 
   Plan {
     list: rotation.list(),
     tomorrow: Standing { last_day: day.date, accounts: rotation.accounts },
+  }
+}
+
+spec fn evening(day: Day, plan: Plan) -> Books {
+  Books {
+    day,
+    accounts: plan.tomorrow.accounts,
+    loads: plan.list.loads,
+    declined: plan.list.declined,
+    lost_kg: plan.list.lost_kg,
   }
 }
 

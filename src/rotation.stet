@@ -1,9 +1,10 @@
 // Offers a day's loads one at a time, and keeps the accounts as it goes.
-part proofs/lead
+part proofs/lead, proofs/supply
 
-import ./day { Day, Kg }
+import ./books { Books, Step }
+import ./day { Day, Grade, Kg }
 import ./harvest {
-  HarvestList, Load, Turn, catch_up_kg, catch_up_kg_of_owner, fits_the_day, is_allowed,
+  HarvestList, Load, Turn, catch_up_kg, catch_up_kg_of_owner, fits_the_day, is_allowed, is_entered,
   kg_for_order, kg_from_raft, kg_of_owner,
 }
 import ./queue { Candidate, Rank, first_in_line, front_after, lost_turn_kg }
@@ -26,6 +27,10 @@ pub type Rotation {
 }
   claim every load in @loads { is_allowed(@day, load) }
   claim every offer in @declined { is_allowed(@day, offer) }
+  claim every offer in @declined { is_entered(@day, @loads, offer.owner) }
+  claim every owner: Text {
+    @has_declined.has(owner) == any offer in @declined { offer.owner == owner }
+  }
   claim every name, raft in @day.rafts {
     kg_from_raft(@loads, name) == (@harvested_kg.get(name) else 0) <= raft.stock_kg
   }
@@ -67,10 +72,67 @@ pub fn Rotation.new(day: Day, morning: Standing) -> Rotation {
   }
 }
 
+pub spec fn Rotation.books(self) -> Books {
+  Books { day: @day, accounts: @accounts, loads: @loads, declined: @declined, lost_kg: @lost_kg }
+}
+
+// Larger grades go first, or their mussels could be used up by buyers who don't need them.
+pub fn Rotation.fill_orders(edit self) {
+  claim if succeeds {
+    every order, _ in @day.orders { @books().is_done_with(order) }
+  }
+
+  for at, grade in reverse Grade.all {
+    invariant every name, order in @day.orders {
+      if Int(order.grade) >= at { @books().is_done_with(name) }
+    }
+
+    @fill_grade(grade)
+  }
+}
+
+fn Rotation.fill_grade(edit self, grade: Grade) {
+  claim if succeeds {
+    every name, order in @day.orders {
+      if order.grade == grade or (old self).books().is_done_with(name) {
+        @books().is_done_with(name)
+      }
+    }
+  }
+
+  day = @day
+  for name, order in day.orders {
+    invariant every each, ordered in day.orders {
+      if (ordered.grade == grade and not _rest.has(each)) or (old self).books().is_done_with(each) {
+        @books().is_done_with(each)
+      }
+    }
+
+    if order.grade == grade {
+      @fill(name, :catch_up)
+      @fill(name, :ordinary)
+    }
+  }
+}
+
 // Offers loads of one kind for the order, until nobody can supply another.
-pub fn Rotation.fill(edit self, order: Str, turn: Turn) {
+fn Rotation.fill(edit self, order: Str, turn: Turn) {
+  claim if succeeds and turn is :ordinary { @books().is_done_with(order) }
+  claim if succeeds {
+    every name, _ in @day.orders {
+      if (old self).books().is_done_with(name) { @books().is_done_with(name) }
+    }
+  }
+
   while @next_offer(order, turn) is some(offer) {
+    invariant every name, _ in @day.orders {
+      if (old self).books().is_done_with(name) { @books().is_done_with(name) }
+    }
+
+    spec before = @books()
+    spec offered = offer
     if @will_decline(offer.owner) { @decline(offer) } else { @accept(offer) }
+    proof stays_done(Step { before, offer: offered, after: @books() })
   }
 }
 
@@ -78,6 +140,10 @@ pub fn Rotation.fill(edit self, order: Str, turn: Turn) {
 fn Rotation.accept(edit self, offer: Load) {
   proved require @has_room_for(offer)
   proved require offer.turn is :catch_up or @is_at_the_front(offer.order, offer.owner)
+
+  claim if succeeds {
+    @loads == old @loads + [offer] and @declined == old @declined
+  }
 
   // An ordinary load shrinks nobody else's lead over the front of the line.
   claim if succeeds and offer.turn is :ordinary {
@@ -115,7 +181,11 @@ fn Rotation.accept(edit self, offer: Load) {
 
 // Returns the load for whoever is first in line for the order, or none if nobody can supply one.
 fn Rotation.next_offer(self, order: Str, turn: Turn) -> Load? {
-  claim if result is some(load) { @has_room_for(load) }
+  claim if result is some(load) {
+    @has_room_for(load) and load.order == order and load.turn == turn
+  }
+
+  claim if result is none and turn is :ordinary { @books().is_done_with(order) }
 
   // An ordinary load is offered whenever one can be, and passes over nobody who is further behind.
   claim if turn is :ordinary {
@@ -157,6 +227,7 @@ fn Rotation.can_finish_after(self, order: Str, first: Candidate) -> Bool {
 
 spec fn Rotation.has_room_for(self, load: Load) -> Bool {
   is_allowed(@day, load)
+    and not @has_declined.has(load.owner)
     and (@harvested_kg.get(load.raft) else 0) + load.kg <= @day.rafts[load.raft].stock_kg
     and (@delivered_kg.get(load.order) else 0) + load.kg <= @day.orders[load.order].kg
     and fits_the_day(@day.owners[load.owner], (@carried_kg.get(load.owner) else 0) + load.kg)
@@ -164,9 +235,7 @@ spec fn Rotation.has_room_for(self, load: Load) -> Bool {
 }
 
 spec fn Rotation.could_supply(self, order: Str, raft: Str) -> Bool {
-  owner = @day.rafts[raft].owner
-  not @has_declined.has(owner)
-    and @has_room_for(Load { order, owner, raft, kg: @day.min_load_kg, turn: :ordinary })
+  @books().could_supply(order, raft)
 }
 
 spec fn Rotation.turns_kg(self, owner: Str) -> Int {
@@ -296,6 +365,8 @@ fn Rotation.within_reach(self, owner: Str, kg: i128) -> i128 {
 }
 
 fn Rotation.will_decline(self, owner: Str) -> Bool {
+  claim result == is_entered(@day, @loads, owner)
+
   loads = @loads.count(load => load.owner == owner)
   @day.declines.any(decline => decline.owner == owner and decline.after_loads == loads)
 }
@@ -318,7 +389,7 @@ fn Rotation.assign(edit self, take load: Load) {
 
 // The owner isn't asked again today, so one refusal costs one turn however far behind they are.
 fn Rotation.decline(edit self, take offer: Load) {
-  proved require is_allowed(@day, offer)
+  proved require is_allowed(@day, offer) and is_entered(@day, @loads, offer.owner)
 
   edit account = @accounts[offer.owner]
   account.declined_kg = checked_kg(account.declined_kg + offer.kg)
