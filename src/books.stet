@@ -2,7 +2,7 @@
 // proofs. It works everything out from the lists, and calls none of the code that it judges.
 import ./day { Day, Kg }
 import ./harvest { Load, is_open, kg_for_order, kg_from_raft, kg_of_owner }
-import ./standing { Account }
+import ./standing { Account, Standing }
 
 pub spec data Books {
   day: Day,
@@ -11,6 +11,12 @@ pub spec data Books {
   declined: List<Load>,
   lost_kg: Map<Text, Kg>,
 }
+
+pub spec fn opening(day: Day, standing: Standing) -> Books {
+  Books { day, accounts: standing.accounts, loads: [], declined: [], lost_kg: Map() }
+}
+
+pub spec fn Books.account(self, owner: Str) -> Account { @accounts.get(owner) else Account {} }
 
 pub spec fn Books.has_declined(self, owner: Str) -> Bool {
   any offer in @declined { offer.owner == owner }
@@ -39,20 +45,4 @@ pub spec fn Books.could_supply(self, order: Str, raft: Str) -> Bool {
 pub spec fn Books.is_done_with(self, order: Str) -> Bool {
   opaque
   every raft, _ in @day.rafts { not @could_supply(order, raft) }
-}
-
-// One offer, with the books just before and after it.
-pub spec data Step { before: Books, offer: Load, after: Books }
-
-// The offer is added to the loads or to the declined offers, and nothing else is.
-pub spec fn Step.is_listed(self) -> Bool {
-  identical(@after.day, @before.day) and (@is_taken() or @is_declined())
-}
-
-pub spec fn Step.is_taken(self) -> Bool {
-  @after.loads == @before.loads + [@offer] and @after.declined == @before.declined
-}
-
-pub spec fn Step.is_declined(self) -> Bool {
-  @after.loads == @before.loads and @after.declined == @before.declined + [@offer]
 }

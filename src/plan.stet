@@ -1,8 +1,9 @@
 // The library's main call, `plan_day`, and what it promises.
 import json { Json }
 import time { Date }
-import ./books { Books }
+import ./books { Books, opening }
 import ./day { Day }
+import ./fairness { leads_fairly }
 import ./harvest {
   HarvestList, catch_up_kg, catch_up_kg_of_owner, fits_the_day, is_allowed, is_entered, is_shut_in,
   kg_for_order, kg_from_raft, kg_of_owner,
@@ -56,7 +57,7 @@ pub fn plan_day(day: Day, standing: Standing) -> Plan {
   // An order is only left short if no open raft has a worthwhile load for it, apart from the rafts
   // of those who declined. And they're only those whose declines the office entered.
   claim if succeeds {
-    every order, _ in day.orders { evening(day, result).is_done_with(order) }
+    every order, _ in day.orders { closing(day, result).is_done_with(order) }
   }
 
   claim if succeeds {
@@ -105,6 +106,10 @@ pub fn plan_day(day: Day, standing: Standing) -> Plan {
       <= day.catch_up_percent * day.orders.values().sum(order => order.kg)
   }
 
+  // The lists and tomorrow's accounts come from this morning's by a series of offers, each of which
+  // keeps every rule in src/fairness.stet.
+  claim if succeeds { leads_fairly(opening(day, standing), closing(day, result)) }
+
   // No day is counted twice.
   claim if succeeds {
     is_new(day, standing) and result.tomorrow.last_day == day.date
@@ -122,7 +127,7 @@ pub fn plan_day(day: Day, standing: Standing) -> Plan {
   }
 }
 
-spec fn evening(day: Day, plan: Plan) -> Books {
+spec fn closing(day: Day, plan: Plan) -> Books {
   Books {
     day,
     accounts: plan.tomorrow.accounts,

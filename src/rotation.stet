@@ -1,8 +1,9 @@
 // Offers a day's loads one at a time, and keeps the accounts as it goes.
-part proofs/lead, proofs/supply
+part proofs/history, proofs/lead, proofs/supply
 
-import ./books { Books, Step }
+import ./books { Books, opening }
 import ./day { Day, Grade, Kg }
+import ./fairness { History, Step, leads_fairly }
 import ./harvest {
   HarvestList, Load, Turn, catch_up_kg, catch_up_kg_of_owner, fits_the_day, is_allowed, is_entered,
   kg_for_order, kg_from_raft, kg_of_owner,
@@ -63,6 +64,9 @@ pub type Rotation {
   }
 
 pub fn Rotation.new(day: Day, morning: Standing) -> Rotation {
+  claim identical(result.day, day) and identical(result.morning, morning)
+  claim identical(result.books(), opening(day, morning))
+
   Rotation {
     day,
     morning,
@@ -76,13 +80,22 @@ pub spec fn Rotation.books(self) -> Books {
   Books { day: @day, accounts: @accounts, loads: @loads, declined: @declined, lost_kg: @lost_kg }
 }
 
+pub spec fn Rotation.is_fair_so_far(self) -> Bool {
+  leads_fairly(opening(@day, @morning), @books())
+}
+
 // Larger grades go first, or their mussels could be used up by buyers who don't need them.
 pub fn Rotation.fill_orders(edit self) {
+  proved require identical(@books(), opening(@day, @morning))
+
+  claim if succeeds { @is_fair_so_far() }
   claim if succeeds {
     every order, _ in @day.orders { @books().is_done_with(order) }
   }
 
+  proof starts_fairly(@books())
   for at, grade in reverse Grade.all {
+    invariant @is_fair_so_far()
     invariant every name, order in @day.orders {
       if Int(order.grade) >= at { @books().is_done_with(name) }
     }
@@ -92,6 +105,9 @@ pub fn Rotation.fill_orders(edit self) {
 }
 
 fn Rotation.fill_grade(edit self, grade: Grade) {
+  proved require @is_fair_so_far()
+
+  claim if succeeds { @is_fair_so_far() }
   claim if succeeds {
     every name, order in @day.orders {
       if order.grade == grade or (old self).books().is_done_with(name) {
@@ -102,6 +118,7 @@ fn Rotation.fill_grade(edit self, grade: Grade) {
 
   day = @day
   for name, order in day.orders {
+    invariant @is_fair_so_far()
     invariant every each, ordered in day.orders {
       if (ordered.grade == grade and not _rest.has(each)) or (old self).books().is_done_with(each) {
         @books().is_done_with(each)
@@ -117,6 +134,9 @@ fn Rotation.fill_grade(edit self, grade: Grade) {
 
 // Offers loads of one kind for the order, until nobody can supply another.
 fn Rotation.fill(edit self, order: Str, turn: Turn) {
+  proved require @is_fair_so_far()
+
+  claim if succeeds { @is_fair_so_far() }
   claim if succeeds and turn is :ordinary { @books().is_done_with(order) }
   claim if succeeds {
     every name, _ in @day.orders {
@@ -125,6 +145,7 @@ fn Rotation.fill(edit self, order: Str, turn: Turn) {
   }
 
   while @next_offer(order, turn) is some(offer) {
+    invariant @is_fair_so_far()
     invariant every name, _ in @day.orders {
       if (old self).books().is_done_with(name) { @books().is_done_with(name) }
     }
@@ -132,7 +153,10 @@ fn Rotation.fill(edit self, order: Str, turn: Turn) {
     spec before = @books()
     spec offered = offer
     if @will_decline(offer.owner) { @decline(offer) } else { @accept(offer) }
-    proof stays_done(Step { before, offer: offered, after: @books() })
+    spec step = Step { before, offer: offered, after: @books() }
+    proof stays_done(step)
+    prove step.is_fair() by { unfold step.is_fair() }
+    proof goes_on_fairly(opening(@day, @morning), step)
   }
 }
 
@@ -141,8 +165,12 @@ fn Rotation.accept(edit self, offer: Load) {
   proved require @has_room_for(offer)
   proved require offer.turn is :catch_up or @is_at_the_front(offer.order, offer.owner)
 
+  proved require not is_entered(@day, @loads, offer.owner)
+
+  spec earlier = old @books()
+  claim if succeeds { Step { before: earlier, offer, after: @books() }.is_listed() }
   claim if succeeds {
-    @loads == old @loads + [offer] and @declined == old @declined
+    Step { before: earlier, offer, after: @books() }.is_charged()
   }
 
   // An ordinary load shrinks nobody else's lead over the front of the line.
@@ -166,6 +194,9 @@ fn Rotation.accept(edit self, offer: Load) {
         @turns_kg(each) == before.turns_kg_after(offer, each) + remembered_kg
       }
     }
+
+    invariant Step { before: earlier, offer, after: @books() }.is_listed()
+    invariant Step { before: earlier, offer, after: @books() }.is_charged()
 
     @remember(owner, kg)
   }
@@ -390,6 +421,12 @@ fn Rotation.assign(edit self, take load: Load) {
 // The owner isn't asked again today, so one refusal costs one turn however far behind they are.
 fn Rotation.decline(edit self, take offer: Load) {
   proved require is_allowed(@day, offer) and is_entered(@day, @loads, offer.owner)
+
+  spec earlier = old @books()
+  claim if succeeds { Step { before: earlier, offer, after: @books() }.is_listed() }
+  claim if succeeds {
+    Step { before: earlier, offer, after: @books() }.is_charged()
+  }
 
   edit account = @accounts[offer.owner]
   account.declined_kg = checked_kg(account.declined_kg + offer.kg)
