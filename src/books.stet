@@ -1,7 +1,7 @@
 // The state of a day between two offers, in the words of README.md and NOTES.md. This is for
 // proofs. It works everything out from the lists, and calls none of the code that it judges.
 import ./day { Day, Kg }
-import ./harvest { Load, is_open, kg_for_order, kg_from_raft, kg_of_owner }
+import ./harvest { Load, Turn, catch_up_kg, is_open, kg_for_order, kg_from_raft, kg_of_owner }
 import ./standing { Account, Standing }
 
 pub spec data Books {
@@ -22,27 +22,101 @@ pub spec fn Books.has_declined(self, owner: Str) -> Bool {
   any offer in @declined { offer.owner == owner }
 }
 
+pub spec fn Books.stock_kg(self, raft: Str) -> Int {
+  source = @day.rafts.get(raft) else return 0
+  source.stock_kg - kg_from_raft(@loads, raft)
+}
+
+pub spec fn Books.wanted_kg(self, order: Str) -> Int {
+  ordered = @day.orders.get(order) else return 0
+  ordered.kg - kg_for_order(@loads, order)
+}
+
+// Returns how much of `kg` fits within the owner's daily limit.
+pub spec fn Books.within_reach(self, owner: Str, kg: Int) -> Int {
+  boat = @day.owners.get(owner) else return 0
+  daily_kg = boat.daily_kg else return kg
+  min(kg, daily_kg - kg_of_owner(@loads, owner))
+}
+
+pub spec fn Books.catch_up_left_kg(self) -> Int {
+  @day.orders.values().sum(order => order.kg) * @day.catch_up_percent / 100 - catch_up_kg(@loads)
+}
+
 // Returns the largest load that the raft has for the order, whether its waters are open or closed.
-pub spec fn Books.full_load_kg(self, order: Str, raft: Str) -> Int {
+// Only an owner who is owed something has a catch-up load, and it's at most what they're owed, or
+// one worthwhile load.
+pub spec fn Books.full_load_kg(self, order: Str, raft: Str, turn: Turn) -> Int {
   source = @day.rafts.get(raft) else return 0
   owner = @day.owners.get(source.owner) else return 0
   ordered = @day.orders.get(order) else return 0
   if Int(source.grade) < Int(ordered.grade) or @has_declined(source.owner) { return 0 }
 
-  stock_kg = source.stock_kg - kg_from_raft(@loads, raft)
-  trip_kg = min(min(stock_kg, ordered.kg - kg_for_order(@loads, order)), owner.boat_kg)
-  daily_kg = owner.daily_kg else return trip_kg
-  min(trip_kg, daily_kg - kg_of_owner(@loads, source.owner))
+  kg = @within_reach(source.owner, min(min(@stock_kg(raft), @wanted_kg(order)), owner.boat_kg))
+  if turn is :ordinary { return kg }
+
+  owed_kg = @account(source.owner).owed_kg
+  if owed_kg == 0 { return 0 }
+  min(min(kg, max(owed_kg, @day.min_load_kg)), @catch_up_left_kg())
 }
 
-pub spec fn Books.could_supply(self, order: Str, raft: Str) -> Bool {
-  @day.rafts.get(raft) is some(source)
-    and is_open(@day, source)
-    and @full_load_kg(order, raft) >= @day.min_load_kg
+pub spec fn Books.has_a_load(self, order: Str, raft: Str, turn: Turn) -> Bool {
+  @full_load_kg(order, raft, turn) >= @day.min_load_kg
+}
+
+pub spec fn Books.could_supply(self, order: Str, raft: Str, turn: Turn) -> Bool {
+  @day.rafts.get(raft) is some(source) and is_open(@day, source) and @has_a_load(order, raft, turn)
 }
 
 // Returns true if no raft has another worthwhile load for the order.
 pub spec fn Books.is_done_with(self, order: Str) -> Bool {
   opaque
-  every raft, _ in @day.rafts { not @could_supply(order, raft) }
+  every raft, _ in @day.rafts { not @could_supply(order, raft, :ordinary) }
+}
+
+// Returns true if the raft could supply the order, and its owner is the first in line who could.
+pub spec fn Books.is_first(self, order: Str, raft: Str, turn: Turn) -> Bool {
+  @could_supply(order, raft, turn) and every name, other in @day.rafts {
+    if @could_supply(order, name, turn) {
+      not @goes_before(other.owner, @day.rafts[raft].owner, turn)
+    }
+  }
+}
+
+// Whoever is further behind per raft goes first. Catch-up, and a tie, go by what each has really
+// had.
+pub spec fn Books.goes_before(self, owner: Str, other: Str, turn: Turn) -> Bool {
+  if turn is :ordinary and not @place(owner).is_level_with(@place(other)) {
+    return @place(owner).is_at_most(@place(other))
+  }
+
+  if not @had(owner).is_level_with(@had(other)) { return @had(owner).is_at_most(@had(other)) }
+  owner < other
+}
+
+pub spec fn Books.had(self, owner: Str) -> Ratio {
+  account = @account(owner)
+  Ratio { kg: account.sold_kg + account.declined_kg, rafts: raft_count(@day, owner) }
+}
+
+// This is the report's "Per raft", before rounding.
+pub spec fn Books.place(self, owner: Str) -> Ratio {
+  Ratio { ..@had(owner), kg: @had(owner).kg + @account(owner).owed_kg }
+}
+
+pub spec fn raft_count(day: Day, owner: Str) -> Int {
+  day.rafts.values().count(raft => raft.owner == owner)
+}
+
+// Exact kilograms per raft, which may be negative.
+pub spec data Ratio { kg: Int, rafts: Int }
+
+pub spec fn Ratio.minus(self, other: Ratio) -> Ratio {
+  Ratio { kg: @kg * other.rafts - other.kg * @rafts, rafts: @rafts * other.rafts }
+}
+
+pub spec fn Ratio.is_at_most(self, other: Ratio) -> Bool { @kg * other.rafts <= other.kg * @rafts }
+
+pub spec fn Ratio.is_level_with(self, other: Ratio) -> Bool {
+  @kg * other.rafts == other.kg * @rafts
 }

@@ -24,7 +24,7 @@ pub spec fn History.leads(self, first: Books, last: Books) -> Bool {
 
 pub spec fn Step.is_fair(self) -> Bool {
   opaque
-  @is_listed() and @is_charged()
+  @is_listed() and @is_charged() and is_in_turn(@before, @offer) and is_full(@before, @offer)
 }
 
 // The offer is listed as declined if the office entered that, and otherwise as a load.
@@ -60,4 +60,21 @@ pub spec fn Step.charges(self, owner: Str) -> Bool {
 // Returns the turn that the owner loses to this offer.
 pub spec fn Step.lost_kg(self, owner: Str) -> Int {
   (@after.lost_kg.get(owner) else 0) - (@before.lost_kg.get(owner) else 0)
+}
+
+// The offer goes to the owner who is first in line, among those who could supply it. For catch-up,
+// they're only those who are owed something.
+pub spec fn is_in_turn(books: Books, offer: Load) -> Bool {
+  books.is_first(offer.order, offer.raft, offer.turn)
+    and books.day.rafts[offer.raft].owner == offer.owner
+}
+
+// The offer is all that its raft can bring in one trip. If that would leave the order short by less
+// than a worthwhile load, it may be trimmed to leave just one.
+pub spec fn is_full(books: Books, offer: Load) -> Bool {
+  full_kg = books.full_load_kg(offer.order, offer.raft, offer.turn)
+  wanted_kg = books.wanted_kg(offer.order)
+  min_kg = books.day.min_load_kg
+  offer.kg == full_kg
+    or (0 < wanted_kg - full_kg < min_kg and min_kg <= offer.kg == wanted_kg - min_kg)
 }

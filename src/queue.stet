@@ -15,12 +15,38 @@ pub fn Rank.of(owner: Str, account: Account, rafts: Size, turn: Turn) -> Rank {
 // A tie goes to whoever has really had less, and then by name, so that the order of the office's
 // lists doesn't matter.
 pub fn Rank.goes_before(self, other: Rank) -> Bool {
+  claim result == @precedes(other)
+
   if @place.is_behind(other.place) { return true }
   if other.place.is_behind(@place) { return false }
   if @had.is_behind(other.had) { return true }
   if other.had.is_behind(@had) { return false }
   @owner < other.owner
 }
+
+pub spec fn Rank.precedes(self, other: Rank) -> Bool {
+  (@place.kg * other.place.rafts, @had.kg * other.had.rafts, @owner)
+    < (other.place.kg * @place.rafts, other.had.kg * @had.rafts, other.owner)
+}
+
+proof fn precedes_in_turn(first: Rank, second: Rank, third: Rank) {
+  require first.has_rafts(), second.has_rafts(), third.has_rafts()
+  require not second.precedes(first), not third.precedes(second)
+  claim not third.precedes(first)
+
+  behind_in_turn(first.place, second.place, third.place)
+  behind_in_turn(first.had, second.had, third.had)
+}
+
+proof fn behind_in_turn(first: PerRaft, second: PerRaft, third: PerRaft) {
+  require first.rafts > 0, second.rafts > 0, third.rafts > 0
+  claim if not second.is_behind(first) and not third.is_behind(second) {
+    not third.is_behind(first)
+      and first.is_behind(third) == (first.is_behind(second) or second.is_behind(third))
+  }
+}
+
+spec fn Rank.has_rafts(self) -> Bool { @place.rafts > 0 and @had.rafts > 0 }
 
 // A raft that has a worthwhile load for an order.
 pub data Candidate {
@@ -34,17 +60,26 @@ pub data Candidate {
 
 pub fn first_in_line(candidates: [Candidate]) -> read Candidate? {
   require every candidate in candidates { candidate.rank.place.rafts > 0 }
+  proved require every candidate in candidates { candidate.rank.has_rafts() }
 
   claim (result is none) == candidates.is_empty()
   claim if result is some(first) {
-    candidates.has(first)
-      and every other in candidates { not other.rank.place.is_behind(first.rank.place) }
+    candidates.has(first) and every other in candidates { not other.rank.precedes(first.rank) }
   }
 
   if candidates.is_empty() { return none }
   var first = 0
   for at, candidate in candidates {
-    if candidate.goes_before(candidates[first]) { first = at }
+    invariant first < candidates.size
+    invariant every other in candidates[..at] { not other.rank.precedes(candidates[first].rank) }
+
+    if candidate.goes_before(candidates[first]) {
+      prove every other in candidates[..at] { not other.rank.precedes(candidate.rank) } by {
+        precedes_in_turn(candidate.rank, candidates[first].rank, other.rank)
+      }
+
+      first = at
+    }
   }
 
   candidates[first]
@@ -53,6 +88,8 @@ pub fn first_in_line(candidates: [Candidate]) -> read Candidate? {
 // Among one owner's rafts, this saves larger mussels for the buyers who need them, and then prefers
 // the fullest raft.
 fn Candidate.goes_before(self, other: Candidate) -> Bool {
+  claim if result { not other.rank.precedes(@rank) } else { not @rank.precedes(other.rank) }
+
   if @rank.goes_before(other.rank) { return true }
   if other.rank.goes_before(@rank) { return false }
   (Int(@grade), -@stock_kg, @raft) < (Int(other.grade), -other.stock_kg, other.raft)

@@ -1,15 +1,15 @@
 // Offers a day's loads one at a time, and keeps the accounts as it goes.
-part proofs/history, proofs/lead, proofs/supply
+part proofs/history, proofs/lead, proofs/line, proofs/supply
 
-import ./books { Books, opening }
+import ./books { Books, Ratio, opening, raft_count }
 import ./day { Day, Grade, Kg }
-import ./fairness { History, Step, leads_fairly }
+import ./fairness { History, Step, is_full, is_in_turn, leads_fairly }
 import ./harvest {
   HarvestList, Load, Turn, catch_up_kg, catch_up_kg_of_owner, fits_the_day, is_allowed, is_entered,
-  kg_for_order, kg_from_raft, kg_of_owner,
+  is_open, kg_for_order, kg_from_raft, kg_of_owner,
 }
 import ./queue { Candidate, Rank, first_in_line, front_after, lost_turn_kg }
-import ./standing { Account, Standing, checked_kg }
+import ./standing { Account, PerRaft, Standing, checked_kg }
 
 // A day, part of the way through its offers.
 pub type Rotation {
@@ -53,12 +53,10 @@ pub type Rotation {
           - catch_up_kg_of_owner(@loads, owner)
           - catch_up_kg_of_owner(@declined, owner)
   }
-  claim every owner, count in @raft_counts {
-    0 < count == @day.rafts.values().count(raft => raft.owner == owner)
-  }
+  claim every owner, count in @raft_counts { 0 < count == raft_count(@day, owner) }
   claim @catch_up_left_kg >= 0
-  claim 100 * (catch_up_kg(@loads) + @catch_up_left_kg)
-    <= @day.catch_up_percent * @day.orders.values().sum(order => order.kg)
+  claim catch_up_kg(@loads) + @catch_up_left_kg
+    == @day.orders.values().sum(order => order.kg) * @day.catch_up_percent / 100
   claim every method {
     identical(@day, old @day) and identical(@morning, old @morning)
   }
@@ -216,6 +214,7 @@ fn Rotation.next_offer(self, order: Str, turn: Turn) -> Load? {
     @has_room_for(load) and load.order == order and load.turn == turn
   }
 
+  claim if result is some(load) { is_in_turn(@books(), load) and is_full(@books(), load) }
   claim if result is none and turn is :ordinary { @books().is_done_with(order) }
 
   // An ordinary load is offered whenever one can be, and passes over nobody who is further behind.
@@ -229,6 +228,7 @@ fn Rotation.next_offer(self, order: Str, turn: Turn) -> Load? {
 
   candidates = @candidates(order, turn).filter(candidate => candidate.is_open)
   first = try first_in_line(candidates)
+  proof is_first_of_all(@books(), order, turn, candidates, first)
   var kg = first.load_kg
 
   // A full load may leave the order short by less than anyone would sail for.
@@ -266,7 +266,7 @@ spec fn Rotation.has_room_for(self, load: Load) -> Bool {
 }
 
 spec fn Rotation.could_supply(self, order: Str, raft: Str) -> Bool {
-  @books().could_supply(order, raft)
+  @books().could_supply(order, raft, :ordinary)
 }
 
 spec fn Rotation.turns_kg(self, owner: Str) -> Int {
@@ -306,15 +306,6 @@ spec fn Rotation.place(self, owner: Str) -> Ratio {
   Ratio { kg: @turns_kg(owner), rafts: @raft_counts[owner] }
 }
 
-// Exact kilograms per raft, which may be negative.
-spec data Ratio { kg: Int, rafts: Int }
-
-spec fn Ratio.minus(self, other: Ratio) -> Ratio {
-  Ratio { kg: @kg * other.rafts - other.kg * @rafts, rafts: @rafts * other.rafts }
-}
-
-spec fn Ratio.is_at_most(self, other: Ratio) -> Bool { @kg * other.rafts <= other.kg * @rafts }
-
 spec fn Rotation.is_in_place(self, rank: Rank) -> Bool {
   @accounts.has(rank.owner)
     and rank.place.kg == @turns_kg(rank.owner)
@@ -323,6 +314,7 @@ spec fn Rotation.is_in_place(self, rank: Rank) -> Bool {
 
 spec fn Rotation.is_sound(self, candidate: Candidate, order: Str, turn: Turn) -> Bool {
   (turn is :catch_up or @is_in_place(candidate.rank))
+    and describes(@books(), candidate, order, turn)
     and if candidate.is_open {
       @has_room_for(Load {
         order,
@@ -336,9 +328,9 @@ spec fn Rotation.is_sound(self, candidate: Candidate, order: Str, turn: Turn) ->
 
 fn Rotation.candidates(self, order: Str, turn: Turn) -> List<Candidate> {
   claim every candidate in result { @is_sound(candidate, order, turn) }
-  claim every name, raft in @day.rafts {
-    if turn is :ordinary and @could_supply(order, name) {
-      any candidate in result { candidate.is_open and candidate.rank.owner == raft.owner }
+  claim every name, _ in @day.rafts {
+    if @books().has_a_load(order, name, turn) {
+      any candidate in result { candidate.raft == name }
     }
   }
 
@@ -352,12 +344,11 @@ fn Rotation.candidates(self, order: Str, turn: Turn) -> List<Candidate> {
 
 // Returns none unless the raft has a worthwhile load for the order, and a boat to bring it.
 fn Rotation.candidate(self, order: Str, name: Str, turn: Turn) -> Candidate? {
-  claim if result is some(candidate) { @is_sound(candidate, order, turn) }
-  claim if turn is :ordinary and @could_supply(order, name) {
-    result is some(candidate)
-      and candidate.is_open
-      and candidate.rank.owner == @day.rafts[name].owner
+  claim if result is some(candidate) {
+    @is_sound(candidate, order, turn) and candidate.raft == name
   }
+
+  claim (result is not none) == @books().has_a_load(order, name, turn)
 
   raft = @day.rafts[name]
   if not raft.grade.meets(@day.orders[order].grade) or @has_declined.has(raft.owner) { return none }

@@ -4,7 +4,9 @@ part of rotation
 proof fn supply_only_shrinks(step: Step, order: Str) {
   require step.is_listed()
   claim every raft, _ in step.before.day.rafts {
-    if step.after.could_supply(order, raft) { step.before.could_supply(order, raft) }
+    if step.after.could_supply(order, raft, :ordinary) {
+      step.before.could_supply(order, raft, :ordinary)
+    }
   }
 }
 

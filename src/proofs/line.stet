@@ -1,0 +1,54 @@
+// Why the first of the candidates is the first in line by the books.
+part of rotation
+
+spec fn exact(per_raft: PerRaft) -> Ratio { Ratio { kg: per_raft.kg, rafts: per_raft.rafts } }
+
+spec fn ranks(books: Books, rank: Rank, turn: Turn) -> Bool {
+  rank.had.rafts > 0
+    and exact(rank.had) == books.had(rank.owner)
+    and exact(rank.place)
+      == if turn is :ordinary { books.place(rank.owner) } else { books.had(rank.owner) }
+}
+
+spec fn describes(books: Books, candidate: Candidate, order: Str, turn: Turn) -> Bool {
+  books.day.rafts.get(candidate.raft) is some(raft)
+    and candidate.rank.owner == raft.owner
+    and ranks(books, candidate.rank, turn)
+    and candidate.is_open == is_open(books.day, raft)
+    and candidate.stock_kg == books.stock_kg(candidate.raft)
+    and candidate.load_kg
+      == books.full_load_kg(order, candidate.raft, turn)
+      >= books.day.min_load_kg
+}
+
+proof fn same_order(books: Books, rank: Rank, other: Rank, turn: Turn) {
+  require ranks(books, rank, turn), ranks(books, other, turn)
+  claim rank.precedes(other) == books.goes_before(rank.owner, other.owner, turn)
+}
+
+proof fn is_first_of_all(
+  books: Books,
+  order: Str,
+  turn: Turn,
+  open: [Candidate],
+  first: Candidate,
+) {
+  require describes(books, first, order, turn), first.is_open
+  require every other in open {
+    ranks(books, other.rank, turn) and not other.rank.precedes(first.rank)
+  }
+
+  require every name, raft in books.day.rafts {
+    if books.could_supply(order, name, turn) {
+      any other in open { other.rank.owner == raft.owner }
+    }
+  }
+
+  claim books.is_first(order, first.raft, turn)
+
+  prove every other in open {
+    not books.goes_before(other.rank.owner, first.rank.owner, turn)
+  } by {
+    same_order(books, other.rank, first.rank, turn)
+  }
+}
