@@ -104,7 +104,18 @@ pub spec fn Books.place(self, owner: Str) -> Ratio {
   Ratio { ..@had(owner), kg: @had(owner).kg + @account(owner).owed_kg }
 }
 
+pub spec fn Books.place_after(self, load: Load, owner: Str) -> Ratio {
+  Ratio { ..@place(owner), kg: @place(owner).kg + if owner == load.owner { load.kg } else { 0 } }
+}
+
+pub spec fn Books.lead(self, owner: Str, over: Str) -> Ratio { @place(over).minus(@place(owner)) }
+
 pub spec fn raft_count(day: Day, owner: Str) -> Int {
+  claim result >= 0
+  claim every _, raft in day.rafts {
+    if raft.owner == owner { result > 0 }
+  }
+
   day.rafts.values().count(raft => raft.owner == owner)
 }
 

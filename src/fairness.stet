@@ -1,5 +1,5 @@
 // The rules that each offer has to keep, which `plan_day` promises of its plan. This is for proofs.
-import ./books { Books }
+import ./books { Books, Ratio, raft_count }
 import ./harvest { Load, is_entered }
 
 // One offer, with the books just before and after it.
@@ -24,7 +24,11 @@ pub spec fn History.leads(self, first: Books, last: Books) -> Bool {
 
 pub spec fn Step.is_fair(self) -> Bool {
   opaque
-  @is_listed() and @is_charged() and is_in_turn(@before, @offer) and is_full(@before, @offer)
+  is_in_turn(@before, @offer) and is_full(@before, @offer) and @is_booked() and @keeps_leads()
+}
+
+pub spec fn Step.is_booked(self) -> Bool {
+  @is_listed() and @is_charged() and @costs_the_right_turns()
 }
 
 // The offer is listed as declined if the office entered that, and otherwise as a load.
@@ -77,4 +81,52 @@ pub spec fn is_full(books: Books, offer: Load) -> Bool {
   min_kg = books.day.min_load_kg
   offer.kg == full_kg
     or (0 < wanted_kg - full_kg < min_kg and min_kg <= offer.kg == wanted_kg - min_kg)
+}
+
+// A turn is only lost to an ordinary load that's taken.
+pub spec fn Step.costs_the_right_turns(self) -> Bool {
+  every owner: Text {
+    spec kg = @lost_kg(owner)
+    kg == 0
+      or (kg > 0
+        and @is_taken()
+        and @offer.turn is :ordinary
+        and is_within_the_move(@before, @offer, owner, kg))
+  }
+}
+
+// Returns true if `kg` moves the owner no further than the load moves the front of the line.
+pub spec fn is_within_the_move(books: Books, load: Load, owner: Str, kg: Int) -> Bool {
+  opaque
+  move = Ratio { kg, rafts: raft_count(books.day, owner) }
+  every name, raft in books.day.rafts {
+    if books.could_supply(load.order, name, :ordinary) {
+      move.is_at_most(books.place_after(load, raft.owner).minus(books.place(load.owner)))
+    }
+  }
+}
+
+// No offer shrinks anyone else's lead over the front of the line.
+pub spec fn Step.keeps_leads(self) -> Bool {
+  every owner: Text {
+    if owner != @offer.owner and raft_count(@before.day, owner) > 0 { @keeps_lead(owner) }
+  }
+}
+
+// The line is those who could have supplied an ordinary offer. Its owner was at the front, and any
+// of them may be there now. A catch-up offer shrinks no lead over anyone.
+pub spec fn Step.keeps_lead(self, owner: Str) -> Bool {
+  opaque
+  if @offer.turn is :ordinary {
+    every name, raft in @before.day.rafts {
+      if @before.could_supply(@offer.order, name, :ordinary) {
+        @before.lead(owner, @offer.owner).is_at_most(@after.lead(owner, raft.owner))
+      }
+    }
+  } else {
+    every other: Text {
+      @after.place(owner) == @before.place(owner)
+        and @before.place(other).kg <= @after.place(other).kg
+    }
+  }
 }

@@ -3,7 +3,7 @@ part proofs/history, proofs/lead, proofs/line, proofs/supply
 
 import ./books { Books, Ratio, opening, raft_count }
 import ./day { Day, Grade, Kg }
-import ./fairness { History, Step, is_full, is_in_turn, leads_fairly }
+import ./fairness { History, Step, is_full, is_in_turn, is_within_the_move, leads_fairly }
 import ./harvest {
   HarvestList, Load, Turn, catch_up_kg, catch_up_kg_of_owner, fits_the_day, is_allowed, is_entered,
   is_open, kg_for_order, kg_from_raft, kg_of_owner,
@@ -153,6 +153,7 @@ fn Rotation.fill(edit self, order: Str, turn: Turn) {
     if @will_decline(offer.owner) { @decline(offer) } else { @accept(offer) }
     spec step = Step { before, offer: offered, after: @books() }
     proof stays_done(step)
+    proof leads_are_kept(step)
     prove step.is_fair() by { unfold step.is_fair() }
     proof goes_on_fairly(opening(@day, @morning), step)
   }
@@ -160,51 +161,23 @@ fn Rotation.fill(edit self, order: Str, turn: Turn) {
 
 // Puts the load on the list, and remembers the turns that closed owners lose to it.
 fn Rotation.accept(edit self, offer: Load) {
-  proved require @has_room_for(offer)
-  proved require offer.turn is :catch_up or @is_at_the_front(offer.order, offer.owner)
-
+  proved require @has_room_for(offer) and is_in_turn(@books(), offer)
   proved require not is_entered(@day, @loads, offer.owner)
 
-  spec earlier = old @books()
-  claim if succeeds { Step { before: earlier, offer, after: @books() }.is_listed() }
-  claim if succeeds {
-    Step { before: earlier, offer, after: @books() }.is_charged()
-  }
-
-  // An ordinary load shrinks nobody else's lead over the front of the line.
-  claim if succeeds and offer.turn is :ordinary {
-    every owner, _ in @accounts {
-      if owner != offer.owner and (old self).has_a_place(owner) {
-        @keeps_lead(old self, offer, owner)
-      }
-    }
-  }
+  spec before = old @books()
+  claim if succeeds { Step { before, offer, after: @books() }.is_booked() }
 
   lost_turns = if offer.turn is :ordinary { @turns_lost_to(offer) } else { Map<Text, Kg>() }
-  spec before = self
   @assign(offer)
   for owner, kg in lost_turns {
-    invariant identical(@raft_counts, before.raft_counts)
-    invariant every each: Text { @accounts.has(each) == before.accounts.has(each) }
-    invariant if offer.turn is :ordinary {
-      every each, _ in before.accounts {
-        spec remembered_kg = if _rest.has(each) { 0 } else { lost_turns.get(each) else 0 }
-        @turns_kg(each) == before.turns_kg_after(offer, each) + remembered_kg
-      }
-    }
+    spec step = Step { before, offer, after: @books() }
 
-    invariant Step { before: earlier, offer, after: @books() }.is_listed()
-    invariant Step { before: earlier, offer, after: @books() }.is_charged()
+    invariant step.is_listed() and step.is_charged()
+    invariant every each: Text {
+      step.lost_kg(each) == if _rest.has(each) { 0 } else { lost_turns.get(each) else 0 }
+    }
 
     @remember(owner, kg)
-  }
-
-  prove every owner, _ in @accounts {
-    if offer.turn is :ordinary and owner != offer.owner and before.has_a_place(owner) {
-      @keeps_lead(before, offer, owner)
-    }
-  } by {
-    lead_is_kept(before, self, offer, owner, lost_turns.get(owner) else 0)
   }
 }
 
@@ -216,15 +189,6 @@ fn Rotation.next_offer(self, order: Str, turn: Turn) -> Load? {
 
   claim if result is some(load) { is_in_turn(@books(), load) and is_full(@books(), load) }
   claim if result is none and turn is :ordinary { @books().is_done_with(order) }
-
-  // An ordinary load is offered whenever one can be, and passes over nobody who is further behind.
-  claim if turn is :ordinary {
-    every name, raft in @day.rafts {
-      if @could_supply(order, name) {
-        result is some(load) and not @is_further_behind(raft.owner, load.owner)
-      }
-    }
-  }
 
   candidates = @candidates(order, turn).filter(candidate => candidate.is_open)
   first = try first_in_line(candidates)
@@ -265,56 +229,8 @@ spec fn Rotation.has_room_for(self, load: Load) -> Bool {
     and (load.turn is :ordinary or load.kg <= @catch_up_left_kg)
 }
 
-spec fn Rotation.could_supply(self, order: Str, raft: Str) -> Bool {
-  @books().could_supply(order, raft, :ordinary)
-}
-
-spec fn Rotation.turns_kg(self, owner: Str) -> Int {
-  account = @accounts[owner]
-  account.sold_kg + account.declined_kg + account.owed_kg
-}
-
-spec fn Rotation.is_further_behind(self, owner: Str, other: Str) -> Bool {
-  @turns_kg(owner) * @raft_counts[other] < @turns_kg(other) * @raft_counts[owner]
-}
-
-spec fn Rotation.is_at_the_front(self, order: Str, owner: Str) -> Bool {
-  @has_a_place(owner) and every name, raft in @day.rafts {
-    if @could_supply(order, name) {
-      @has_a_place(raft.owner) and not @is_further_behind(raft.owner, owner)
-    }
-  }
-}
-
-spec fn Rotation.has_a_place(self, owner: Str) -> Bool {
-  @accounts.has(owner) and @raft_counts.has(owner)
-}
-
-// The line is those who could have supplied the load. The taker was at its front, and any of them
-// may be there now.
-spec fn Rotation.keeps_lead(self, before: Rotation, load: Load, owner: Str) -> Bool {
-  every name, raft in before.day.rafts {
-    if before.could_supply(load.order, name) {
-      before.lead(owner, load.owner).is_at_most(@lead(owner, raft.owner))
-    }
-  }
-}
-
-spec fn Rotation.lead(self, owner: Str, over: Str) -> Ratio { @place(over).minus(@place(owner)) }
-
-spec fn Rotation.place(self, owner: Str) -> Ratio {
-  Ratio { kg: @turns_kg(owner), rafts: @raft_counts[owner] }
-}
-
-spec fn Rotation.is_in_place(self, rank: Rank) -> Bool {
-  @accounts.has(rank.owner)
-    and rank.place.kg == @turns_kg(rank.owner)
-    and @raft_counts.get(rank.owner) == rank.place.rafts
-}
-
 spec fn Rotation.is_sound(self, candidate: Candidate, order: Str, turn: Turn) -> Bool {
-  (turn is :catch_up or @is_in_place(candidate.rank))
-    and describes(@books(), candidate, order, turn)
+  describes(@books(), candidate, order, turn)
     and if candidate.is_open {
       @has_room_for(Load {
         order,
@@ -328,11 +244,7 @@ spec fn Rotation.is_sound(self, candidate: Candidate, order: Str, turn: Turn) ->
 
 fn Rotation.candidates(self, order: Str, turn: Turn) -> List<Candidate> {
   claim every candidate in result { @is_sound(candidate, order, turn) }
-  claim every name, _ in @day.rafts {
-    if @books().has_a_load(order, name, turn) {
-      any candidate in result { candidate.raft == name }
-    }
-  }
+  claim lists(@books(), result, order, turn)
 
   var candidates = List<Candidate>()
   for raft, _ in @day.rafts {
@@ -413,11 +325,8 @@ fn Rotation.assign(edit self, take load: Load) {
 fn Rotation.decline(edit self, take offer: Load) {
   proved require is_allowed(@day, offer) and is_entered(@day, @loads, offer.owner)
 
-  spec earlier = old @books()
-  claim if succeeds { Step { before: earlier, offer, after: @books() }.is_listed() }
-  claim if succeeds {
-    Step { before: earlier, offer, after: @books() }.is_charged()
-  }
+  spec before = old @books()
+  claim if succeeds { Step { before, offer, after: @books() }.is_booked() }
 
   edit account = @accounts[offer.owner]
   account.declined_kg = checked_kg(account.declined_kg + offer.kg)
@@ -428,10 +337,11 @@ fn Rotation.decline(edit self, take offer: Load) {
 
 // Returns what each owner loses if this load goes past them only because their waters are closed.
 fn Rotation.turns_lost_to(self, load: Load) -> Map<Text, Kg> {
-  proved require @has_room_for(load) and @is_at_the_front(load.order, load.owner)
+  proved require load.turn is :ordinary and is_in_turn(@books(), load)
 
+  spec books = @books()
   claim if succeeds {
-    every owner, kg in result { @has_a_place(owner) and @is_within_the_move(load, owner, kg) }
+    every owner, kg in result { is_within_the_move(books, load, owner, kg) }
   }
 
   taker =
@@ -448,25 +358,18 @@ fn Rotation.turns_lost_to(self, load: Load) -> Map<Text, Kg> {
   front = front_after(candidates, taker.rank, load.kg)
   if not taker.rank.place.is_behind(front) { return Map() }
 
-  spec new_front = Ratio { kg: front.kg, rafts: front.rafts }
-  prove @is_in_place(taker.rank) and taker.rank.owner == load.owner
-  prove @is_no_further_than_the_line(load, new_front)
+  proof front_of_the_candidates(books, load, candidates, taker.rank, front)
 
   var lost = Map<Text, Kg>()
   for owner, stock_kg in closed_stock_kg {
     // Nobody has been moved further than the front of the line.
-    invariant every each, kg in lost { @has_a_place(each) and @is_within_the_move(load, each, kg) }
+    invariant every each, kg in lost { is_within_the_move(books, load, each, kg) }
 
     turn_kg = lost_turn_kg(@accounts[owner].place(@raft_counts[owner]), taker.rank.place, front)
 
-    // Stating this first keeps the proof's search short.
-    prove Ratio { kg: turn_kg, rafts: @raft_counts[owner] }.is_at_most(
-      new_front.minus(@place(load.owner))
-    )
-
     // An owner can't lose more in a day than they could have brought in.
     reach_kg = @within_reach(owner, stock_kg) - (@lost_kg.get(owner) else 0)
-    proof moves_with_the_front(self, load, owner, min(turn_kg, reach_kg), new_front)
+    proof moves_with_the_front(books, load, owner, min(turn_kg, reach_kg), turn_kg, exact(front))
     if min(turn_kg, reach_kg) > 0 { lost[owner] = checked_kg(min(turn_kg, reach_kg)) }
   }
 

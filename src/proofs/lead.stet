@@ -1,74 +1,113 @@
 // Why a closed owner keeps their lead: they move no further than the front of the line does.
 part of rotation
 
-spec fn Rotation.turns_kg_after(self, load: Load, owner: Str) -> Int {
-  @turns_kg(owner) + if owner == load.owner { load.kg } else { 0 }
-}
-
-spec fn Rotation.place_after(self, load: Load, owner: Str) -> Ratio {
-  Ratio { kg: @turns_kg_after(load, owner), rafts: @raft_counts[owner] }
-}
-
-spec fn Rotation.is_no_further_than_the_line(self, load: Load, front: Ratio) -> Bool {
-  every name, raft in @day.rafts {
-    if @could_supply(load.order, name) { front.is_at_most(@place_after(load, raft.owner)) }
-  }
-}
-
-// Returns true if `kg` moves the owner no further than the load moves the front of the line.
-spec fn Rotation.is_within_the_move(self, load: Load, owner: Str, kg: Int) -> Bool {
-  move = Ratio { kg, rafts: @raft_counts[owner] }
-  every name, raft in @day.rafts {
-    if @could_supply(load.order, name) {
-      move.is_at_most(@place_after(load, raft.owner).minus(@place(load.owner)))
+spec fn is_no_further_than_the_line(books: Books, load: Load, front: Ratio) -> Bool {
+  every name, raft in books.day.rafts {
+    if books.could_supply(load.order, name, :ordinary) {
+      front.is_at_most(books.place_after(load, raft.owner))
     }
   }
 }
 
-proof fn moves_with_the_front(now: Rotation, load: Load, owner: Str, kg: Int, front: Ratio) {
-  require now.is_at_the_front(load.order, load.owner), now.has_a_place(owner)
-  require front.rafts > 0, now.is_no_further_than_the_line(load, front)
-
-  spec move = Ratio { kg, rafts: now.raft_counts[owner] }
-  spec from = now.place(load.owner)
-
-  require move.is_at_most(front.minus(from))
-
-  claim now.is_within_the_move(load, owner, kg)
-
-  prove every name, raft in now.day.rafts {
-    if now.could_supply(load.order, name) {
-      move.is_at_most(now.place_after(load, raft.owner).minus(from))
-    }
-  } by {
-    further_is_more(move, from, front, now.place_after(load, raft.owner))
+proof fn front_of_the_candidates(
+  books: Books,
+  load: Load,
+  candidates: [Candidate],
+  taker: Rank,
+  front: PerRaft,
+) {
+  require lists(books, candidates, load.order, :ordinary)
+  require ranks(books, taker, :ordinary), taker.owner == load.owner
+  require exact(front).is_at_most(books.place_after(load, load.owner))
+  require every other in candidates {
+    if other.is_open and other.rank.owner != taker.owner { not other.rank.place.is_behind(front) }
   }
+
+  claim is_no_further_than_the_line(books, load, exact(front))
 }
 
-proof fn lead_is_kept(before: Rotation, after: Rotation, load: Load, owner: Str, lost_kg: Int) {
-  require before.is_at_the_front(load.order, load.owner), before.has_a_place(owner)
-  require identical(after.raft_counts, before.raft_counts)
-  require every each, _ in before.accounts {
-    after.accounts.has(each) and after.turns_kg(each) >= before.turns_kg_after(load, each)
-  }
+proof fn moves_with_the_front(
+  books: Books,
+  load: Load,
+  owner: Str,
+  kg: Int,
+  turn_kg: Int,
+  front: Ratio,
+) {
+  spec rafts = raft_count(books.day, owner)
+  spec from = books.place(load.owner)
 
-  require after.turns_kg(owner) == before.turns_kg(owner) + lost_kg
-  require lost_kg == 0 or before.is_within_the_move(load, owner, lost_kg)
-  claim after.keeps_lead(before, load, owner)
+  require rafts > 0,
+    from.rafts > 0,
+    front.rafts > 0,
+    is_no_further_than_the_line(books, load, front)
+  require kg <= turn_kg, Ratio { kg: turn_kg, rafts }.is_at_most(front.minus(from))
 
-  prove every name, raft in before.day.rafts {
-    if before.could_supply(load.order, name) {
-      before.lead(owner, load.owner).is_at_most(after.lead(owner, raft.owner))
+  claim is_within_the_move(books, load, owner, kg)
+
+  unfold is_within_the_move(books, load, owner, kg)
+  mul_monotonic(kg, turn_kg, front.minus(from).rafts)
+  prove every name, raft in books.day.rafts {
+    if books.could_supply(load.order, name, :ordinary) {
+      Ratio { kg, rafts }.is_at_most(books.place_after(load, raft.owner).minus(from))
     }
   } by {
-    moving_less_keeps_the_gap(
-      before.place(owner),
-      after.place(owner),
-      before.place(load.owner),
-      before.place_after(load, raft.owner),
-      after.place(raft.owner),
-    )
+    further_is_more(Ratio { kg, rafts }, from, front, books.place_after(load, raft.owner))
   }
+}
+
+proof fn leads_are_kept(step: Step) {
+  require step.is_booked(), is_in_turn(step.before, step.offer)
+  claim step.keeps_leads()
+
+  prove every owner: Text {
+    if owner != step.offer.owner and raft_count(step.before.day, owner) > 0 {
+      step.keeps_lead(owner)
+    }
+  } by {
+    lead_is_kept(step, owner)
+  }
+}
+
+proof fn lead_is_kept(step: Step, owner: Str) {
+  spec (before, load, after) = (step.before, step.offer, step.after)
+
+  require step.is_booked(), is_in_turn(before, load)
+  require owner != load.owner, raft_count(before.day, owner) > 0
+
+  claim step.keeps_lead(owner)
+
+  unfold step.keeps_lead(owner)
+  if load.turn is :ordinary {
+    prove is_within_the_move(before, load, owner, step.lost_kg(owner)) by {
+      the_front_never_goes_back(before, load, owner)
+    }
+
+    unfold is_within_the_move(before, load, owner, step.lost_kg(owner))
+    prove every name, raft in before.day.rafts {
+      if before.could_supply(load.order, name, :ordinary) {
+        before.lead(owner, load.owner).is_at_most(after.lead(owner, raft.owner))
+      }
+    } by {
+      prove step.charges(owner) and step.charges(raft.owner)
+      moving_less_keeps_the_gap(
+        before.place(owner),
+        after.place(owner),
+        before.place(load.owner),
+        before.place_after(load, raft.owner),
+        after.place(raft.owner),
+      )
+    }
+  }
+}
+
+proof fn the_front_never_goes_back(books: Books, load: Load, owner: Str) {
+  require load.turn is :ordinary, is_in_turn(books, load), raft_count(books.day, owner) > 0
+  claim is_within_the_move(books, load, owner, 0)
+
+  prove is_no_further_than_the_line(books, load, books.place(load.owner))
+
+  moves_with_the_front(books, load, owner, 0, 0, books.place(load.owner))
 }
 
 proof fn further_is_more(move: Ratio, from: Ratio, to: Ratio, further: Ratio) {

@@ -21,6 +21,16 @@ spec fn describes(books: Books, candidate: Candidate, order: Str, turn: Turn) ->
       >= books.day.min_load_kg
 }
 
+// Returns true if these are the rafts that have a worthwhile load for the order, open or closed.
+spec fn lists(books: Books, candidates: [Candidate], order: Str, turn: Turn) -> Bool {
+  every candidate in candidates { describes(books, candidate, order, turn) }
+    and every name, _ in books.day.rafts {
+      if books.has_a_load(order, name, turn) {
+        any candidate in candidates { candidate.raft == name }
+      }
+    }
+}
+
 proof fn same_order(books: Books, rank: Rank, other: Rank, turn: Turn) {
   require ranks(books, rank, turn), ranks(books, other, turn)
   claim rank.precedes(other) == books.goes_before(rank.owner, other.owner, turn)
