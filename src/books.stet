@@ -68,6 +68,19 @@ pub spec fn Books.could_supply(self, order: Str, raft: Str, turn: Turn) -> Bool 
   @day.rafts.get(raft) is some(source) and is_open(@day, source) and @has_a_load(order, raft, turn)
 }
 
+// Returns what's on the owner's rafts that could supply the order, but for a closure.
+pub spec fn Books.closed_stock_kg(self, order: Str, owner: Str) -> Int {
+  opaque
+  @day.rafts.keys().sum(raft => @closed_share_kg(order, owner, raft))
+}
+
+pub spec fn Books.closed_share_kg(self, order: Str, owner: Str, raft: Str) -> Int {
+  opaque
+  source = @day.rafts.get(raft) else return 0
+  if source.owner != owner or is_open(@day, source) { return 0 }
+  if @has_a_load(order, raft, :ordinary) { @stock_kg(raft) } else { 0 }
+}
+
 // Returns true if no raft has another worthwhile load for the order.
 pub spec fn Books.is_done_with(self, order: Str) -> Bool {
   opaque

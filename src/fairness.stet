@@ -86,13 +86,28 @@ pub spec fn is_full(books: Books, offer: Load) -> Bool {
 // A turn is only lost to an ordinary load that's taken.
 pub spec fn Step.costs_the_right_turns(self) -> Bool {
   every owner: Text {
-    spec kg = @lost_kg(owner)
-    kg == 0
-      or (kg > 0
-        and @is_taken()
-        and @offer.turn is :ordinary
-        and is_within_the_move(@before, @offer, owner, kg))
+    if @is_taken() and @offer.turn is :ordinary {
+      is_the_lost_turn(@before, @offer, owner, @lost_kg(owner))
+    } else {
+      @lost_kg(owner) == 0
+    }
   }
+}
+
+// Each owner loses the most that they may, in whole kilograms, which is often nothing.
+pub spec fn is_the_lost_turn(books: Books, load: Load, owner: Str, kg: Int) -> Bool {
+  (kg == 0 or (kg > 0 and may_lose(books, load, owner, kg)))
+    and not may_lose(books, load, owner, kg + 1)
+}
+
+// An owner may lose a turn if the load went past them, as far as the front of the line moved. Their
+// day's lost turns can't pass what their closed rafts have for the order, or what their boat could
+// bring.
+pub spec fn may_lose(books: Books, load: Load, owner: Str, kg: Int) -> Bool {
+  closed_kg = books.closed_stock_kg(load.order, owner)
+  books.goes_before(owner, load.owner, :ordinary)
+    and is_within_the_move(books, load, owner, kg)
+    and (books.lost_kg.get(owner) else 0) + kg <= books.within_reach(owner, closed_kg)
 }
 
 // Returns true if `kg` moves the owner no further than the load moves the front of the line.

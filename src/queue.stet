@@ -1,4 +1,5 @@
 // The order in which owners and their rafts are offered a load.
+import ./books { Ratio }
 import ./day { Grade, Kg }
 import ./harvest { Turn }
 import ./standing { Account, PerRaft }
@@ -95,6 +96,43 @@ fn Candidate.goes_before(self, other: Candidate) -> Bool {
   (Int(@grade), -@stock_kg, @raft) < (Int(other.grade), -other.stock_kg, other.raft)
 }
 
+// Returns what's on the closed rafts of each owner who is ahead of `taker`.
+pub fn closed_stock_ahead(candidates: [Candidate], taker: Rank) -> Map<Text, i128> {
+  claim every owner: Text {
+    (result.get(owner) else 0) == candidates.sum(each => each.passed_over_kg(taker, owner))
+  }
+
+  claim every owner, _ in result {
+    any each in candidates { each.rank.owner == owner and each.rank.precedes(taker) }
+  }
+
+  var stock_kg = Map<Text, i128>()
+  for at, candidate in candidates {
+    invariant every owner: Text {
+      (stock_kg.get(owner) else 0)
+        == candidates[..at].sum(each => each.passed_over_kg(taker, owner))
+    }
+
+    if not candidate.is_open and candidate.rank.goes_before(taker) {
+      stock_kg.get_or_insert(candidate.rank.owner, 0) += candidate.stock_kg
+    }
+  }
+
+  stock_kg
+}
+
+pub spec fn Candidate.closed_kg(self, owner: Str) -> Int {
+  if not @is_open and @rank.owner == owner { @stock_kg } else { 0 }
+}
+
+pub spec fn Candidate.passed_over_kg(self, taker: Rank, owner: Str) -> Int {
+  if @rank.precedes(taker) { @closed_kg(owner) } else { 0 }
+}
+
+pub spec fn closed_kg_among(candidates: [Candidate], owner: Str) -> Int {
+  candidates.sum(each => each.closed_kg(owner))
+}
+
 // Returns where the front of the line will be once `taker` has had a load. The line is the owners
 // of the open candidates, and the taker stays in it even if they have no more to give.
 pub fn front_after(candidates: [Candidate], taker: Rank, load_kg: Kg) -> PerRaft {
@@ -102,6 +140,10 @@ pub fn front_after(candidates: [Candidate], taker: Rank, load_kg: Kg) -> PerRaft
 
   spec moved = PerRaft { ..taker.place, kg: taker.place.kg + load_kg }
   claim result.rafts > 0
+  claim result == moved or any other in candidates {
+    other.is_open and other.rank.owner != taker.owner and result == other.rank.place
+  }
+
   claim not moved.is_behind(result)
   claim every other in candidates {
     if other.is_open and other.rank.owner != taker.owner { not other.rank.place.is_behind(result) }
@@ -125,10 +167,8 @@ pub fn lost_turn_kg(closed: PerRaft, before: PerRaft, after: PerRaft) -> i128 {
   require not before.is_behind(closed) and not after.is_behind(before)
 
   // It's the distance times the owner's rafts, rounded down.
-  spec distance = after.kg * before.rafts - before.kg * after.rafts
-  spec per = before.rafts * after.rafts
   claim result >= 0
-  claim result * per <= distance * closed.rafts < (result + 1) * per
+  claim is_rounded_move(result, closed.rafts, exact(before), exact(after))
 
   // The closed owner never ends up behind the front of the line.
   claim (closed.kg + result) * after.rafts <= after.kg * closed.rafts
@@ -136,3 +176,11 @@ pub fn lost_turn_kg(closed: PerRaft, before: PerRaft, after: PerRaft) -> i128 {
   moved = i128(after.kg) * before.rafts - i128(before.kg) * after.rafts
   moved * closed.rafts / (i128(before.rafts) * after.rafts)
 }
+
+pub spec fn is_rounded_move(kg: Int, rafts: Int, from: Ratio, to: Ratio) -> Bool {
+  opaque
+  distance = to.minus(from)
+  kg * distance.rafts <= distance.kg * rafts < (kg + 1) * distance.rafts
+}
+
+pub spec fn exact(per_raft: PerRaft) -> Ratio { Ratio { kg: per_raft.kg, rafts: per_raft.rafts } }

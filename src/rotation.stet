@@ -1,14 +1,19 @@
 // Offers a day's loads one at a time, and keeps the accounts as it goes.
-part proofs/history, proofs/lead, proofs/line, proofs/supply
+part proofs/history, proofs/lead, proofs/line, proofs/lost, proofs/supply
 
 import ./books { Books, Ratio, opening, raft_count }
 import ./day { Day, Grade, Kg }
-import ./fairness { History, Step, is_full, is_in_turn, is_within_the_move, leads_fairly }
+import ./fairness {
+  History, Step, is_full, is_in_turn, is_the_lost_turn, is_within_the_move, leads_fairly, may_lose,
+}
 import ./harvest {
   HarvestList, Load, Turn, catch_up_kg, catch_up_kg_of_owner, fits_the_day, is_allowed, is_entered,
   is_open, kg_for_order, kg_from_raft, kg_of_owner,
 }
-import ./queue { Candidate, Rank, first_in_line, front_after, lost_turn_kg }
+import ./queue {
+  Candidate, Rank, closed_kg_among, closed_stock_ahead, exact, first_in_line, front_after,
+  is_rounded_move, lost_turn_kg,
+}
 import ./standing { Account, PerRaft, Standing, checked_kg }
 
 // A day, part of the way through its offers.
@@ -245,10 +250,26 @@ spec fn Rotation.is_sound(self, candidate: Candidate, order: Str, turn: Turn) ->
 fn Rotation.candidates(self, order: Str, turn: Turn) -> List<Candidate> {
   claim every candidate in result { @is_sound(candidate, order, turn) }
   claim lists(@books(), result, order, turn)
+  claim if turn is :ordinary {
+    every owner: Text {
+      closed_kg_among(result, owner) == @books().closed_stock_kg(order, owner)
+    }
+  }
 
   var candidates = List<Candidate>()
+  spec var done = 0
   for raft, _ in @day.rafts {
+    invariant done == @day.rafts.size - _rest.size()
+    invariant if turn is :ordinary {
+      every owner: Text {
+        closed_kg_among(candidates, owner)
+          == @day.rafts.keys()[..done].sum(name => @books().closed_share_kg(order, owner, name))
+      }
+    }
+
+    prove raft == @day.rafts.keys()[done]
     if @candidate(order, raft, turn) is some(candidate) { candidates.push(candidate) }
+    spec done += 1
   }
 
   candidates
@@ -341,35 +362,43 @@ fn Rotation.turns_lost_to(self, load: Load) -> Map<Text, Kg> {
 
   spec books = @books()
   claim if succeeds {
-    every owner, kg in result { is_within_the_move(books, load, owner, kg) }
+    every owner: Text {
+      is_the_lost_turn(books, load, owner, result.get(owner) else 0)
+    }
   }
 
   taker =
     @candidate(load.order, load.raft, :ordinary) else panic("the load was offered to a candidate")
   candidates = @candidates(load.order, :ordinary)
-  var closed_stock_kg = Map<Text, i128>()
-  for candidate in candidates {
-    if not candidate.is_open and candidate.rank.goes_before(taker.rank) {
-      closed_stock_kg.get_or_insert(candidate.rank.owner, 0) += candidate.stock_kg
-    }
-  }
-
+  closed_stock_kg = closed_stock_ahead(candidates, taker.rank)
+  proof finds_those_passed_over(books, load, candidates, taker.rank, closed_stock_kg)
   if closed_stock_kg.is_empty() { return Map() }
-  front = front_after(candidates, taker.rank, load.kg)
-  if not taker.rank.place.is_behind(front) { return Map() }
 
+  front = front_after(candidates, taker.rank, load.kg)
   proof front_of_the_candidates(books, load, candidates, taker.rank, front)
+  if not taker.rank.place.is_behind(front) {
+    prove every owner, _ in closed_stock_kg { not may_lose(books, load, owner, 1) } by {
+      loses_nothing_to_a_still_front(books, load, owner, exact(front))
+    }
+
+    return Map()
+  }
 
   var lost = Map<Text, Kg>()
   for owner, stock_kg in closed_stock_kg {
-    // Nobody has been moved further than the front of the line.
-    invariant every each, kg in lost { is_within_the_move(books, load, each, kg) }
+    invariant every each: Text {
+      if _rest.has(each) {
+        not lost.has(each)
+      } else {
+        is_the_lost_turn(books, load, each, lost.get(each) else 0)
+      }
+    }
 
     turn_kg = lost_turn_kg(@accounts[owner].place(@raft_counts[owner]), taker.rank.place, front)
 
     // An owner can't lose more in a day than they could have brought in.
     reach_kg = @within_reach(owner, stock_kg) - (@lost_kg.get(owner) else 0)
-    proof moves_with_the_front(books, load, owner, min(turn_kg, reach_kg), turn_kg, exact(front))
+    proof loses_the_smaller(books, load, owner, exact(front), turn_kg, reach_kg)
     if min(turn_kg, reach_kg) > 0 { lost[owner] = checked_kg(min(turn_kg, reach_kg)) }
   }
 

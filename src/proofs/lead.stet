@@ -9,6 +9,12 @@ spec fn is_no_further_than_the_line(books: Books, load: Load, front: Ratio) -> B
   }
 }
 
+spec fn is_the_new_front(books: Books, load: Load, front: Ratio) -> Bool {
+  is_no_further_than_the_line(books, load, front) and any name, raft in books.day.rafts {
+    books.could_supply(load.order, name, :ordinary) and front == books.place_after(load, raft.owner)
+  }
+}
+
 proof fn front_of_the_candidates(
   books: Books,
   load: Load,
@@ -23,7 +29,12 @@ proof fn front_of_the_candidates(
     if other.is_open and other.rank.owner != taker.owner { not other.rank.place.is_behind(front) }
   }
 
-  claim is_no_further_than_the_line(books, load, exact(front))
+  require load.turn is :ordinary, is_in_turn(books, load)
+  require exact(front) == books.place_after(load, load.owner) or any other in candidates {
+    other.is_open and other.rank.owner != taker.owner and front == other.rank.place
+  }
+
+  claim is_the_new_front(books, load, exact(front))
 }
 
 proof fn moves_with_the_front(

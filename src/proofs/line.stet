@@ -1,8 +1,6 @@
 // Why the first of the candidates is the first in line by the books.
 part of rotation
 
-spec fn exact(per_raft: PerRaft) -> Ratio { Ratio { kg: per_raft.kg, rafts: per_raft.rafts } }
-
 spec fn ranks(books: Books, rank: Rank, turn: Turn) -> Bool {
   rank.had.rafts > 0
     and exact(rank.had) == books.had(rank.owner)
