@@ -87,6 +87,21 @@ pub spec fn Books.is_done_with(self, order: Str) -> Bool {
   every raft, _ in @day.rafts { not @could_supply(order, raft, :ordinary) }
 }
 
+// Returns true if nobody could supply a catch-up load for the order, or if the next one would leave
+// it short by less than a worthwhile load.
+pub spec fn Books.catch_up_waits(self, order: Str) -> Bool {
+  opaque
+  (every raft, _ in @day.rafts { not @could_supply(order, raft, :catch_up) })
+    or any raft, _ in @day.rafts {
+      @is_first(order, raft, :catch_up)
+        and 0 < @wanted_kg(order) - @full_load_kg(order, raft, :catch_up) < @day.min_load_kg
+    }
+}
+
+pub spec fn Books.has_begun_ordinary(self, order: Str) -> Bool {
+  any offer in @loads + @declined { offer.order == order and offer.turn is :ordinary }
+}
+
 // Returns true if the raft could supply the order, and its owner is the first in line who could.
 pub spec fn Books.is_first(self, order: Str, raft: Str, turn: Turn) -> Bool {
   @could_supply(order, raft, turn) and every name, other in @day.rafts {

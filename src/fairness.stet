@@ -24,7 +24,11 @@ pub spec fn History.leads(self, first: Books, last: Books) -> Bool {
 
 pub spec fn Step.is_fair(self) -> Bool {
   opaque
-  is_in_turn(@before, @offer) and is_full(@before, @offer) and @is_booked() and @keeps_leads()
+  is_in_turn(@before, @offer)
+    and is_full(@before, @offer)
+    and lets_catch_up_go_first(@before, @offer)
+    and @is_booked()
+    and @keeps_leads()
 }
 
 pub spec fn Step.is_booked(self) -> Bool {
@@ -81,6 +85,13 @@ pub spec fn is_full(books: Books, offer: Load) -> Bool {
   min_kg = books.day.min_load_kg
   offer.kg == full_kg
     or (0 < wanted_kg - full_kg < min_kg and min_kg <= offer.kg == wanted_kg - min_kg)
+}
+
+// An order's first ordinary offer is only made once there's no more catch-up to offer for it.
+pub spec fn lets_catch_up_go_first(books: Books, offer: Load) -> Bool {
+  offer.turn is :catch_up
+    or books.has_begun_ordinary(offer.order)
+    or books.catch_up_waits(offer.order)
 }
 
 // A turn is only lost to an ordinary load that's taken.

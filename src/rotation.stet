@@ -138,8 +138,10 @@ fn Rotation.fill_grade(edit self, grade: Grade) {
 // Offers loads of one kind for the order, until nobody can supply another.
 fn Rotation.fill(edit self, order: Str, turn: Turn) {
   proved require @is_fair_so_far()
+  proved require turn is :catch_up or @books().catch_up_waits(order)
 
   claim if succeeds { @is_fair_so_far() }
+  claim if succeeds and turn is :catch_up { @books().catch_up_waits(order) }
   claim if succeeds and turn is :ordinary { @books().is_done_with(order) }
   claim if succeeds {
     every name, _ in @day.orders {
@@ -149,6 +151,9 @@ fn Rotation.fill(edit self, order: Str, turn: Turn) {
 
   while @next_offer(order, turn) is some(offer) {
     invariant @is_fair_so_far()
+    invariant turn is :catch_up
+      or @books().has_begun_ordinary(order)
+      or @books().catch_up_waits(order)
     invariant every name, _ in @day.orders {
       if (old self).books().is_done_with(name) { @books().is_done_with(name) }
     }
@@ -193,6 +198,7 @@ fn Rotation.next_offer(self, order: Str, turn: Turn) -> Load? {
   }
 
   claim if result is some(load) { is_in_turn(@books(), load) and is_full(@books(), load) }
+  claim if result is none and turn is :catch_up { @books().catch_up_waits(order) }
   claim if result is none and turn is :ordinary { @books().is_done_with(order) }
 
   candidates = @candidates(order, turn).filter(candidate => candidate.is_open)
