@@ -4,6 +4,7 @@ import time { Date }
 import ./books { Books, opening }
 import ./day { Day }
 import ./fairness { leads_fairly }
+import ./harm { fairness_does_no_harm, is_not_overtaken, is_paid_once, loses_only_what_was_closed }
 import ./harvest {
   HarvestList, catch_up_kg, catch_up_kg_of_owner, fits_the_day, is_allowed, is_entered, is_shut_in,
   kg_for_order, kg_from_raft, kg_of_owner,
@@ -110,6 +111,21 @@ pub fn plan_day(day: Day, standing: Standing) -> Plan {
   // keeps every rule in src/fairness.stet.
   claim if succeeds { leads_fairly(opening(day, standing), closing(day, result)) }
 
+  // Over the whole day, nobody loses more than was closed, and a debt is paid once.
+  claim if succeeds {
+    every owner: Text {
+      loses_only_what_was_closed(closing(day, result), owner)
+        and is_paid_once(opening(day, standing), closing(day, result), owner)
+    }
+  }
+
+  // A closure doesn't put an owner behind someone who could have supplied every load that day.
+  claim if succeeds {
+    every owner: Text, raft: Text {
+      is_not_overtaken(opening(day, standing), closing(day, result), owner, raft)
+    }
+  }
+
   // No day is counted twice.
   claim if succeeds {
     is_new(day, standing) and result.tomorrow.last_day == day.date
@@ -120,6 +136,7 @@ pub fn plan_day(day: Day, standing: Standing) -> Plan {
   var rotation = Rotation.new(day, standing)
 
   rotation.fill_orders()
+  proof fairness_does_no_harm(day, standing, rotation.books())
 
   Plan {
     list: rotation.list(),
