@@ -77,6 +77,7 @@ pub fn Day.catch_up_limit_kg(self) -> i128 {
 pub fn Day.raft_counts(self) -> Map<Text, Int> {
   claim every owner, count in result { count == @rafts.values().count(raft => raft.owner == owner) }
   claim every _, count in result { count > 0 }
+  claim every _, raft in @rafts { result.has(raft.owner) }
 
   var counts = Map<Text, Int>()
   rafts = @rafts.values()
@@ -91,15 +92,28 @@ pub fn Day.raft_counts(self) -> Map<Text, Int> {
   counts
 }
 
+pub spec fn Day.is_valid(self) -> Bool {
+  are_distinct(@zones)
+    and are_distinct(@owners.keys())
+    and are_distinct(@rafts.keys())
+    and are_distinct(@orders.keys())
+    and (every _, raft in @rafts { @owners.has(raft.owner) and @zones.has(raft.zone) })
+    and (every closure in @closures {
+      @zones.has(closure.zone) and if closure.through is some(last) { closure.from <= last }
+    })
+    and every decline in @declines { @owners.has(decline.owner) }
+}
+
+pub spec fn are_distinct(names: [Text]) -> Bool {
+  opaque
+  every at, name in names {
+    every earlier in names[..at] { unicode.name_key(earlier) != unicode.name_key(name) }
+  }
+}
+
 // Names have to match exactly, since a misspelled closure would otherwise leave its waters open.
 pub fn Day.check(self) {
-  claim if succeeds {
-    every _, raft in @rafts { @owners.has(raft.owner) and @zones.has(raft.zone) }
-  }
-
-  claim if succeeds {
-    every closure in @closures { @zones.has(closure.zone) }
-  }
+  claim succeeds == @is_valid()
 
   for names in [@zones, @owners.keys(), @rafts.keys(), @orders.keys()] { check_distinct(names) }
 
@@ -122,6 +136,8 @@ pub fn Day.check(self) {
 
 // Refuses two names that a person would read as one, such as "Cangas F" and "cangas f".
 pub fn check_distinct(names: [Text]) {
+  claim succeeds == are_distinct(names)
+
   var seen = Set<Text>()
   for name in names {
     if not seen.add(unicode.name_key(name)) { fail Mistake.repeated_name(name) }

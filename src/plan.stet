@@ -10,7 +10,7 @@ import ./harvest {
   kg_for_order, kg_from_raft, kg_of_owner,
 }
 import ./rotation { Rotation }
-import ./standing { Standing }
+import ./standing { Standing, TooManyKilograms }
 
 pub data Plan { list: HarvestList, tomorrow: Standing }
 
@@ -126,10 +126,15 @@ pub fn plan_day(day: Day, standing: Standing) -> Plan {
     }
   }
 
-  // No day is counted twice.
-  claim if succeeds {
-    is_new(day, standing) and result.tomorrow.last_day == day.date
+  // A day with a slip in it is refused, and so is a standing that doesn't go with it, such as one
+  // that already counts it. Otherwise it can only be refused for a total that's too large.
+  claim if day.is_valid() and goes_with(day, standing) {
+    succeeds or fails TooManyKilograms {}
+  } else {
+    fails
   }
+
+  claim if succeeds { result.tomorrow.last_day == day.date }
 
   day.check()
   check_standing(day, standing)
@@ -154,13 +159,13 @@ spec fn closing(day: Day, plan: Plan) -> Books {
   }
 }
 
-spec fn is_new(day: Day, standing: Standing) -> Bool {
-  if standing.last_day is some(last_day) { last_day < day.date }
+spec fn goes_with(day: Day, standing: Standing) -> Bool {
+  (if standing.last_day is some(last_day) { last_day < day.date })
+    and every owner, _ in day.owners { standing.accounts.has(owner) }
 }
 
 fn check_standing(day: Day, standing: Standing) {
-  claim succeeds
-    == (is_new(day, standing) and every owner, _ in day.owners { standing.accounts.has(owner) })
+  claim succeeds == goes_with(day, standing)
 
   if standing.last_day is some(last_day) and day.date <= last_day {
     fail WrongStanding.already_counted(last_day)

@@ -33,6 +33,21 @@ pub fn Standing.empty() -> Standing { Standing { accounts: Map() } }
 
 // Adds past sales, and opens an account for any owner who is new.
 pub fn Standing.with_sales(take self, sales: [Sale]) -> Standing {
+  // Sales add to what their owners have sold, and change nothing else.
+  claim if succeeds { result.last_day == old @last_day }
+  claim if succeeds {
+    every owner: Text {
+      spec before = (old @accounts).get(owner) else Account {}
+      spec after = result.accounts.get(owner) else Account {}
+      result.accounts.has(owner)
+          == ((old @accounts).has(owner) or sales.any(sale => sale.owner == owner))
+        and after.sold_kg
+          == before.sold_kg + sales.sum(sale => if sale.owner == owner { sale.kg } else { 0 })
+        and after.declined_kg == before.declined_kg
+        and after.owed_kg == before.owed_kg
+    }
+  }
+
   for sale in sales {
     edit account = @accounts.get_or_insert(sale.owner, Account {})
     account.sold_kg = checked_kg(account.sold_kg + sale.kg)
