@@ -136,6 +136,9 @@ pub fn plan_day(day: Day, standing: Standing) -> Plan {
 
   claim if succeeds { result.tomorrow.last_day == day.date }
 
+  // The offers come to an end.
+  claim terminates
+
   day.check()
   check_standing(day, standing)
   var rotation = Rotation.new(day, standing)

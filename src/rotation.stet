@@ -150,6 +150,7 @@ fn Rotation.fill(edit self, order: Str, turn: Turn) {
   }
 
   while @next_offer(order, turn) is some(offer) {
+    decreases offers_left(@books(), order)
     invariant @is_fair_so_far()
     invariant turn is :catch_up
       or @books().has_begun_ordinary(order)
@@ -163,6 +164,7 @@ fn Rotation.fill(edit self, order: Str, turn: Turn) {
     if @will_decline(offer.owner) { @decline(offer) } else { @accept(offer) }
     spec step = Step { before, offer: offered, after: @books() }
     proof stays_done(step)
+    proof uses_something_up(step)
     proof leads_are_kept(step)
     prove step.is_fair() by { unfold step.is_fair() }
     proof goes_on_fairly(opening(@day, @morning), step)

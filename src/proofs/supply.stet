@@ -20,3 +20,24 @@ proof fn stays_done(step: Step) {
     supply_only_shrinks(step, order)
   }
 }
+
+// Each offer either delivers something or is the last that its owner gets.
+spec fn offers_left(books: Books, order: Str) -> Int {
+  opaque
+
+  claim result >= 0
+
+  max(books.wanted_kg(order), 0)
+    + books.day.owners.keys().count(owner => not books.has_declined(owner))
+}
+
+proof fn uses_something_up(step: Step) {
+  spec (before, offer, after) = (step.before, step.offer, step.after)
+
+  require step.is_listed(), is_in_turn(before, offer), offer.kg > 0
+
+  claim offers_left(after, offer.order) < offers_left(before, offer.order)
+
+  unfold offers_left(after, offer.order)
+  unfold offers_left(before, offer.order)
+}
