@@ -22,7 +22,7 @@ fn Model.stock(self, raft: Str) -> Int {
 }
 
 fn Model.reach(self, owner: Str) -> Int {
-  (@day.owners[owner].daily_kg else 1_000_000) - @kg(load => load.owner == owner)
+  (@day.owners[owner].daily_kg else Int.max_value()) - @kg(load => load.owner == owner)
 }
 
 fn Model.is_open(self, raft: Str) -> Bool {
@@ -214,6 +214,39 @@ test "ten random days agree with the plain model" (seed: u64) {
     expect plan.tomorrow == Standing { last_day: day.date, accounts: model.accounts }
     standing = plan.tomorrow
   }
+}
+
+// Returns the day with every amount multiplied by `unit`.
+fn scaled(take day: Day, unit: Int) -> Day {
+  day.min_load_kg *= unit
+  for name in day.owners.keys() {
+    edit owner = day.owners[name]
+    owner.boat_kg *= unit
+    if owner.daily_kg is some(kg) { owner.daily_kg = kg * unit }
+  }
+
+  for name in day.rafts.keys() { day.rafts[name].stock_kg *= unit }
+  for name in day.orders.keys() { day.orders[name].kg *= unit }
+  day
+}
+
+// No proof says that a day whose totals fit is planned, and not refused or ended by a panic.
+test "uneven accounts and huge amounts are planned as the model plans them" (seed: u64) {
+  var rng = random.new(seed), standing = level_standing()
+  unit = each(1, 1 << 46)
+  for owner in owners {
+    standing.accounts[owner] = Account {
+      sold_kg: rng.below(40 * unit),
+      declined_kg: rng.below(10 * unit),
+      owed_kg: rng.below(2) * rng.below(40 * unit),
+    }
+  }
+
+  // An owner has under 80 units of stock, so every total stays below 128 units.
+  day = scaled(random_day(edit rng, 10), unit)
+  plan = plan_day(day, standing)
+  model = modeled(day, standing)
+  expect plan.list == model.list and plan.tomorrow.accounts == model.accounts
 }
 
 test "the order in which rafts are entered changes nothing" (seed: u64) {

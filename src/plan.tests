@@ -140,6 +140,23 @@ test "an owner loses no more in a day than they could have brought in" {
   expect plan_day(day, sold(0, 50_000, 50_000)).list.lost_kg["Ana"] == 4000
 }
 
+test "a lost turn doesn't use up a boat's day, but a load leaves less of it to lose" {
+  var day = cangas_closed(4000)
+  day.owners["Ana"].daily_kg = 4000
+  day.orders["second"] = order(4000, :large)
+  day.rafts["A1"].grade = :large
+  day.rafts["A2"] = raft("Ana", "Bueu")
+  day.rafts["B1"].grade = :large
+  day.catch_up_percent = 0
+  standing = sold(0, 50_000, 50_000)
+  expect plan_day(day, standing).tomorrow.accounts["Ana"]
+    == Account { sold_kg: 4000, owed_kg: 4000 }
+
+  // Now her open raft supplies the order that's filled first.
+  day.rafts["A2"] = raft("Ana", "Bueu", :large)
+  expect plan_day(day, standing).tomorrow.accounts["Ana"] == Account { sold_kg: 4000 }
+}
+
 test "an owner who was far behind is still first in line when their waters reopen" {
   standing = plan_day(cangas_closed(16_000), sold(0, 50_000, 50_000)).tomorrow
   reopened = Day { ..sample_day(8000), date: march(11) }
