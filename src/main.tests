@@ -51,6 +51,57 @@ test "plan prints and saves what the library returns, however often it's run" wi
   })
 }
 
+const demo = embed "../demo/"
+
+test "the README's demo prints the catch-up load and what it took" with scenarios {
+  with_tool(() => {
+    for (name, contents) in demo { write_file(name, contents) }
+    expect run_command("sales sales.json --save opening") == CommandResult {}
+    expect run_command("plan monday.json --standing opening --save after-monday").exit_code == 0
+    expect run_command("plan tuesday.json --standing after-monday").stdout.starts_with("""
+      Harvest list for 2027-03-09
+      Order  Buyer    Owner  Raft     Zone      Grade   Turn        kg
+      103    Cannery  Ana    Rosa II  Cangas F  medium  catch-up  5500
+      103    Cannery  Ana    Rosa II  Cangas F  medium  ordinary  6000
+      103    Cannery  Ana    Rosa II  Cangas F  medium  ordinary  6000
+      103    Cannery  Brais  Ons      Bueu B    large   ordinary  2500
+
+      Catch-up took 5500 kg of the 5500 kg allowed
+
+      """)
+  })
+}
+
+test "a slip in past sales is named, and nothing is saved" with scenarios {
+  (sales, message) = each(
+    (`[{"owner": "ANA", "kg": 1}]`, `"ANA" is listed twice`),
+    (`[{"owner": "Ana", "kg": 9007199254740991}]`, "a total is too large to keep exactly"),
+  )
+  with_tool(() => {
+    write_file("sales", sales)
+    expect run_command("sales sales --standing standing --save next") == refusal(2, message)
+    expect read_file("next") is none
+  })
+}
+
+test "a misspelled debt in a standing isn't taken for none" with scenarios {
+  with_tool(() => {
+    write_file("standing", `{"accounts": {"Ana": {"owed": 4000}, "Brais": {}, "Carme": {}}}`)
+    expect run_command("plan day --standing standing --save next") == refusal(
+      2,
+      "standing: accounts.Ana.owed: line 1: "
+        + "the name at column 23 isn't allowed here. Did you mean owed_kg?",
+    )
+    expect read_file("next") is none
+  })
+}
+
+test "a command line that's incomplete is a mistake in the input" with scenarios {
+  with_tool(() => {
+    expect run_command("") == refusal(2, "a command is needed (see --help)")
+  })
+}
+
 test "plan doesn't replace its inputs" with scenarios {
   input = each("day", "standing")
   with_tool(() => {
@@ -72,6 +123,12 @@ test "a slip in the day's file is named, and nothing is saved" with scenarios {
     (`"B1"`, `"A1"`, `day: rafts.A1: appears twice`),
     (`[]}`, "[]\n\n", `day: line 3: must be JSON, but ends too soon`),
     (`"zone":"Cangas"`, `"zone":"Canjas"`, `"Canjas" isn't one of the zones`),
+    (
+      `"closures":[]`,
+      `"closures":[{"zone":"Bueu","from":"2027-03-12","through":"2027-03-09"}]`,
+      `a closure of "Bueu" ends before it begins`,
+    ),
+    (`"Carme"`, `"Uxía"`, `"Uxía" isn't in the standing: enter their past sales, even if 0`),
   )
   with_tool(() => {
     write_file("day", json.encode(sample_day()).replace(right, wrong))
