@@ -80,3 +80,13 @@ pub spec fn catch_up_kg(loads: [Load]) -> Int {
 pub spec fn catch_up_kg_of_owner(loads: [Load], owner: Str) -> Int {
   loads.sum(load => if load.turn is :catch_up and load.owner == owner { load.kg } else { 0 })
 }
+
+// Using this keeps the search for `plan_day`'s proof short.
+pub proof fn shut_in_owners_have_none(day: Day, loads: [Load]) {
+  require every load in loads { is_allowed(day, load) }
+  claim every owner: Text {
+    if is_shut_in(day, owner) {
+      kg_of_owner(loads, owner) == 0 and catch_up_kg_of_owner(loads, owner) == 0
+    }
+  }
+}

@@ -7,7 +7,7 @@ import ./fairness { leads_fairly }
 import ./harm { fairness_does_no_harm, is_not_overtaken, is_paid_once, loses_only_what_was_closed }
 import ./harvest {
   HarvestList, catch_up_kg, catch_up_kg_of_owner, fits_the_day, is_allowed, is_entered, is_shut_in,
-  kg_for_order, kg_from_raft, kg_of_owner,
+  kg_for_order, kg_from_raft, kg_of_owner, shut_in_owners_have_none,
 }
 import ./rotation { Rotation }
 import ./standing { Standing, TooManyKilograms }
@@ -142,9 +142,10 @@ pub fn plan_day(day: Day, standing: Standing) -> Plan {
   day.check()
   check_standing(day, standing)
   var rotation = Rotation.new(day, standing)
-
   rotation.fill_orders()
   proof fairness_does_no_harm(day, standing, rotation.books())
+  proof shut_in_owners_have_none(day, rotation.books().loads)
+  proof shut_in_owners_have_none(day, rotation.books().declined)
 
   Plan {
     list: rotation.list(),

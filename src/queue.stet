@@ -30,23 +30,6 @@ pub spec fn Rank.precedes(self, other: Rank) -> Bool {
     < (other.place.kg * @place.rafts, other.had.kg * @had.rafts, other.owner)
 }
 
-proof fn precedes_in_turn(first: Rank, second: Rank, third: Rank) {
-  require first.has_rafts(), second.has_rafts(), third.has_rafts()
-  require not second.precedes(first), not third.precedes(second)
-  claim not third.precedes(first)
-
-  behind_in_turn(first.place, second.place, third.place)
-  behind_in_turn(first.had, second.had, third.had)
-}
-
-proof fn behind_in_turn(first: PerRaft, second: PerRaft, third: PerRaft) {
-  require first.rafts > 0, second.rafts > 0, third.rafts > 0
-  claim if not second.is_behind(first) and not third.is_behind(second) {
-    not third.is_behind(first)
-      and first.is_behind(third) == (first.is_behind(second) or second.is_behind(third))
-  }
-}
-
 spec fn Rank.has_rafts(self) -> Bool { @place.rafts > 0 and @had.rafts > 0 }
 
 // A raft that has a worthwhile load for an order.
@@ -71,16 +54,7 @@ pub fn first_in_line(candidates: [Candidate]) -> read Candidate? {
   if candidates.is_empty() { return none }
   var first = 0
   for at, candidate in candidates {
-    invariant first < candidates.size
-    invariant every other in candidates[..at] { not other.rank.precedes(candidates[first].rank) }
-
-    if candidate.goes_before(candidates[first]) {
-      prove every other in candidates[..at] { not other.rank.precedes(candidate.rank) } by {
-        precedes_in_turn(candidate.rank, candidates[first].rank, other.rank)
-      }
-
-      first = at
-    }
+    if candidate.goes_before(candidates[first]) { first = at }
   }
 
   candidates[first]

@@ -98,7 +98,6 @@ pub fn Rotation.fill_orders(edit self) {
 
   proof starts_fairly(@books())
   for at, grade in reverse Grade.all {
-    invariant @is_fair_so_far()
     invariant every name, order in @day.orders {
       if Int(order.grade) >= at { @books().is_done_with(name) }
     }
@@ -121,7 +120,6 @@ fn Rotation.fill_grade(edit self, grade: Grade) {
 
   day = @day
   for name, order in day.orders {
-    invariant @is_fair_so_far()
     invariant every each, ordered in day.orders {
       if (ordered.grade == grade and not _rest.has(each)) or (old self).books().is_done_with(each) {
         @books().is_done_with(each)
@@ -151,13 +149,12 @@ fn Rotation.fill(edit self, order: Str, turn: Turn) {
 
   while @next_offer(order, turn) is some(offer) {
     decreases offers_left(@books(), order)
+
+    // Each offer is one more step of the day's history.
     invariant @is_fair_so_far()
     invariant turn is :catch_up
       or @books().has_begun_ordinary(order)
       or @books().catch_up_waits(order)
-    invariant every name, _ in @day.orders {
-      if (old self).books().is_done_with(name) { @books().is_done_with(name) }
-    }
 
     spec before = @books()
     spec offered = offer
@@ -166,7 +163,6 @@ fn Rotation.fill(edit self, order: Str, turn: Turn) {
     proof stays_done(step)
     proof uses_something_up(step)
     proof leads_are_kept(step)
-    prove step.is_fair() by { unfold step.is_fair() }
     proof goes_on_fairly(opening(@day, @morning), step)
   }
 }

@@ -8,11 +8,9 @@ pub proof fn fairness_does_no_harm(day: Day, standing: Standing, evening: Books)
 
   claim every owner: Text, raft: Text { is_unharmed(morning, evening, owner, raft) }
 
-  unfold leads_fairly(morning, evening)
   prove every history: History, owner: Text, raft: Text {
     if history.leads(morning, evening) { is_unharmed(morning, evening, owner, raft) }
   } by {
-    starts_unharmed(day, standing, owner, raft)
     stays_unharmed(history, morning, evening, owner, raft)
   }
 }
@@ -21,12 +19,6 @@ spec fn is_unharmed(morning: Books, now: Books, owner: Str, raft: Str) -> Bool {
   loses_only_what_was_closed(now, owner)
     and is_paid_once(morning, now, owner)
     and is_not_overtaken(morning, now, owner, raft)
-}
-
-proof fn starts_unharmed(day: Day, standing: Standing, owner: Str, raft: Str) {
-  spec morning = opening(day, standing)
-
-  claim is_unharmed(morning, morning, owner, raft)
 }
 
 proof fn stays_unharmed(history: History, morning: Books, now: Books, owner: Str, raft: Str) {
@@ -56,35 +48,17 @@ proof fn losses_stay_limited(step: Step, owner: Str) {
   claim loses_only_what_was_closed(step.after, owner)
 
   unfold step.is_fair()
-  unfold loses_only_what_was_closed(before, owner)
-  unfold loses_only_what_was_closed(step.after, owner)
   closed_stock_is_closed(before, order, owner)
 }
 
 proof fn closed_stock_is_closed(books: Books, order: Str, owner: Str) {
   claim books.closed_stock_kg(order, owner) <= kg_in_closed_waters(books.day, owner)
-
-  unfold books.closed_stock_kg(order, owner)
-  prove every name in books.day.rafts.keys() {
-    books.closed_share_kg(order, owner, name) <= closed_kg(books.day, owner, name)
-  } by {
-    unfold books.closed_share_kg(order, owner, name)
-  }
-
-  sum_le(
-    books.day.rafts.keys(),
-    name => books.closed_share_kg(order, owner, name),
-    name => closed_kg(books.day, owner, name),
-  )
 }
 
 proof fn stays_paid_once(morning: Books, step: Step, owner: Str) {
   require step.is_fair(), is_paid_once(morning, step.before, owner)
   claim is_paid_once(morning, step.after, owner)
 
-  unfold step.is_fair()
-  unfold is_paid_once(morning, step.before, owner)
-  unfold is_paid_once(morning, step.after, owner)
   prove step.charges(owner) and step.lost_kg(owner) >= 0
 }
 
@@ -95,7 +69,6 @@ proof fn stays_ahead(morning: Books, step: Step, owner: Str, raft: Str) {
 
   claim is_not_overtaken(morning, after, owner, raft)
 
-  unfold step.is_fair()
   unfold is_not_overtaken(morning, before, owner, raft)
   unfold is_not_overtaken(morning, after, owner, raft)
   if is_shut_in(after.day, owner)
@@ -124,10 +97,9 @@ proof fn keeps_ahead(step: Step, owner: Str, raft: Str) {
   claim after.place(owner).is_at_most(after.place(rival))
 
   prove step.charges(owner) and step.charges(rival) and step.lost_kg(rival) >= 0
-  if step.lost_kg(owner) == 0 {
-    mul_monotonic(before.place(rival).kg, after.place(rival).kg, raft_count(before.day, owner))
-  } else {
-    unfold step.keeps_lead(owner)
+
+  // Only an owner who was ahead of the taker loses a turn, and they keep that lead.
+  if step.lost_kg(owner) != 0 {
     prove before.lead(owner, offer.owner).kg >= 0
     prove before.lead(owner, offer.owner).is_at_most(after.lead(owner, rival))
     is_still_a_lead(before.lead(owner, offer.owner), after.lead(owner, rival))

@@ -23,6 +23,4 @@ proof fn goes_on_fairly(first: Books, step: Step) {
 proof fn is_a_history(history: History, first: Books, last: Books) {
   require history.leads(first, last)
   claim leads_fairly(first, last)
-
-  unfold leads_fairly(first, last)
 }

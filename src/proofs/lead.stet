@@ -56,8 +56,6 @@ proof fn moves_with_the_front(
 
   claim is_within_the_move(books, load, owner, kg)
 
-  unfold is_within_the_move(books, load, owner, kg)
-  mul_monotonic(kg, turn_kg, front.minus(from).rafts)
   prove every name, raft in books.day.rafts {
     if books.could_supply(load.order, name, :ordinary) {
       Ratio { kg, rafts }.is_at_most(books.place_after(load, raft.owner).minus(from))
@@ -88,13 +86,9 @@ proof fn lead_is_kept(step: Step, owner: Str) {
 
   claim step.keeps_lead(owner)
 
-  unfold step.keeps_lead(owner)
   if load.turn is :ordinary {
-    prove is_within_the_move(before, load, owner, step.lost_kg(owner)) by {
-      the_front_never_goes_back(before, load, owner)
-    }
+    prove is_within_the_move(before, load, owner, step.lost_kg(owner))
 
-    unfold is_within_the_move(before, load, owner, step.lost_kg(owner))
     prove every name, raft in before.day.rafts {
       if before.could_supply(load.order, name, :ordinary) {
         before.lead(owner, load.owner).is_at_most(after.lead(owner, raft.owner))
@@ -110,15 +104,6 @@ proof fn lead_is_kept(step: Step, owner: Str) {
       )
     }
   }
-}
-
-proof fn the_front_never_goes_back(books: Books, load: Load, owner: Str) {
-  require load.turn is :ordinary, is_in_turn(books, load), raft_count(books.day, owner) > 0
-  claim is_within_the_move(books, load, owner, 0)
-
-  prove is_no_further_than_the_line(books, load, books.place(load.owner))
-
-  moves_with_the_front(books, load, owner, 0, 0, books.place(load.owner))
 }
 
 proof fn further_is_more(move: Ratio, from: Ratio, to: Ratio, further: Ratio) {

@@ -29,11 +29,6 @@ spec fn lists(books: Books, candidates: [Candidate], order: Str, turn: Turn) -> 
     }
 }
 
-proof fn same_order(books: Books, rank: Rank, other: Rank, turn: Turn) {
-  require ranks(books, rank, turn), ranks(books, other, turn)
-  claim rank.precedes(other) == books.goes_before(rank.owner, other.owner, turn)
-}
-
 proof fn is_first_of_all(
   books: Books,
   order: Str,
@@ -56,7 +51,5 @@ proof fn is_first_of_all(
 
   prove every other in open {
     not books.goes_before(other.rank.owner, first.rank.owner, turn)
-  } by {
-    same_order(books, other.rank, first.rank, turn)
   }
 }

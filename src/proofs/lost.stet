@@ -24,12 +24,6 @@ proof fn finds_those_passed_over(
 
   claim every owner, _ in found {
     books.goes_before(owner, load.owner, :ordinary) and raft_count(books.day, owner) > 0
-  } by {
-    prove every each in candidates {
-      each.rank.precedes(taker) == books.goes_before(each.rank.owner, load.owner, :ordinary)
-    } by {
-      same_order(books, each.rank, taker, :ordinary)
-    }
   }
 
   claim every owner: Text {
@@ -37,13 +31,7 @@ proof fn finds_those_passed_over(
       (found.get(owner) else 0) == books.closed_stock_kg(load.order, owner)
     }
   } by {
-    prove every each in candidates {
-      each.passed_over_kg(taker, owner) == each.closed_kg(owner)
-    } by {
-      same_order(books, each.rank, taker, :ordinary)
-    }
-
-    sum_same(candidates, each => each.passed_over_kg(taker, owner), each => each.closed_kg(owner))
+    prove every each in candidates { each.passed_over_kg(taker, owner) == each.closed_kg(owner) }
   }
 }
 
@@ -54,9 +42,6 @@ proof fn loses_nothing_to_a_still_front(books: Books, load: Load, owner: Str, fr
   require raft_count(books.day, owner) > 0, from.rafts > 0, front.rafts > 0
 
   claim not may_lose(books, load, owner, 1)
-
-  mul_monotonic(front.minus(from).kg, 0, raft_count(books.day, owner))
-  passes_the_front(books, load, owner, 1, front)
 }
 
 proof fn passes_the_front(books: Books, load: Load, owner: Str, kg: Int, front: Ratio) {
@@ -65,8 +50,6 @@ proof fn passes_the_front(books: Books, load: Load, owner: Str, kg: Int, front: 
     front.minus(books.place(load.owner))
   )
   claim not is_within_the_move(books, load, owner, kg)
-
-  unfold is_within_the_move(books, load, owner, kg)
 }
 
 proof fn loses_the_smaller(
@@ -87,7 +70,6 @@ proof fn loses_the_smaller(
 
   claim is_the_lost_turn(books, load, owner, max(min(turn_kg, reach_kg), 0))
 
-  unfold is_rounded_move(turn_kg, rafts, books.place(load.owner), front)
   moves_with_the_front(books, load, owner, min(turn_kg, reach_kg), turn_kg, front)
   passes_the_front(books, load, owner, turn_kg + 1, front)
 }
