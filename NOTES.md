@@ -4,6 +4,10 @@
 1. **Should a closed owner who was level with the front win a tie with the new front?** Taken as no.
    They stay level with the front, and the usual tie-break applies. So an owner who was behind them,
    but has sold and declined less per raft, can go first when they reopen.
+2. **Should a lost turn use up part of a boat's daily limit?** Taken as no. A load leaves less of the
+   limit to lose, but a lost turn leaves all of it to carry. So an owner with both open and closed
+   rafts, whose boat can bring 4,000 kg a day, may lose 4,000 kg on one order and then sell 4,000 kg
+   on a later one. Had they sold first, they would have lost nothing.
 
 ## Rules that must always hold
 1. Nothing is harvested from closed waters.

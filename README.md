@@ -78,23 +78,49 @@ pub fn first_morning(day: Day, sales: [Sale]) -> Standing {
 ## What's proved and what's tested
 **Proved** of every plan that `plan_day` returns:
 - No load comes from closed waters or is below the buyer's grade.
-- No raft gives more than its stock, and no buyer gets more than they ordered.
+- No raft gives more than its stock, and each order's loads and unfilled kilograms add up to it.
 - Every load is worth the trip and fits the boat, and no boat goes over its daily limit.
+- An order is only left short if nobody could bring another worthwhile load for it from open waters,
+  apart from owners who declined. Nobody declines unless the office entered it.
 - Catch-up loads take no more than the agreed part of the day's orders.
 - An owner's sold and declined kilograms change by exactly their own loads and declined offers, and
   what they're owed falls only by their own catch-up offers. So an owner whose waters are all closed
   is charged nothing, and is owed no less than before.
+- An owner whose waters are all closed doesn't end the day behind anyone whom they began it ahead of
+  or level with, if that other owner ends it still able to supply every order's grade. The two may
+  end up level.
+- Nobody loses more in a day than their closed rafts hold or their boat can bring in, so an owner
+  whose waters are all open loses nothing.
 
-It's also proved of each step of the rotation:
-- When it looks for an ordinary load, it finds one if any raft can supply it, and passes over no owner
-  who could and is further behind.
-- An ordinary load never shrinks another owner's lead over the front of the line, which is the least
-  exact "Per raft" among those who could have supplied that load.
+It's also proved that the plan comes from the morning's standing by a series of offers, each of which
+keeps these rules from [src/fairness.stet](src/fairness.stet):
+- An ordinary offer goes to whoever is furthest behind per raft among those who could supply it, with
+  ties broken as in NOTES.md.
+- A catch-up offer goes only to an owner who is owed something, and to the one who has had least among
+  those who could supply it. It comes off what they're owed, whether it's taken or declined.
+- An order's ordinary offers don't begin while there's catch-up to offer for it, unless the next
+  catch-up load would leave it short by less than a worthwhile load.
+- An offer is the most that its raft may bring in one trip, or is trimmed to leave one worthwhile load.
+- A turn is lost by exactly those whom an ordinary load passes over because their waters are closed.
+  Its size is as given above, up to the daily limit by their closed stock and their boat.
+- No offer shrinks another owner's lead over the front of the line, which is the least exact
+  "Per raft" among those who could have supplied it.
 
-**Only tested:** which turns count as lost and that they're no smaller than they should be, who gets
-catch-up and that it's paid off in the end, the order in which orders are filled, the exact size of
-each load, who counts as declining, adding up past sales, the report and the command. The tests
-compare random days with a plain model, follow a lead through random closures, follow a 120-day
-season, and audit a closure and a reopening for 3,300 rafts, where a day takes about half a second.
+The plan doesn't record where the declined offers fell among the loads, or which load cost which turn.
+So that proof says that there is such a series, with exactly the plan's loads, declines and totals.
 
-**Checked as it runs:** the input's names, dates and ranges, and that no total grows too large.
+Three more things are proved. `plan_day` always ends. It refuses a day with a slip in its names or
+closures, a day that's already counted and an owner with no account, and otherwise refuses only by
+saying that a total is too large. And past sales add to what their owners have sold, and change no
+other amount.
+
+The proofs stop at the library, and don't rule out a panic.
+
+**Only tested:** that a day whose totals fit is planned without a refusal or a panic, the order in
+which orders are filled, which of an owner's rafts supplies a load, whether a load that would leave a
+small remainder is trimmed, that catch-up is paid off in the end, which past sales are refused,
+reading and saving files, the report and the command. The tests compare random days with a plain
+model, at small and huge amounts, follow a lead through random closures, follow a 120-day season, and
+audit a closure and a reopening for 3,300 rafts, where a day takes about half a second.
+
+**Checked as it runs:** the ranges of the input's numbers, and that no total grows too large.
