@@ -87,8 +87,8 @@ pub fn first_morning(day: Day, sales: [Sale]) -> Standing {
   what they're owed falls only by their own catch-up offers. So an owner whose waters are all closed
   is charged nothing, and is owed no less than before.
 - An owner whose waters are all closed doesn't end the day behind anyone whom they began it ahead of
-  or level with, if that other owner ends it still able to supply every order's grade. The two may
-  end up level.
+  or level with, if that other owner hasn't declined and could still bring a worthwhile load from an
+  open raft that meets every order's grade. The two may end up level.
 - Nobody loses more in a day than their closed rafts hold or their boat can bring in, so an owner
   whose waters are all open loses nothing.
 
