@@ -235,6 +235,44 @@ test "catch-up never leaves a buyer with a remainder that nobody would bring" {
   expect plan.tomorrow.accounts["Ana"].owed_kg == 8000
 }
 
+// The order is too small for two loads, and all of it may go to catch-up.
+fn one_small_order() -> Day { Day { ..sample_day(1500), catch_up_percent: 100 } }
+
+test "a catch-up load that has to wait doesn't hold up the next owner's" {
+  var day = one_small_order(), standing = owed(9000, 8000)
+  expect plan_day(day, standing).summary() == "A1 1500*"
+
+  // Ana has still had least, but can't fill the order.
+  match each("boat", "stock", "debt") {
+    "boat" => day.owners["Ana"].boat_kg = 1200
+    "stock" => day.rafts["A1"].stock_kg = 1200
+    else => standing.accounts["Ana"].owed_kg = 1
+  }
+
+  plan = plan_day(day, standing)
+  expect plan.summary() == "B1 1500*"
+  expect plan.tomorrow.accounts["Ana"] == standing.accounts["Ana"]
+}
+
+test "catch-up comes from another raft if the closest grade can't fill a small order" {
+  var day = one_small_order()
+  day.rafts["A1"].stock_kg = 1200
+  day.rafts["A2"] = raft("Ana", "Cangas", :large)
+  expect plan_day(day, owed(9000)).summary() == "A2 1500*"
+}
+
+test "a neighbor's small boat doesn't stop an owner from catching up on small orders" {
+  var day = sample_day(1500), standing = owed(20_000, 15_000)
+  day.owners["Ana"].boat_kg = 1200
+  for number in 2..=8 { day.orders["{number}"] = order(1500) }
+  for date in 10..15 {
+    standing = plan_day(Day { ..day, date: march(date) }, standing).tomorrow
+  }
+
+  // The agreed part is 3000 kg a day.
+  expect standing.accounts["Brais"].owed_kg == 0
+}
+
 test "the largest amounts are planned exactly, or refused" {
   most = (1 << 53) - 1
   var day = cangas_closed(most)
