@@ -87,15 +87,23 @@ pub spec fn Books.is_done_with(self, order: Str) -> Bool {
   every raft, _ in @day.rafts { not @could_supply(order, raft, :ordinary) }
 }
 
-// Returns true if nobody could supply a catch-up load for the order, or if the next one would leave
-// it short by less than a worthwhile load.
+// Returns true if there's no catch-up to offer for the order. An owner who could supply some only
+// waits because of a load of their own, and never because of someone else's.
 pub spec fn Books.catch_up_waits(self, order: Str) -> Bool {
   opaque
-  (every raft, _ in @day.rafts { not @could_supply(order, raft, :catch_up) })
-    or any raft, _ in @day.rafts {
-      @is_first(order, raft, :catch_up)
-        and 0 < @wanted_kg(order) - @full_load_kg(order, raft, :catch_up) < @day.min_load_kg
-    }
+  every name, raft in @day.rafts {
+    if @could_supply(order, name, :catch_up) { @would_leave_it_short(order, raft.owner) }
+  }
+}
+
+// Returns true if the owner has a catch-up load that would leave the order short by less than a
+// worthwhile load.
+pub spec fn Books.would_leave_it_short(self, order: Str, owner: Str) -> Bool {
+  any name, raft in @day.rafts {
+    raft.owner == owner
+      and @could_supply(order, name, :catch_up)
+      and 0 < @wanted_kg(order) - @full_load_kg(order, name, :catch_up) < @day.min_load_kg
+  }
 }
 
 pub spec fn Books.has_begun_ordinary(self, order: Str) -> Bool {
