@@ -25,7 +25,8 @@
 - An owner supplies from the closest grade that will do, and then from the fullest raft.
 - A load comes from one raft and goes to one order. An order below a worthwhile load goes unfilled.
 - A load is trimmed if that lets a last worthwhile load finish the order.
-- A catch-up load waits if it would leave an order short by less than a worthwhile load.
+- A catch-up load waits if it would leave an order short by less than a worthwhile load. It holds
+  up nobody else's: an order with no room for two loads goes to the first in line whose catch-up fills it.
 - The line for a load is the taker and whoever else could have supplied a worthwhile load for that
   order from open waters just then. It leaves out those who have already declined today. Its front is
   their least exact "Per raft", and the same owners are compared before and after the load.

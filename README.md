@@ -97,9 +97,10 @@ keeps these rules from [src/fairness.stet](src/fairness.stet):
 - An ordinary offer goes to whoever is furthest behind per raft among those who could supply it, with
   ties broken as in NOTES.md.
 - A catch-up offer goes only to an owner who is owed something, and to the one who has had least among
-  those who could supply it. It comes off what they're owed, whether it's taken or declined.
-- An order's ordinary offers don't begin while there's catch-up to offer for it, unless the next
-  catch-up load would leave it short by less than a worthwhile load.
+  those who could supply it. If the order has no room for two worthwhile loads, they're only those
+  whose catch-up would fill it. It comes off what they're owed, whether it's taken or declined.
+- An order's ordinary offers don't begin while anyone could supply catch-up for it, apart from an
+  owner whose own catch-up load would leave it short by less than a worthwhile load.
 - An offer is the most that its raft may bring in one trip, or is trimmed to leave one worthwhile load.
 - A turn is lost by exactly those whom an ordinary load passes over because their waters are closed.
   Its size is as given above, up to the daily limit by their closed stock and their boat.

@@ -45,7 +45,7 @@ pub spec fn Books.catch_up_left_kg(self) -> Int {
 
 // Returns the largest load that the raft has for the order, whether its waters are open or closed.
 // Only an owner who is owed something has a catch-up load, and it's at most what they're owed, or
-// one worthwhile load.
+// one worthwhile load. It has to fill an order that has no room for two.
 pub spec fn Books.full_load_kg(self, order: Str, raft: Str, turn: Turn) -> Int {
   source = @day.rafts.get(raft) else return 0
   owner = @day.owners.get(source.owner) else return 0
@@ -57,7 +57,8 @@ pub spec fn Books.full_load_kg(self, order: Str, raft: Str, turn: Turn) -> Int {
 
   owed_kg = @account(source.owner).owed_kg
   if owed_kg == 0 { return 0 }
-  min(min(kg, max(owed_kg, @day.min_load_kg)), @catch_up_left_kg())
+  due_kg = min(min(kg, max(owed_kg, @day.min_load_kg)), @catch_up_left_kg())
+  if due_kg < @wanted_kg(order) < 2 * @day.min_load_kg { 0 } else { due_kg }
 }
 
 pub spec fn Books.has_a_load(self, order: Str, raft: Str, turn: Turn) -> Bool {

@@ -79,7 +79,10 @@ fn Model.possible(self, order: Str, turn: Turn) -> List<Load> {
 }
 
 fn Model.offer(self, order: Str, turn: Turn) -> Load? {
-  full = try @possible(order, turn).filter(load => @is_open(load.raft)).first()
+  may_split = turn is :ordinary or @wanted(order) / @day.min_load_kg >= 2
+  full = try @possible(order, turn)
+    .filter(load => @is_open(load.raft) and (may_split or load.kg == @wanted(order)))
+    .first()
   rest = @wanted(order) - full.kg
   if rest == 0 or rest >= @day.min_load_kg { return full }
 

@@ -210,7 +210,7 @@ fn Rotation.next_offer(self, order: Str, turn: Turn) -> Load? {
     if wanted_kg >= 2 * @day.min_load_kg and @can_finish_after(order, first) {
       kg = wanted_kg - @day.min_load_kg
     } else if turn is :catch_up {
-      return none  // An ordinary load may fill the order, and the catch-up can wait.
+      return none  // This holds up nobody else, since any other supplier could finish the order.
     }
   }
 
@@ -299,6 +299,9 @@ fn Rotation.candidate(self, order: Str, name: Str, turn: Turn) -> Candidate? {
     // The last of a debt is rounded up to a worthwhile load, or it could never be paid.
     load_kg = min(load_kg, max(account.owed_kg, @day.min_load_kg))
     load_kg = min(load_kg, @catch_up_left_kg)
+
+    // The rest of so small an order wouldn't be worth a trip, and another raft may fill all of it.
+    if load_kg < @wanted_kg(order) < 2 * @day.min_load_kg { return none }
   }
 
   if load_kg < @day.min_load_kg { return none }
