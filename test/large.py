@@ -5,6 +5,7 @@ import os
 import random
 import subprocess
 from collections import Counter
+from datetime import date, timedelta
 
 GRADES = ["small", "medium", "large", "extra"]
 rng = random.Random(1)
@@ -25,18 +26,25 @@ orders = {
     f"order {n}": {"buyer": "Cannery", "grade": rng.choice(GRADES), "kg": rng.randrange(2000, 40000)}
     for n in range(200)
 }
+closures = [{"zone": zone, "from": "2027-03-01", "through": "2027-03-10"} for zone in closed]
+day = {
+    "date": "2027-03-10", "min_load_kg": 1000, "catch_up_percent": 25, "zones": zones,
+    "closures": closures, "owners": owners, "rafts": rafts, "orders": orders,
+}
 
 
-def plan(date, standing, tomorrow, percent=25):
+# Returns the loads for the day with these changes, and the seconds of processor time that it took.
+def run(standing, tomorrow, **changes):
     with open("day.json", "w") as file:
-        json.dump({
-            "date": date, "min_load_kg": 1000, "catch_up_percent": percent, "zones": zones,
-            "closures": [{"zone": z, "from": "2027-03-01", "through": "2027-03-10"} for z in closed],
-            "owners": owners, "rafts": rafts, "orders": orders,
-        }, file)
+        json.dump({**day, **changes}, file)
     command = [os.environ["PROGRAM"], "plan", "day.json", "--standing", standing, "--save", tomorrow]
+    before = os.times().children_user
     loads = json.loads(subprocess.check_output(command + ["--json"]))["list"]["loads"]
+    return loads, os.times().children_user - before
 
+
+def plan(standing, tomorrow, **changes):
+    loads, _ = run(standing, tomorrow, **changes)
     harvested, delivered = Counter(), Counter()
     for load in loads:
         raft, order = rafts[load["raft"]], orders[load["order"]]
@@ -57,15 +65,28 @@ with open("sales.json", "w") as file:
     json.dump([{"owner": name, "kg": rng.randrange(50000)} for name in names], file)
 subprocess.check_call([os.environ["PROGRAM"], "sales", "sales.json", "--save", "start.json"])
 
-loads = plan("2027-03-10", "start.json", "closed.json")
+loads = plan("start.json", "closed.json")
 assert not any(rafts[load["raft"]]["zone"] in closed for load in loads)
 
 # What's owed is more than a tenth of the next day's orders, and less than a quarter.
 ordered = sum(order["kg"] for order in orders.values())
-loads = plan("2027-03-11", "closed.json", "reopened.json", percent=10)
+loads = plan("closed.json", "reopened.json", date="2027-03-11", catch_up_percent=10)
 assert ordered // 10 - 1000 < catch_up_kg(loads) <= ordered // 10
 
-loads = plan("2027-03-11", "closed.json", "reopened.json")
+loads = plan("closed.json", "reopened.json", date="2027-03-11")
 assert 0 < catch_up_kg(loads) <= ordered // 4
 with open("reopened.json") as file:
     assert all(account["owed_kg"] == 0 for account in json.load(file)["accounts"].values())
+
+
+def daily_closures(first, days):
+    dates = [str(first + timedelta(n)) for n in range(days)]
+    return [{"zone": rng.choice(zones), "from": each, "through": each} for each in dates]
+
+
+# An office that never deletes a closure gets the same loads, in about the same time.
+loads, seconds = run("start.json", "timed.json")
+history = daily_closures(date(2017, 1, 1), 3650)
+padded_loads, padded_seconds = run("start.json", "timed.json", closures=history + closures)
+assert padded_loads == loads
+assert padded_seconds < 3 * seconds + 1, f"{padded_seconds:.1f} s, against {seconds:.1f} s"
