@@ -84,9 +84,35 @@ def daily_closures(first, days):
     return [{"zone": rng.choice(zones), "from": each, "through": each} for each in dates]
 
 
-# An office that never deletes a closure gets the same loads, in about the same time.
+def expect_within(seconds, limit, what):
+    assert seconds < limit + 1, f"{what}: {seconds:.1f} s, where {limit:.1f} s should do"
+
+
+# Entries that have no bearing on the day change neither its loads nor, by much, its time.
 loads, seconds = run("start.json", "timed.json")
-history = daily_closures(date(2017, 1, 1), 3650)
-padded_loads, padded_seconds = run("start.json", "timed.json", closures=history + closures)
-assert padded_loads == loads
-assert padded_seconds < 3 * seconds + 1, f"{padded_seconds:.1f} s, against {seconds:.1f} s"
+for what, changes in {
+    "past closures": {"closures": daily_closures(date(2017, 1, 1), 3650) + closures},
+    "future closures": {"closures": daily_closures(date(2028, 1, 1), 3650) + closures},
+    "repeated closures": {"closures": sorted(closures * 200, key=lambda each: each["zone"])},
+    "unused zones": {"zones": [f"unused {n}" for n in range(3000)] + zones},
+    "declines that don't come up": {"declines": [{"owner": n, "after_loads": 99} for n in names]},
+}.items():
+    padded_loads, padded_seconds = run("start.json", "timed.json", **changes)
+    assert padded_loads == loads, what
+    expect_within(padded_seconds, 3 * seconds, what)
+
+
+def time_loads(count):
+    owner = names[0]
+    loads, seconds = run(
+        "start.json", "timed.json", closures=[], owners={owner: {"boat_kg": 1000}},
+        rafts={"raft": {"owner": owner, "zone": zones[0], "grade": "small", "stock_kg": 10**9}},
+        orders={"order": {"buyer": "Cannery", "grade": "small", "kg": 1000 * count}},
+        declines=[{"owner": owner, "after_loads": count}],
+    )
+    assert len(loads) == count
+    return seconds
+
+
+# A load takes no longer for the loads before it.
+expect_within(time_loads(100_000), 3 * 20 * time_loads(5000), "many loads")
