@@ -62,8 +62,13 @@ pub Mistake is Shown {
 
 pub fn Grade.meets(self, wanted: Grade) -> Bool { Int(self) >= Int(wanted) }
 
-pub fn Day.is_closed(self, zone: Str) -> Bool {
-  @closures.any(closure => closure.zone == zone and closure.covers(@date))
+pub fn Day.closed_zones(self) -> Set<Text> {
+  var zones = Set<Text>()
+  for closure in @closures {
+    if closure.covers(@date) { zones.add(closure.zone) }
+  }
+
+  zones
 }
 
 fn Closure.covers(self, date: Date) -> Bool { @from <= date <= (@through else date) }

@@ -4,14 +4,15 @@ test "a closure covers its first and last days, and only its own zone" {
   date = each(8..=13)
   closures: List<Closure> = [Closure { zone: "Cangas", from: march(10), through: march(12) }]
   day = Day { ..sample_day(), date: march(date), closures }
-  expect day.is_closed("Cangas") == (10 <= date <= 12)
-  expect not day.is_closed("Bueu")
+  expect day.closed_zones().has("Cangas") == (10 <= date <= 12)
+  expect not day.closed_zones().has("Bueu")
 }
 
 test "a closure with no end outlasts one that has been lifted" {
   lifted = Closure { zone: "Cangas", from: march(2), through: march(3) }
   date = Date.of(9999, 12, 31) else panic("that's a date")
-  expect Day { ..sample_day(), date, closures: [lifted, closed("Cangas")] }.is_closed("Cangas")
+  day = Day { ..sample_day(), date, closures: [lifted, closed("Cangas")] }
+  expect day.closed_zones().has("Cangas")
 }
 
 test "larger mussels meet a smaller grade" {

@@ -21,6 +21,7 @@ pub type Rotation {
   day: read Day,
   morning: read Standing,
   raft_counts: Map<Text, Int>,
+  closed_zones: Set<Text>,
   pub readonly accounts: Map<Text, Account>,
   catch_up_left_kg: i128,
   loads: List<Load> = [],
@@ -30,6 +31,7 @@ pub type Rotation {
   delivered_kg: Map<Text, Int> = Map(),  // by order
   lost_kg: Map<Text, Kg> = Map(),        // by owner
   carried_kg: Map<Text, Int> = Map(),    // by owner
+  load_counts: Map<Text, Int> = Map(),   // by owner
 }
   claim every load in @loads { is_allowed(@day, load) }
   claim every offer in @declined { is_allowed(@day, offer) }
@@ -59,6 +61,10 @@ pub type Rotation {
           - catch_up_kg_of_owner(@declined, owner)
   }
   claim every owner, count in @raft_counts { 0 < count == raft_count(@day, owner) }
+  claim every owner: Text {
+    (@load_counts.get(owner) else 0) == @loads.count(load => load.owner == owner)
+  }
+  claim every _, raft in @day.rafts { is_open(@day, raft) == not @closed_zones.has(raft.zone) }
   claim @catch_up_left_kg >= 0
   claim catch_up_kg(@loads) + @catch_up_left_kg
     == @day.orders.values().sum(order => order.kg) * @day.catch_up_percent / 100
@@ -74,6 +80,7 @@ pub fn Rotation.new(day: Day, morning: Standing) -> Rotation {
     day,
     morning,
     raft_counts: day.raft_counts(),
+    closed_zones: day.closed_zones(),
     accounts: morning.accounts,
     catch_up_left_kg: day.catch_up_limit_kg(),
   }
@@ -309,7 +316,7 @@ fn Rotation.candidate(self, order: Str, name: Str, turn: Turn) -> Candidate? {
   Candidate {
     rank: Rank.of(raft.owner, account, @raft_counts[raft.owner], turn),
     raft: name,
-    is_open: not @day.is_closed(raft.zone),
+    is_open: not @closed_zones.has(raft.zone),
     grade: raft.grade,
     stock_kg,
     load_kg: Int(load_kg),
@@ -329,7 +336,7 @@ fn Rotation.within_reach(self, owner: Str, kg: i128) -> i128 {
 fn Rotation.will_decline(self, owner: Str) -> Bool {
   claim result == is_entered(@day, @loads, owner)
 
-  loads = @loads.count(load => load.owner == owner)
+  loads = @load_counts.get(owner) else 0
   @day.declines.any(decline => decline.owner == owner and decline.after_loads == loads)
 }
 
@@ -346,6 +353,7 @@ fn Rotation.assign(edit self, take load: Load) {
   @harvested_kg.get_or_insert(load.raft, 0) += load.kg
   @delivered_kg.get_or_insert(load.order, 0) += load.kg
   @carried_kg.get_or_insert(load.owner, 0) += load.kg
+  @load_counts.increment(load.owner)
   @loads.push(load)
 }
 
