@@ -1,4 +1,4 @@
-import ./day { Decline, Kg, PositiveKg }
+import ./day { Decline, Kg, Mistake, PositiveKg }
 import ./samples { closed, march, order, raft, sample_day, sold }
 import ./standing { Account, TooManyKilograms }
 
@@ -78,6 +78,13 @@ test "an owner needs an account, and one who isn't listed today keeps theirs" {
   var standing = sold()
   standing.accounts["Xoán"] = Account { sold_kg: 7 }
   expect plan_day(sample_day(), standing).tomorrow.accounts["Xoán"] == Account { sold_kg: 7 }
+}
+
+test "a standing with two spellings of one owner is refused" {
+  name = each("ANA", "Ana ")
+  var standing = sold()
+  standing.accounts[name] = Account { sold_kg: 50_000 }
+  expect plan_day(sample_day(), standing) fails Mistake.repeated_name(_)
 }
 
 test "a declined load goes to the next owner, and the turn doesn't come back" {
