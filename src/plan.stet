@@ -2,7 +2,7 @@
 import json { Json }
 import time { Date }
 import ./books { Books, opening }
-import ./day { Day }
+import ./day { Day, are_distinct }
 import ./fairness { leads_fairly }
 import ./harm { fairness_does_no_harm, is_not_overtaken, is_paid_once, loses_only_what_was_closed }
 import ./harvest {
@@ -165,6 +165,7 @@ spec fn closing(day: Day, plan: Plan) -> Books {
 
 spec fn goes_with(day: Day, standing: Standing) -> Bool {
   (if standing.last_day is some(last_day) { last_day < day.date })
+    and are_distinct(standing.accounts.keys())
     and every owner, _ in day.owners { standing.accounts.has(owner) }
 }
 

@@ -1,7 +1,7 @@
 // What's carried from one day to the next: how much of the rotation each owner has had.
 import json { Json }
 import time { Date }
-import ./day { Kg, check_distinct }
+import ./day { Kg, are_distinct, check_distinct }
 
 pub data Account {
   sold_kg: Kg = 0,
@@ -47,6 +47,9 @@ pub fn Standing.with_sales(take self, sales: [Sale]) -> Standing {
         and after.owed_kg == before.owed_kg
     }
   }
+
+  // No owner's sales are split between two spellings.
+  claim if succeeds { are_distinct(result.accounts.keys()) }
 
   for sale in sales {
     edit account = @accounts.get_or_insert(sale.owner, Account {})
