@@ -111,9 +111,9 @@ The plan doesn't record where the declined offers fell among the loads, or which
 So that proof says that there is such a series, with exactly the plan's loads, declines and totals.
 
 Three more things are proved. `plan_day` always ends. It refuses a day with a slip in its names or
-closures, a day that's already counted and an owner with no account, and otherwise refuses only by
-saying that a total is too large. And past sales add to what their owners have sold, and change no
-other amount.
+closures, a day that's already counted, and an owner with no account or with two spellings in the
+standing. Otherwise it refuses only by saying that a total is too large. And past sales add to what
+their owners have sold, and change no other amount.
 
 The proofs stop at the library, and don't rule out a panic.
 

@@ -2,7 +2,7 @@
 import json { Json }
 import time { Date }
 import ./books { Books, opening }
-import ./day { Day, are_distinct }
+import ./day { Day, are_distinct, check_distinct }
 import ./fairness { leads_fairly }
 import ./harm { fairness_does_no_harm, is_not_overtaken, is_paid_once, loses_only_what_was_closed }
 import ./harvest {
@@ -175,6 +175,8 @@ fn check_standing(day: Day, standing: Standing) {
   if standing.last_day is some(last_day) and day.date <= last_day {
     fail WrongStanding.already_counted(last_day)
   }
+
+  check_distinct(standing.accounts.keys())
 
   // Starting a misspelled owner from zero would hand them every order.
   for owner, _ in day.owners {
