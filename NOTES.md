@@ -8,6 +8,22 @@
    limit to lose, but a lost turn leaves all of it to carry. So an owner with both open and closed
    rafts, whose boat can bring 4,000 kg a day, may lose 4,000 kg on one order and then sell 4,000 kg
    on a later one. Had they sold first, they would have lost nothing.
+3. **Should an owner be owed more than their closed rafts' ready stock?** Taken as no. But what isn't
+   owed builds up as a lead, which the agreed part doesn't limit. If the office enters 0 kg for a closed
+   raft, then after 20 days of 16,000 kg orders its owner is 160,000 kg ahead of two neighbors, and takes
+   every load until level. With the real stock entered, they'd be owed that, and get it back as catch-up.
+4. **Should catch-up be offered even if it leaves a buyer short?** Taken as no, though an ordinary load
+   may. So while every order is 2,500 kg and a worthwhile load is 1,500, an owner with a 2,000 kg boat
+   never catches up, and nobody is paid the last of a debt that's under 2,500 kg.
+5. **May a turn be skipped or resized to fill a buyer's order?** Taken as no, apart from one trim. With
+   a worthwhile load of 1,500 kg, an order of 2,900 gets only 1,500 if that's all there is on the raft
+   whose turn it is. And if a 4,000 kg load is trimmed to 2,600 for an order of 4,100, and nobody then
+   takes the rest, the buyer is 1,500 short in place of 100.
+6. **Should `plan` guard against the wrong file?** Taken as no, since days may be skipped or run again.
+   It takes last week's standing without a word, which drops the days since from everyone's account,
+   and `--save` replaces any file but its two inputs.
+7. **Should `sales` need to be told that an owner is new?** Taken as no. So a misspelled name opens an
+   account, and its sale isn't counted against the real owner. A file entered twice counts twice.
 
 ## Rules that must always hold
 1. Nothing is harvested from closed waters.

@@ -38,7 +38,7 @@ A day's file has these fields, as in [demo/tuesday.json](demo/tuesday.json). Amo
 | `zones` | The names of the waters |
 | `closures` | Each `zone`, closed `from` one date `through` another, or with no `through` until further notice |
 | `owners` | By name: `boat_kg` for one trip, and optionally `daily_kg` for the whole day |
-| `rafts` | By name: `owner`, `zone`, `grade` (small, medium, large or extra) and `stock_kg`. **List closed and empty rafts too,** since turns are shared per raft |
+| `rafts` | By name: `owner`, `zone`, `grade` (small, medium, large or extra) and `stock_kg`. **List closed and empty rafts too,** since turns are shared per raft. **Give a closed raft its real stock,** or its owner is owed nothing and takes every load on reopening until level |
 | `orders` | By name: `buyer`, the smallest `grade` that they accept, and `kg` |
 | `declines` | Optional. Each `owner` who refuses an offer, after taking `after_loads` loads (0 if left out) |
 
@@ -54,7 +54,8 @@ Each owner's account has the kilograms that they've **sold**, **declined** and a
   loads when they reopen. The lead is kept only against those who could have supplied the load. It
   may shrink against an owner who couldn't, such as one with the wrong grade or too little stock.
 - **Catch-up loads** pay what's owed. They come first in each order until the agreed part is used,
-  and go to whoever has sold and declined least per raft.
+  and go to whoever has sold and declined least per raft. One that would leave the order short by less
+  than a worthwhile load waits, so a debt may stay unpaid for as long as all the orders are small.
 - **A declined load** counts as if it had been sold, and goes to the next in line.
 
 [NOTES.md](NOTES.md) has the finer rules.
@@ -88,9 +89,9 @@ pub fn first_morning(day: Day, sales: [Sale]) -> Standing {
   is charged nothing, and is owed no less than before.
 - An owner whose waters are all closed doesn't end the day behind anyone whom they began it ahead of
   or level with, if that other owner hasn't declined and could still bring a worthwhile load from an
-  open raft that meets every order's grade. The two may end up level.
-- Nobody loses more in a day than their closed rafts hold or their boat can bring in, so an owner
-  whose waters are all open loses nothing.
+  open raft that meets every order's grade. The two may end up level, and the other may win the tie.
+- Nobody loses more in a day than their closed rafts hold, or than their boat's daily limit if it has
+  one. So an owner whose waters are all open loses nothing.
 
 It's also proved that the plan comes from the morning's standing by a series of offers, each of which
 keeps these rules from [src/fairness.stet](src/fairness.stet):
@@ -119,9 +120,10 @@ The proofs stop at the library, and don't rule out a panic.
 
 **Only tested:** that a day whose totals fit is planned without a refusal or a panic, the order in
 which orders are filled, which of an owner's rafts supplies a load, whether a load that would leave a
-small remainder is trimmed, that catch-up is paid off in the end, which past sales are refused,
-reading and saving files, the report and the command. The tests compare random days with a plain
-model, at small and huge amounts, follow a lead through random closures, follow a 120-day season, and
-audit a closure and a reopening for 3,300 rafts, where a day takes about half a second.
+small remainder is trimmed, that debts are paid off in the end if the orders are large enough, which
+past sales are refused, how long a day takes, reading and saving files, the report and the command.
+The tests compare random days with a plain model, at small and huge amounts, follow a lead through
+random closures, follow a 120-day season, and audit a closure and a reopening for 3,300 rafts, where a
+day takes about half a second, even with ten years of old closures in its file.
 
 **Checked as it runs:** the ranges of the input's numbers, and that no total grows too large.
