@@ -1,46 +1,39 @@
 # Notes
 
 ## Open questions
-1. **Should a closed owner who was level with the front win a tie with the new front?** Taken as no.
-   They stay level with the front, and the usual tie-break applies. So an owner who was behind them,
-   but has sold and declined less per raft, can go first when they reopen.
-2. **Should a lost turn use up part of a boat's daily limit?** Taken as no. A load leaves less of the
-   limit to lose, but a lost turn leaves all of it to carry. So an owner with both open and closed
-   rafts, whose boat can bring 4,000 kg a day, may lose 4,000 kg on one order and then sell 4,000 kg
-   on a later one. Had they sold first, they would have lost nothing.
-3. **Should an owner be owed more than their closed rafts' ready stock?** Taken as no. But what isn't
-   owed builds up as a lead, which the agreed part doesn't limit. If the office enters 0 kg for a closed
-   raft, then after 20 days of 16,000 kg orders its owner is 160,000 kg ahead of two neighbors, and takes
-   every load until level. With the real stock entered, they'd be owed that, and get it back as catch-up.
-4. **Should catch-up be offered even if it leaves a buyer short?** Taken as no, though an ordinary load
-   may. So while every order is 2,500 kg and a worthwhile load is 1,500, an owner with a 2,000 kg boat
-   never catches up, and nobody is paid the last of a debt that's under 2,500 kg.
-5. **May a turn be skipped or resized to fill a buyer's order?** Taken as no, apart from one trim. With
-   a worthwhile load of 1,500 kg, an order of 2,900 gets only 1,500 if that's all there is on the raft
-   whose turn it is. And if a 4,000 kg load is trimmed to 2,600 for an order of 4,100, and nobody then
-   takes the rest, the buyer is 1,500 short in place of 100.
-6. **Should `plan` guard against the wrong file?** Taken as no, since days may be skipped or run again.
-   It takes last week's standing without a word, which drops the days since from everyone's account,
-   and `--save` replaces any file but its two inputs.
-7. **Should `sales` need to be told that an owner is new?** Taken as no. So a misspelled name opens an
-   account, and its sale isn't counted against the real owner. A file entered twice counts twice.
+1. **Should one load that's given back whole strike off all of the day's lost turns?** Taken as yes,
+   since its owner then rose by nothing. If Ana is closed while Brais and Carme are listed 8,000 kg each,
+   and Carme's buyer cancels, Ana is owed nothing, though Brais sold 8,000. She has it as a lead over
+   him instead, which the agreed part doesn't limit.
+2. **Should `--next` close the waters of a weighing whose `why` is "closure"?** Taken as no, since all
+   else is to stay unchanged. Unless the office adds that closure, tomorrow's list may send a boat there.
+3. **Should extra kilograms on one order make up for a shortfall on another?** Taken as no, since each
+   order is totaled by itself. So 4,000 kg weighed under the wrong order counts twice: sold on that one,
+   and declined on the right one.
 
 ## Rules that must always hold
 1. Nothing is harvested from closed waters.
-2. No buyer gets mussels below the grade that they ordered, or more than they ordered.
-3. No raft gives more than its ready stock, in whole kilograms.
-4. Every load is worth the trip, and fits the boat.
+2. No buyer gets mussels below the grade that they ordered, or is listed more than they ordered.
+3. No raft is listed for more than its ready stock, in whole kilograms.
+4. Every listed load is worth the trip, and fits the boat.
 5. A closure never costs an owner their accumulated priority. A load that goes past a closed owner
    never shrinks their lead over the front of the line.
 6. Catch-up loads never take more than the agreed part of a day's orders.
 7. The turn goes to the owner who is furthest behind per raft, and a declined turn doesn't come back.
+8. Settling raises each owner's sales by exactly what their rafts landed, and landing exactly the list
+   gives exactly the plan's standing.
+9. What's given back is never charged to its owner, and catch-up never counts for more than was listed.
+10. Apart from rounding, settling leaves an owner whose waters were all closed with a lead over anyone
+    that's at least the smaller of the morning's and the plan's.
 
 ## Other rules
 - Orders for larger grades are filled first, and within a grade, in the order that they're entered.
-- Level owners go by who has sold and declined less per raft, and then by name.
+- Level owners go by who has sold and declined less per raft, and then by name. A closed owner who
+  was level with the front gets no favor in that tie.
 - An owner supplies from the closest grade that will do, and then from the fullest raft.
 - A load comes from one raft and goes to one order. An order below a worthwhile load goes unfilled.
-- A load is trimmed if that lets a last worthwhile load finish the order.
+- A load is trimmed if that lets a last worthwhile load finish the order. No turn is otherwise skipped
+  or resized for a buyer, even if that leaves them short while there's stock.
 - A catch-up load waits if it would leave an order short by less than a worthwhile load. It holds
   up nobody else's: an order with no room for two loads goes to the first in line whose catch-up fills it.
 - The line for a load is the taker and whoever else could have supplied a worthwhile load for that
@@ -48,6 +41,7 @@
   their least exact "Per raft", and the same owners are compared before and after the load.
 - An owner with many rafts may lose more kilograms than were sold that day.
 - An owner loses no more in a day than their closed rafts held and their boat could have brought in.
+  A load leaves less of a boat's daily limit to lose, but a lost turn leaves all of it to carry.
 - No turn is lost to a catch-up load, to a declined offer, or by an owner who can take it from an open raft.
 - What's owed never expires, and can be made up from any open raft, even while another is closed.
 - The agreed part is measured against what's ordered, even if some of it can't be filled.
@@ -57,8 +51,29 @@
 - A declined catch-up load comes off what's owed, and uses none of the agreed part.
 - Sales never stop counting, and are divided by the rafts that the owner has today. So a new member
   with no sales, or an owner who buys a raft, goes first until level.
-- A day has to be later than the last one in the standing. Days may be skipped.
+- A day has to be later than the last one in the standing. Days may be skipped, so a stale standing
+  is taken without a warning.
 - Every listed owner needs an account. An owner who isn't listed keeps theirs untouched.
 - An unknown zone, owner or field is refused, as are two names that differ only in case or outer spaces.
 - An amount or an account's total of 2^53 kg or more is refused, since JSON readers may round it.
-- `sales` never replaces a file, and `plan` never replaces its own inputs.
+- `sales` opens an account for any new name, even a misspelled one, and counts a file entered twice twice.
+- `sales` never replaces a file. `plan` and `settle` replace any file but their own inputs.
+
+## Other rules of settling
+- What was listed and what was landed are totaled for each order and owner, from any of their rafts.
+- What was landed is sold, even if it's unlisted, under a worthwhile load, or beyond the order, boat or stock.
+- Landed kilograms count first as the listed catch-up. Extra ones pay no debt and add no lost turn.
+- A shortfall with no `why` is declined, and declined catch-up comes off what's owed. The plan's own
+  declines stand, even if that owner lands something after all, and they need no weighing.
+- A shortfall with a `why` on any of its weighings is given back, and is neither sold nor declined.
+- A debt falls by all of the day's catch-up that still counts, but by no more than the plan took off.
+- If that leaves any owners' exact "Per raft" lower than planned, nobody's lost turns may exceed the least
+  that one of them still rose today, apart from lost turns, times their own rafts, rounded down. The excess
+  comes off their lost turns and what they're owed, which stops at 0.
+- A listed order and owner needs a weighing, even of 0 kg.
+- A weighing from closed waters or below the order's grade is refused, even one of 0 kg. So are both kinds
+  of `why` for one order and owner, even if nothing is short.
+- `--next` moves the date on by one, drops the orders and declines, and takes what each raft landed off
+  its stock, which stops at 0. It's refused for 9999-12-31.
+- `--save` and `--next` can't be one file. They're saved in that order, each whole or not at all, and then
+  the report is printed. After exit code 3, the same command can be run again.
