@@ -1,6 +1,7 @@
 // A small cooperative for the tests to start from.
 import time { Date }
 import ./day { Closure, Day, Grade, Kg, Order, Owner, PositiveKg, Raft }
+import ./landing { Weighing, Why }
 import ./standing { Sale, Standing }
 
 pub fn march(day: Int) -> Date { Date.of(2027, 3, day) else panic("March has that day") }
@@ -39,4 +40,9 @@ pub fn sold(ana: Kg = 0, brais: Kg = 0, carme: Kg = 0) -> Standing {
     Sale { owner: "Brais", kg: brais },
     Sale { owner: "Carme", kg: carme },
   ])
+}
+
+// Returns a weighing for the sample day's order.
+pub fn weighed(raft: Str, kg: Kg, why: Why? = none) -> Weighing {
+  Weighing { order: "first", raft, kg, why }
 }
