@@ -3,7 +3,7 @@ import ./day { Day, Kg }
 import ./harvest { Load }
 import ./landing { Landing, Weighing, tally }
 import ./plan { Plan, plan_day }
-import ./standing { Account, Standing, checked_kg }
+import ./standing { Account, PerRaft, Standing, checked_kg }
 
 pub data Settlement {
   landings: List<Landing>,  // in the order of their first weighing
@@ -17,7 +17,12 @@ pub fn settle_day(day: Day, morning: Standing, weighings: [Weighing]) -> Settlem
   plan = plan_day(day, morning)
   landings = tally(day, plan.list.loads, weighings)
   charges = charges_for(morning, plan, landings)
-  lost_kg = plan.list.lost_kg
+  raft_counts = day.raft_counts()
+  lost_kg = if least_rise(morning, plan, charges, raft_counts) is some(rise) {
+    limited(plan.list.lost_kg, rise, raft_counts)
+  } else {
+    plan.list.lost_kg
+  }
 
   var tomorrow = plan.tomorrow
   for owner, charge in charges {
@@ -63,10 +68,48 @@ fn Charge.add_landing(edit self, landing: Landing) {
   @paid_kg += min(landing.listed_catch_up_kg, landing.landed_kg + declined_kg)
 }
 
+// Today's catch-up may have paid for a lost turn that's now struck off, so a debt stops at 0.
 fn Charge.added_to(self, morning: Account, lost_kg: Kg) -> Account {
   Account {
     sold_kg: checked_kg(morning.sold_kg + @sold_kg),
     declined_kg: checked_kg(morning.declined_kg + @declined_kg),
-    owed_kg: checked_kg(morning.owed_kg + lost_kg - @paid_kg),
+    owed_kg: checked_kg(max(morning.owed_kg + lost_kg - @paid_kg, 0)),
   }
+}
+
+// Of the owners who are left lower than planned, returns the least that one still rose today, apart
+// from lost turns. The front of the line may have moved no further. Returns none if nobody is
+// lower.
+fn least_rise(
+  morning: Standing,
+  plan: Plan,
+  charges: Map<Text, Charge>,
+  raft_counts: Map<Text, Int>,
+) -> PerRaft? {
+  var least: PerRaft? = none
+  for owner, rafts in raft_counts {
+    charge = charges[owner]
+    rise_kg = charge.sold_kg + charge.declined_kg - charge.paid_kg
+    planned_kg = plan.tomorrow.accounts[owner].place(rafts).kg
+      - morning.accounts[owner].place(rafts).kg
+      - (plan.list.lost_kg.get(owner) else 0)
+    if rise_kg >= planned_kg { continue }
+
+    rise = PerRaft { kg: Size(rise_kg), rafts }
+    if least is some(so_far) and not rise.is_behind(so_far) { continue }
+    least = rise
+  }
+
+  least
+}
+
+// Returns the lost turns that remain if they may move nobody further than `rise`.
+fn limited(lost_kg: Map<Text, Kg>, rise: PerRaft, raft_counts: Map<Text, Int>) -> Map<Text, Kg> {
+  var remaining = Map<Text, Kg>()
+  for owner, planned_kg in lost_kg {
+    kg = min(planned_kg, i128(rise.kg) * raft_counts[owner] / rise.rafts)
+    if kg > 0 { remaining[owner] = Kg(kg) }
+  }
+
+  remaining
 }

@@ -84,3 +84,58 @@ test "the largest total is settled exactly, and a larger one is refused" {
     weighed("C1", largest),
   ]) fails TooManyKilograms {}
 }
+
+// Brais and Carme are listed 4,000 kg each, and Ana loses a turn of 4,000 kg.
+fn ana_closed() -> Day { Day { ..sample_day(8000), closures: [closed("Cangas")] } }
+
+fn losers(settlement: Settlement) -> Text {
+  settlement.lost_kg.map((owner, kg) => "{owner} {kg}").join(", ")
+}
+
+test "a lost turn is cut to the least rise of those who gave something back" {
+  (brais, carme) = each((1000, 3000), (3000, 1000), (9000, 1000))
+  settlement =
+    settle_day(ana_closed(), sold(), [weighed("B1", brais, :buyer), weighed("C1", carme, :closure)])
+  expect losers(settlement) == "Ana 1000"
+  expect settlement.tomorrow.accounts["Ana"] == Account { owed_kg: 1000 }
+}
+
+test "one load that's given back whole strikes off the day's lost turns, and no older debt" {
+  var morning = sold(brais: 700, carme: 700)
+  morning.accounts["Ana"].owed_kg = 700
+  settlement = settle_day(ana_closed(), morning, [weighed("B1", 4000), weighed("C1", 0, :buyer)])
+  expect losers(settlement) == ""
+  expect settlement.tomorrow.accounts["Ana"] == Account { owed_kg: 700 }
+}
+
+test "a declined shortfall doesn't move the line back, and extra kilograms don't move it on" {
+  weighings = [weighed("B1", each(0, 9000)), weighed("C1", each(0, 9000))]
+  expect losers(settle_day(ana_closed(), sold(), weighings)) == "Ana 4000"
+}
+
+test "the limit is the exact rise per raft times the closed owner's rafts, rounded down once" {
+  var day = Day { ..ana_closed(), orders: sample_day().orders }
+  for name in ["B2", "B3"] { day.rafts[name] = raft("Brais", "Bueu") }
+  weighings = [weighed("B1", 1000, :buyer)]
+  day.rafts["A2"] = raft("Ana", "Cangas")
+  expect losers(settle_day(day, sold(carme: 9000), weighings)) == "Ana 666"
+  day.rafts["A3"] = raft("Ana", "Cangas")
+  expect losers(settle_day(day, sold(carme: 9000), weighings)) == "Ana 1000"
+}
+
+test "a debt stops at 0 if today's catch-up paid for a turn that's struck off" {
+  // Ana loses 8,000 kg on the large order, and makes up 2,000 kg of it from her open raft.
+  var day = Day { ..sample_day(), closures: [closed("Cangas")] }
+  day.rafts["A1"].grade = :large
+  day.rafts["A2"] = raft("Ana", "Bueu")
+  day.rafts["B1"].grade = :large
+  day.orders["large"] = order(4000, :large)
+  morning = sold(carme: 50_000)
+  expect plan_day(day, morning).tomorrow.accounts["Ana"].owed_kg == 6000
+  settlement = settle_day(day, morning, [
+    Weighing { order: "large", raft: "B1", kg: 500, why: :buyer },
+    weighed("A2", 4000),
+  ])
+  expect losers(settlement) == "Ana 1000"
+  expect settlement.tomorrow.accounts["Ana"] == Account { sold_kg: 4000 }
+}
