@@ -157,7 +157,7 @@ const owners: List<Text> = ["Carme", "Ana", "Duarte", "Brais"]
 const zones: List<Text> = ["Cangas", "Bueu", "Vigo"]
 
 // The numbers are small, so that ties and exact fits are common.
-fn random_day(edit rng: random.Rng, date: Int) -> Day {
+pub fn random_day(edit rng: random.Rng, date: Int) -> Day {
   var day = Day {
     date: march(date),
     min_load_kg: 1 + rng.below(4),
@@ -220,7 +220,7 @@ test "ten random days agree with the plain model" (seed: u64) {
 }
 
 // Returns the day with every amount multiplied by `unit`.
-fn scaled(take day: Day, unit: Int) -> Day {
+pub fn scaled(take day: Day, unit: Int) -> Day {
   day.min_load_kg *= unit
   for name in day.owners.keys() {
     edit owner = day.owners[name]
