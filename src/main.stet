@@ -4,14 +4,17 @@ import io
 import json { Json }
 import system
 import ./day { Day }
-import ./report { report }
+import ./landing { Weighing }
+import ./report { landings_report, report }
 import ./plan { plan_day }
+import ./settle { settle_day }
 import ./standing { Sale, Standing }
 
 // Shares buyers' orders among a mussel cooperative's rafts.
 type Command =
   | sales(sales: cli.File, SalesOptions)  // enter past sales, to start a standing or add to one
   | plan(day: cli.File, PlanOptions)      // print the day's harvest list and tomorrow's standing
+  | settle(day: cli.File, SettleOptions)  // count the day by what was really landed
 
 data SalesOptions {
   standing: cli.File?,  // the standing to add to
@@ -24,9 +27,19 @@ data PlanOptions {
   json: Bool,          // print JSON in place of tables
 }
 
+data SettleOptions {
+  standing: cli.File,  // this morning's standing
+  landed: cli.File,    // the day's weighings
+  save: cli.File?,     // where to save the settled standing
+}
+
 Command is cli.Cli
 SalesOptions is cli.Cli { standing as "--standing FILE", save as "--save FILE" }
 PlanOptions is cli.Cli { standing as "--standing FILE", save as "--save FILE" }
+
+SettleOptions is cli.Cli {
+  standing as "--standing FILE", landed as "--landed FILE", save as "--save FILE"
+}
 
 data BadInput { message: Text }
 
@@ -63,23 +76,40 @@ fn enter_sales(file: cli.File, options: SalesOptions) {
   io.save_new(options.save.path(), to_json(after))
 }
 
+// The office needs its inputs to run the day again.
+fn check_output(option: Str, output: cli.File, inputs: [cli.File]) {
+  for input in inputs {
+    if io.is_same_file(input.path(), output.path()) {
+      fail BadInput { message: "{option} would replace {input}" }
+    }
+  }
+}
+
 fn print_plan(file: cli.File, options: PlanOptions) {
   day = read_json<Day>(file)
   standing = read_json<Standing>(options.standing)
   plan = plan_day(day, standing) catch e { fail BadInput { message: "{e}" } }
 
   if options.save is some(output) {
-    // The office needs both inputs to run the day again.
-    for input in [file, options.standing] {
-      if io.is_same_file(input.path(), output.path()) {
-        fail BadInput { message: "--save would replace {input}" }
-      }
-    }
-
+    check_output("--save", output, [file, options.standing])
     io.save(output.path(), to_json(plan.tomorrow))
   }
 
   io.write_stdout(if options.json { to_json(plan) } else { report(day, plan) })
+}
+
+fn print_settlement(file: cli.File, options: SettleOptions) {
+  day = read_json<Day>(file)
+  morning = read_json<Standing>(options.standing)
+  weighings = read_json<List<Weighing>>(options.landed)
+  settlement = settle_day(day, morning, weighings) catch e { fail BadInput { message: "{e}" } }
+
+  if options.save is some(output) {
+    check_output("--save", output, [file, options.standing, options.landed])
+    io.save(output.path(), to_json(settlement.tomorrow))
+  }
+
+  io.write_stdout(landings_report(day, settlement))
 }
 
 fn main() -> u8 {
@@ -88,6 +118,7 @@ fn main() -> u8 {
     match command {
       :sales(file, options) => enter_sales(file, options)
       :plan(file, options) => print_plan(file, options)
+      :settle(file, options) => print_settlement(file, options)
     }
   } catch e {
     return match e {

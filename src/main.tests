@@ -3,7 +3,7 @@ import server/scenarios {
   CommandResult, check_all_or_nothing, check_concurrent, read_file, run_command, write_file,
 }
 import ./plan { Plan }
-import ./samples { sample_day, sold }
+import ./samples { sample_day, sold, weighed }
 
 fn with_tool(scene: fn()) {
   scenarios.run(main, autostart: false, () => {
@@ -13,6 +13,7 @@ fn with_tool(scene: fn()) {
       "sales",
       `[{"owner": "Ana", "kg": 5}, {"owner": "Brais", "kg": 0}, {"owner": "Carme", "kg": 2}]`,
     )
+    write_file("landed", `[{"order": "first", "raft": "B1", "kg": 2500, "why": "buyer"}]`)
     scene()
   })
 }
@@ -172,5 +173,66 @@ test "a damaged day is planned or refused, and never crashes the command" (
     write_file("day", input)
     result = run_command("plan day --standing standing")
     expect result.exit_code == if result.stdout.is_empty() { 2 } else { 0 }
+  })
+}
+
+const settling = "settle day --standing standing --landed landed"
+
+test "settle prints and saves what the library returns, in place of the plan's" with scenarios {
+  settlement = settle_day(sample_day(), sold(ana: 1), [weighed("B1", 2500, :buyer)])
+  with_tool(() => {
+    expect run_command("plan day --standing standing --save evening").exit_code == 0
+    for _ in 0..2 {
+      expect run_command("{settling} --save evening")
+        == CommandResult { stdout: landings_report(sample_day(), settlement) }
+      expect saved("evening") == settlement.tomorrow
+    }
+
+    expect run_command("settle day --standing evening --landed landed")
+      == refusal(2, "the standing already counts the harvest of 2027-03-10")
+  })
+}
+
+test "a slip in the weighings is named, and nothing is saved" with scenarios {
+  (right, wrong, message) = each(
+    ("2500", "-1", "landed: [0].kg: must be 0 to 9007199254740991"),
+    ("2500", "2500.5", "landed: [0].kg: must be a whole number"),
+    (`"kg": 2500, `, "", "landed: [0].kg: is needed"),
+    (`"why"`, `"whi"`, "landed: [0].whi: line 1: the name at column 47 isn't allowed here"),
+    ("buyer", "weather", "landed: [0].why: must be buyer or closure"),
+    ("first", "last", `"last" isn't one of the orders`),
+    ("B1", "B2", `"B2" isn't one of the rafts`),
+    ("B1", "C1", `"Brais" has no weighing for order "first": enter one, even if 0`),
+    (
+      "]",
+      `, {"order": "first", "raft": "B1", "kg": 0, "why": "closure"}]`,
+      `"Brais" has both "buyer" and "closure" as the why for order "first"`,
+    ),
+    (
+      "]",
+      `, {"order": "first", "raft": "A1", "kg": 9007199254740991}]`,
+      "a total is too large to keep exactly",
+    ),
+  )
+  with_tool(() => {
+    write_file("landed", (read_file("landed") else panic("it's there")).replace(right, wrong))
+    expect run_command("{settling} --save evening") == refusal(2, message)
+    expect read_file("evening") is none
+  })
+}
+
+test "a weighing below the order's grade is refused by its raft's name" with scenarios {
+  var day = sample_day()
+  day.rafts["B1"].grade = :small
+  with_tool(() => {
+    write_file("day", json.encode(day))
+    expect run_command(settling) == refusal(2, `"B1" is below the grade of order "first"`)
+  })
+}
+
+test "settle doesn't replace its inputs" with scenarios {
+  input = each("day", "standing", "landed")
+  with_tool(() => {
+    expect run_command("{settling} --save ./{input}") == refusal(2, "--save would replace {input}")
   })
 }

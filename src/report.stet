@@ -1,9 +1,11 @@
-// Lays out a plan as text for the office to print.
+// Lays out a plan or a settlement as text for the office to print.
 import unicode { Align }
-import ./day { Day }
+import ./day { Day, Kg }
 import ./harvest { Load }
+import ./landing { Landing }
 import ./queue { Rank }
 import ./plan { Plan }
+import ./settle { Settlement }
 import ./standing { Account, Standing }
 
 // The plan has to be the one that was made for this day.
@@ -18,17 +20,41 @@ pub fn report(day: Day, plan: Plan) -> Text {
     sections.push("Declined\n" + load_table(day, plan.list.declined))
   }
 
-  if not plan.list.lost_kg.is_empty() {
-    rows: List<List<Text>> = plan.list.lost_kg.map((owner, kg) => [owner, "{kg}"])
-    sections.push("Turns lost to closures\n" + format(["Owner"], ["kg"], rows))
-  }
+  if not plan.list.lost_kg.is_empty() { sections.push(lost_section(plan.list.lost_kg)) }
 
   if not plan.list.unfilled_kg.is_empty() {
     sections.push("Unfilled\n" + unfilled_table(day, plan))
   }
 
-  sections.push("Standing for tomorrow, next in line first\n" + standing_table(day, plan.tomorrow))
+  sections.push(standing_section(day, plan.tomorrow))
   sections.join("\n")
+}
+
+// The settlement has to be the one that was made for this day.
+pub fn landings_report(day: Day, settlement: Settlement) -> Text {
+  var sections: List<Text> = ["Landings for {day.date}\n" + landing_table(day, settlement.landings)]
+  if not settlement.lost_kg.is_empty() { sections.push(lost_section(settlement.lost_kg)) }
+  sections.push(standing_section(day, settlement.tomorrow))
+  sections.join("\n")
+}
+
+fn lost_section(lost_kg: Map<Text, Kg>) -> Text {
+  rows: List<List<Text>> = lost_kg.map((owner, kg) => [owner, "{kg}"])
+  "Turns lost to closures\n" + format(["Owner"], ["kg"], rows)
+}
+
+fn standing_section(day: Day, standing: Standing) -> Text {
+  "Standing for tomorrow, next in line first\n" + standing_table(day, standing)
+}
+
+fn landing_table(day: Day, landings: [Landing]) -> Text {
+  rows: List<List<Text>> = landings.map(landing => {
+    buyer = day.orders[landing.order].buyer
+    short = if landing.short_kg() == 0 { "-" } else { landing.why?.name else "declined" }
+    [landing.order, buyer, landing.owner, short, "{landing.listed_kg}", "{landing.landed_kg}"]
+  })
+
+  format(["Order", "Buyer", "Owner", "Short"], ["Listed", "Landed"], rows)
 }
 
 fn load_table(day: Day, loads: [Load]) -> Text {

@@ -1,6 +1,7 @@
 import ./day { Decline }
 import ./plan { plan_day }
-import ./samples { closed, order, raft, sample_day, sold }
+import ./samples { closed, order, raft, sample_day, sold, weighed }
+import ./settle { settle_day }
 
 test "a report has the loads, what's declined, lost or unfilled, and the standing" {
   var day = sample_day(7000), standing = sold(ana: 8000, brais: 1000)
@@ -42,4 +43,32 @@ test "a report has the loads, what's declined, lost or unfilled, and the standin
 test "a day with no loads says so" {
   day = Day { ..sample_day(), closures: [closed("Cangas"), closed("Bueu")] }
   expect report(day, plan_day(day, sold())).starts_with("Harvest list for 2027-03-10\n(none)\n")
+}
+
+test "a report of landings has what's short and why, the remaining lost turns, and the standing" {
+  day = Day { ..sample_day(8000), closures: [closed("Cangas")] }
+  settlement = settle_day(day, sold(), [weighed("C1", 3999), weighed("B1", 500, :closure)])
+  expect landings_report(day, settlement) == """
+    Landings for 2027-03-10
+    Order  Buyer    Owner  Short     Listed  Landed
+    first  Cannery  Carme  declined    4000    3999
+    first  Cannery  Brais  closure     4000     500
+
+    Turns lost to closures
+    Owner   kg
+    Ana    500
+
+    Standing for tomorrow, next in line first
+    Owner  Rafts  Sold  Declined  Owed  Per raft
+    Ana        1     0         0   500       500
+    Brais      1   500         0     0       500
+    Carme      1  3999         1     0      4000
+
+    """
+}
+
+test "a day with no weighings says so" {
+  day = Day { ..sample_day(), orders: Map() }
+  expect landings_report(day, settle_day(day, sold(), []))
+    .starts_with("Landings for 2027-03-10\n(none)\n\nStanding for tomorrow")
 }
