@@ -40,7 +40,7 @@ pub data Day {
   declines: List<Decline> = [],
 }
 
-pub Day is Json
+pub Day is Json { is_saved = true }
 
 // A slip in what the office entered.
 pub type Mistake =

@@ -1,5 +1,6 @@
 // The command, which reads the office's JSON files and calls the library.
 import cli
+import file_details
 import io
 import json { Json }
 import system
@@ -7,7 +8,7 @@ import ./day { Day }
 import ./landing { Weighing }
 import ./report { landings_report, report }
 import ./plan { plan_day }
-import ./settle { settle_day }
+import ./settle { next_day, settle_day }
 import ./standing { Sale, Standing }
 
 // Shares buyers' orders among a mussel cooperative's rafts.
@@ -31,6 +32,7 @@ data SettleOptions {
   standing: cli.File,  // this morning's standing
   landed: cli.File,    // the day's weighings
   save: cli.File?,     // where to save the settled standing
+  next: cli.File?,     // where to save the next date's file, with the stock that's left
 }
 
 Command is cli.Cli
@@ -38,7 +40,10 @@ SalesOptions is cli.Cli { standing as "--standing FILE", save as "--save FILE" }
 PlanOptions is cli.Cli { standing as "--standing FILE", save as "--save FILE" }
 
 SettleOptions is cli.Cli {
-  standing as "--standing FILE", landed as "--landed FILE", save as "--save FILE"
+  standing as "--standing FILE",
+  landed as "--landed FILE",
+  save as "--save FILE",
+  next as "--next FILE"
 }
 
 data BadInput { message: Text }
@@ -85,6 +90,12 @@ fn check_output(option: Str, output: cli.File, inputs: [cli.File]) {
   }
 }
 
+// Unlike an input, neither has to exist yet, and one may be a link to where the other will be.
+fn is_one_output(first: Path, second: Path) -> Bool {
+  (a, b) = (file_details.resolve_link(first), file_details.resolve_link(second))
+  io.is_same_file(first, second) or (io.is_within(a, b) and io.is_within(b, a))
+}
+
 fn print_plan(file: cli.File, options: PlanOptions) {
   day = read_json<Day>(file)
   standing = read_json<Standing>(options.standing)
@@ -104,9 +115,23 @@ fn print_settlement(file: cli.File, options: SettleOptions) {
   weighings = read_json<List<Weighing>>(options.landed)
   settlement = settle_day(day, morning, weighings) catch e { fail BadInput { message: "{e}" } }
 
-  if options.save is some(output) {
-    check_output("--save", output, [file, options.standing, options.landed])
-    io.save(output.path(), to_json(settlement.tomorrow))
+  // Every refusal comes before the first save.
+  inputs = [file, options.standing, options.landed]
+  if options.save is some(output) { check_output("--save", output, inputs) }
+
+  var next: Day? = none
+  if options.next is some(output) {
+    check_output("--next", output, inputs)
+    if options.save is some(other) and is_one_output(output.path(), other.path()) {
+      fail BadInput { message: "--next would replace {other}" }
+    }
+
+    next = next_day(day, weighings) catch e { fail BadInput { message: "{e}" } }
+  }
+
+  if options.save is some(output) { io.save(output.path(), to_json(settlement.tomorrow)) }
+  if options.next is some(output) and next is some(tomorrow) {
+    io.save(output.path(), to_json(tomorrow))
   }
 
   io.write_stdout(landings_report(day, settlement))

@@ -152,6 +152,7 @@ table Concurrent | arguments: Str {
   sales          | "sales sales --save next"
   plan           | "plan day --standing standing --save next"
   read           | "plan day --standing next"
+  settle         | "settle day --standing standing --landed landed --save next"
 }
 
 test "two commands at once act as if one ran after the other" (
@@ -216,8 +217,8 @@ test "a slip in the weighings is named, and nothing is saved" with scenarios {
   )
   with_tool(() => {
     write_file("landed", (read_file("landed") else panic("it's there")).replace(right, wrong))
-    expect run_command("{settling} --save evening") == refusal(2, message)
-    expect read_file("evening") is none
+    expect run_command("{settling} --save evening --next next") == refusal(2, message)
+    expect read_file("evening") is none and read_file("next") is none
   })
 }
 
@@ -233,6 +234,52 @@ test "a weighing below the order's grade is refused by its raft's name" with sce
 test "settle doesn't replace its inputs" with scenarios {
   input = each("day", "standing", "landed")
   with_tool(() => {
-    expect run_command("{settling} --save ./{input}") == refusal(2, "--save would replace {input}")
+    for (option, other) in [("--save", "--next"), ("--next", "--save")] {
+      expect run_command("{settling} {option} ./{input} {other} new")
+        == refusal(2, "{option} would replace {input}")
+      expect read_file("new") is none
+    }
   })
+}
+
+test "settle's outputs don't replace each other, whether or not the file exists" with scenarios {
+  output = each("new", "sales")
+  with_tool(() => {
+    before = read_file(output)
+    expect run_command("{settling} --save {output} --next ./{output}")
+      == refusal(2, "--next would replace {output}")
+    expect read_file(output) == before
+  })
+}
+
+test "--next saves a day that plan takes with the settled standing" with scenarios {
+  with_tool(() => {
+    expect run_command("{settling} --save evening --next next").exit_code == 0
+    expect json.decode_strict<Day>(read_file("next") else panic("nothing was saved"))
+      == next_day(sample_day(), [weighed("B1", 2500)])
+    expect run_command("plan next --standing evening").exit_code == 0
+  })
+}
+
+test "the calendar's last date can be settled, but with --next nothing is saved" with scenarios {
+  with_tool(() => {
+    write_file("day", json.encode(sample_day()).replace("2027-03-10", "9999-12-31"))
+    expect run_command("{settling} --save evening --next next")
+      == refusal(2, "the calendar has no next date")
+    expect read_file("evening") is none
+    expect run_command(settling).exit_code == 0
+  })
+}
+
+test "an output that can't be saved exits with 3 and prints no report" with scenarios {
+  option = each("--save", "--next")
+  with_tool(() => {
+    expect run_command("{settling} {option} missing/new")
+      == refusal(3, `"missing/new": no such file or folder`)
+  })
+}
+
+test "whatever fails, each of settle's outputs is saved whole or not at all" with scenarios {
+  option = each("--save", "--next")
+  with_tool(() => check_all_or_nothing("{settling} {option} new"))
 }

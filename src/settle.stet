@@ -1,7 +1,7 @@
 // The library's evening call, `settle_day`, which counts a day by what was really landed.
 import ./day { Day, Kg }
 import ./harvest { Load }
-import ./landing { Landing, Weighing, tally }
+import ./landing { BadWeighing, Landing, Weighing, tally }
 import ./plan { Plan, plan_day }
 import ./standing { Account, PerRaft, Standing, checked_kg }
 
@@ -30,6 +30,24 @@ pub fn settle_day(day: Day, morning: Standing, weighings: [Weighing]) -> Settlem
   }
 
   Settlement { landings, lost_kg, tomorrow }
+}
+
+pub data NoNextDate {}
+
+pub NoNextDate is Shown {
+  fn text(self) -> Text { "the calendar has no next date" }
+}
+
+// Returns the next date's file, with the stock that's left, for the office to add its orders to.
+pub fn next_day(day: Day, weighings: [Weighing]) -> Day {
+  date = day.date.plus_days(1) else fail NoNextDate {}
+  var rafts = day.rafts
+  for weighing in weighings {
+    edit raft = rafts.get(weighing.raft) else fail BadWeighing.unknown_raft(weighing.raft)
+    raft.stock_kg = max(raft.stock_kg - weighing.kg, 0)
+  }
+
+  Day { ..day, date, rafts, orders: Map(), declines: [] }
 }
 
 // What the day counts against one owner.

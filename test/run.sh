@@ -37,3 +37,27 @@ code=0
 "$PROGRAM" plan day.json --standing wednesday.json 2> err || code=$?
 [ "$code" = 2 ]
 grep -q 'already counts the harvest of 2027-03-09' err
+
+# Tuesday's boats came in light.
+echo '[{"order": "17", "raft": "A1", "kg": 500, "why": "buyer"}, {"order": "17", "raft": "B1", "kg": 0}]' \
+  > landed.json
+
+settle_exits() {
+  wanted=$1 code=0
+  shift
+  "$PROGRAM" settle day.json --standing tuesday.json --landed landed.json "$@" 2> err || code=$?
+  [ "$code" = "$wanted" ] || { echo "settle $* exited with $code" >&2; cat err >&2; exit 1; }
+}
+
+# One output may be a link to where the other is about to be saved.
+ln -s evening.json link
+settle_exits 2 --save evening.json --next link
+settle_exits 2 --save link --next evening.json
+[ ! -e evening.json ]
+
+if [ -e /dev/full ]; then settle_exits 3 > /dev/full; fi
+
+settle_exits 0 --save link --next next.json > out
+grep -q '^17  *Cannery  Ana  *buyer  *6000  *500$' out
+grep -q '"stock_kg": 19500' next.json
+"$PROGRAM" plan next.json --standing evening.json | grep -q 'Harvest list for 2027-03-10'
