@@ -1,11 +1,13 @@
 #!/usr/bin/env python3
-# Plans a day for a cooperative as large as all of Galicia, about 3,300 rafts, and audits the list.
+# Plans and settles a day for a cooperative as large as all of Galicia, about 3,300 rafts, and
+# audits both.
 import json
 import os
 import random
 import subprocess
 from collections import Counter
 from datetime import date, timedelta
+from fractions import Fraction
 
 GRADES = ["small", "medium", "large", "extra"]
 rng = random.Random(1)
@@ -116,3 +118,78 @@ def time_loads(count):
 
 # A load takes no longer for the loads before it.
 expect_within(time_loads(100_000), 3 * 20 * time_loads(5000), "many loads")
+
+
+def read(name):
+    with open(name) as file:
+        return json.load(file)
+
+
+# Returns the settled accounts, and the seconds of processor time that it took.
+def settle(weighings):
+    with open("landed.json", "w") as file:
+        json.dump(weighings, file)
+    command = [os.environ["PROGRAM"], "settle", "day.json", "--standing", "start.json"]
+    command += ["--landed", "landed.json", "--save", "settled.json", "--next", "next.json"]
+    before = os.times().children_user
+    subprocess.check_call(command, stdout=subprocess.DEVNULL)
+    return read("settled.json")["accounts"], os.times().children_user - before
+
+
+loads, seconds = run("start.json", "planned.json")
+morning, planned = read("start.json")["accounts"], read("planned.json")["accounts"]
+listed = [{key: load[key] for key in ["order", "raft", "kg"]} for load in loads]
+assert settle(listed)[0] == planned
+
+lost = json.loads(subprocess.check_output(
+    [os.environ["PROGRAM"], "plan", "day.json", "--standing", "start.json", "--json"]
+))["list"]["lost_kg"]
+raft_counts = Counter(raft["owner"] for raft in rafts.values())
+usable = [n for n, raft in rafts.items() if raft["zone"] not in closed and raft["grade"] == "extra"]
+
+
+# Buyers cancel most of each load of these kinds, and there are 100,000 unlisted weighings.
+# Returns the least rise per raft.
+def audit_light(turns):
+    weighings = [
+        {**each, "kg": each["kg"] // 50, "why": "buyer"} if load["turn"] in turns else each
+        for load, each in zip(loads, listed)
+    ] + [
+        {"order": order, "raft": rng.choice(usable), "kg": rng.randrange(100)}
+        for order in orders for _ in range(500)
+    ]
+    settled, settled_seconds = settle(weighings)
+    expect_within(settled_seconds, 5 * seconds, "many weighings")
+
+    landed, by_raft, catch_up, sold, paid = Counter(), Counter(), Counter(), Counter(), Counter()
+    for each in weighings:
+        landed[each["order"], rafts[each["raft"]]["owner"]] += each["kg"]
+        by_raft[each["raft"]] += each["kg"]
+    for load in loads:
+        catch_up[load["order"], load["owner"]] += catch_up_kg([load])
+    for (order, name), kg in landed.items():
+        sold[name] += kg
+        paid[name] += min(kg, catch_up[order, name])
+
+    # Nobody was owed anything in the morning, and nobody declines.
+    rises = []
+    for name in names:
+        taken_off = lost.get(name, 0) - planned[name]["owed_kg"]
+        paid[name] = min(paid[name], taken_off)
+        if sold[name] - paid[name] < planned[name]["sold_kg"] - morning[name]["sold_kg"] - taken_off:
+            rises.append(Fraction(sold[name] - paid[name], raft_counts[name]))
+    least = min(rises)
+    for name in names:
+        owed = max(min(lost.get(name, 0), int(least * raft_counts[name])) - paid[name], 0)
+        sold_kg = morning[name]["sold_kg"] + sold[name]
+        assert settled[name] == {"sold_kg": sold_kg, "declined_kg": 0, "owed_kg": owed}, name
+
+    left = {n: {**r, "stock_kg": max(r["stock_kg"] - by_raft[n], 0)} for n, r in rafts.items()}
+    changes = {"date": "2027-03-11", "rafts": left, "orders": {}, "declines": []}
+    assert read("next.json") == {**day, **changes}
+    return least
+
+
+# An owner who lands no more than their catch-up hasn't risen, which strikes off every lost turn.
+assert audit_light(["ordinary", "catch_up"]) == 0
+assert audit_light(["ordinary"]) > 0
