@@ -1,8 +1,12 @@
 // What came over the scales, set beside what was listed.
 import json { Json }
 import ./day { Day, Kg }
-import ./harvest { Load }
-import ./standing { checked_kg }
+import ./harvest { Load, catch_up_kg_of_owner, is_open, kg_of_owner }
+import ./scales {
+  are_the_totals, go_with_the_list, has_its_loads, has_its_weighings, is_weighed, kg_landed_by,
+  landed_kg, listed_catch_up_kg, listed_kg, may_land,
+}
+import ./standing { TooManyKilograms, checked_kg }
 
 // Why a shortfall isn't the owner's doing.
 pub type Why = buyer | closure
@@ -50,16 +54,57 @@ pub fn Landing.short_kg(self) -> Kg { max(@listed_kg - @landed_kg, 0) }
 
 // Returns a landing for each order and owner, in the order of their first weighing.
 pub fn tally(day: Day, loads: [Load], weighings: [Weighing]) -> List<Landing> {
+  claim if succeeds { are_the_totals(day, loads, weighings, result) }
+  claim if go_with_the_list(day, loads, weighings) {
+    succeeds or fails TooManyKilograms {}
+  } else {
+    fails
+  }
+
   closed_zones = day.closed_zones()
   var landings = Map<(Text, Text), Landing>()
-  for weighing in weighings {
+  for at, weighing in weighings {
+    invariant every each in weighings[..at] { may_land(day, each) }
+    invariant every each_order: Text, each_owner: Text {
+      landings.has((each_order, each_owner))
+        == is_weighed(day, weighings[..at], each_order, each_owner)
+    }
+
+    invariant every key, each in landings {
+      key == (each.order, each.owner)
+        and has_its_weighings(day, weighings[..at], each)
+        and each.listed_kg == 0
+        and each.listed_catch_up_kg == 0
+    }
+
+    invariant every each: Text {
+      landed_kg(landings.values(), each) == kg_landed_by(day, weighings[..at], each)
+    }
+
     check(day, closed_zones, weighing)
     (order, owner) = (weighing.order, day.rafts[weighing.raft].owner)
     edit landing = landings.get_or_insert((order, owner), Landing { order, owner })
     landing.add_weighing(weighing)
   }
 
-  for load in loads {
+  for at, load in loads {
+    invariant every each in loads[..at] { is_weighed(day, weighings, each.order, each.owner) }
+    invariant every order: Text, owner: Text {
+      landings.has((order, owner)) == is_weighed(day, weighings, order, owner)
+    }
+
+    invariant every key, each in landings {
+      key == (each.order, each.owner)
+        and has_its_weighings(day, weighings, each)
+        and has_its_loads(loads[..at], each)
+    }
+
+    invariant every owner: Text {
+      landed_kg(landings.values(), owner) == kg_landed_by(day, weighings, owner)
+        and listed_kg(landings.values(), owner) == kg_of_owner(loads[..at], owner)
+        and listed_catch_up_kg(landings.values(), owner) == catch_up_kg_of_owner(loads[..at], owner)
+    }
+
     edit landing =
       landings.get((load.order, load.owner)) else fail BadWeighing.missing(load.order, load.owner)
     landing.add_load(load)
@@ -69,6 +114,12 @@ pub fn tally(day: Day, loads: [Load], weighings: [Weighing]) -> List<Landing> {
 }
 
 fn check(day: Day, closed_zones: Set<Text>, weighing: Weighing) {
+  proved require every _, raft in day.rafts {
+    is_open(day, raft) == not closed_zones.has(raft.zone)
+  }
+
+  claim succeeds == may_land(day, weighing)
+
   order = day.orders.get(weighing.order) else fail BadWeighing.unknown_order(weighing.order)
   raft = day.rafts.get(weighing.raft) else fail BadWeighing.unknown_raft(weighing.raft)
   if closed_zones.has(raft.zone) { fail BadWeighing.closed_waters(weighing.raft) }
