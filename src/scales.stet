@@ -12,6 +12,10 @@ pub spec fn is_for(day: Day, weighing: Weighing, order: Str, owner: Str) -> Bool
   weighing.order == order and is_by(day, weighing, owner)
 }
 
+pub spec fn kg_landed_from(weighings: [Weighing], raft: Str) -> Int {
+  weighings.sum(each => if each.raft == raft { each.kg } else { 0 })
+}
+
 pub spec fn kg_landed_by(day: Day, weighings: [Weighing], owner: Str) -> Int {
   weighings.sum(each => if is_by(day, each, owner) { each.kg } else { 0 })
 }

@@ -2,13 +2,16 @@
 part proofs/settle
 
 import ./books { Ratio, raft_count }
-import ./day { Day, Kg }
+import ./day { Day, Kg, Raft }
 import ./reckoning { Reckoning, counted_catch_up_kg, taken_off_kg, total_kg, unexplained_kg }
 import ./harvest { Load, catch_up_kg_of_owner, kg_of_owner }
 import ./landing { BadWeighing, Landing, Weighing, tally }
 import ./plan { Plan, plan_day }
 import ./queue { exact }
-import ./scales { are_the_totals, go_with_the_list, kg_landed_by, landed_kg }
+import ./scales { are_the_totals, go_with_the_list, kg_landed_by, kg_landed_from, landed_kg }
+import ./safeguards {
+  charges_no_more_than_it_should, is_as_listed, keeps_a_lead, settling_does_no_harm,
+}
 import ./standing { Account, PerRaft, Standing, TooManyKilograms, checked_kg }
 
 pub data Settlement {
@@ -25,6 +28,28 @@ pub fn settle_day(day: Day, morning: Standing, weighings: [Weighing]) -> Settlem
     every owner, before in morning.accounts {
       result.tomorrow.accounts.get(owner) is some(after)
         and after.sold_kg == before.sold_kg + kg_landed_by(day, weighings, owner)
+    }
+  }
+
+  // Landing exactly the list gives exactly the plan's standing.
+  claim if succeeds {
+    spec planned = plan_day(day, morning)
+    if is_as_listed(day, planned, weighings) { result.tomorrow == planned.tomorrow }
+  }
+
+  // What's given back is never charged, and catch-up never counts for more than was listed.
+  claim if succeeds {
+    every owner, _ in morning.accounts {
+      charges_no_more_than_it_should(day, morning, plan_day(day, morning), weighings, result, owner)
+    }
+  }
+
+  // An owner whose waters were all closed keeps the smaller of the morning's lead and the plan's.
+  claim if succeeds {
+    every owner, _ in morning.accounts {
+      every other, _ in morning.accounts {
+        keeps_a_lead(day, morning, plan_day(day, morning).tomorrow, result.tomorrow, owner, other)
+      }
     }
   }
 
@@ -52,7 +77,9 @@ pub fn settle_day(day: Day, morning: Standing, weighings: [Weighing]) -> Settlem
   }
 
   plan = plan_day(day, morning)
-  settle_plan(day, morning, plan, tally(day, plan.list.loads, weighings))
+  settlement = settle_plan(day, morning, plan, tally(day, plan.list.loads, weighings))
+  proof settling_does_no_harm(day, morning, plan, weighings, settlement)
+  settlement
 }
 
 fn settle_plan(
@@ -104,9 +131,41 @@ pub NoNextDate is Shown {
 
 // Returns the next date's file, with the stock that's left, for the office to add its orders to.
 pub fn next_day(day: Day, weighings: [Weighing]) -> Day {
+  // Only the date, the orders, the declines and the stock change.
+  claim if succeeds {
+    result.date.day_number() == day.date.day_number() + 1
+      and result.orders.is_empty()
+      and result.declines.is_empty()
+      and identical(
+        Day {
+          ..result,
+          date: day.date,
+          rafts: day.rafts,
+          orders: day.orders,
+          declines: day.declines,
+        },
+        day,
+      )
+  }
+
+  claim if succeeds {
+    result.rafts.keys() == day.rafts.keys() and every name, raft in day.rafts {
+      result.rafts.get(name) is some(left)
+        and Raft { ..left, stock_kg: raft.stock_kg } == raft
+        and left.stock_kg == max(raft.stock_kg - kg_landed_from(weighings, name), 0)
+    }
+  }
+
   date = day.date.plus_days(1) else fail NoNextDate {}
   var rafts = day.rafts
-  for weighing in weighings {
+  for at, weighing in weighings {
+    invariant rafts.keys() == day.rafts.keys()
+    invariant every name, before in day.rafts {
+      rafts.get(name) is some(left)
+        and Raft { ..left, stock_kg: before.stock_kg } == before
+        and left.stock_kg == max(before.stock_kg - kg_landed_from(weighings[..at], name), 0)
+    }
+
     edit raft = rafts.get(weighing.raft) else fail BadWeighing.unknown_raft(weighing.raft)
     raft.stock_kg = max(raft.stock_kg - weighing.kg, 0)
   }
