@@ -68,7 +68,6 @@ proof fn the_list_gives_the_plan(
 
   claim settlement.tomorrow == reckoning.plan.tomorrow
 
-  unfold is_as_listed(reckoning.day, reckoning.plan, weighings)
   prove every each in reckoning.landings { each.landed_kg == each.listed_kg }
   prove every owner: Text {
     landed_kg(reckoning.landings, owner) == kg_of_owner(reckoning.plan.list.loads, owner)
@@ -112,13 +111,10 @@ proof fn charges_are_limited(
   claim charges_no_more_than_it_should(day, morning, plan, weighings, settlement, owner)
 
   counts_at_most_what_is_charged(reckoning, owner)
-  prove counted_catch_up_kg(landings, owner) <= listed_catch_up_kg(landings, owner)
   if explains_every_shortfall(day, plan, weighings, owner) {
     prove every each in landings {
       if each.owner == owner and each.why is none { each.landed_kg >= each.listed_kg }
     }
-
-    prove unexplained_kg(landings, owner) == 0
   }
 }
 
@@ -142,18 +138,12 @@ spec fn is_idle(reckoning: Reckoning, owner: Str) -> Bool {
 }
 
 proof fn shut_in_owners_land_nothing(reckoning: Reckoning, weighings: [Weighing], owner: Str) {
-  spec list = reckoning.plan.list
-
   require is_tallied(reckoning, weighings),
     is_planned(reckoning, owner),
     is_shut_in(reckoning.day, owner)
   require every weighing in weighings { may_land(reckoning.day, weighing) }
 
   claim is_idle(reckoning, owner)
-
-  prove every each in reckoning.landings { each.owner != owner }
-  prove catch_up_kg_of_owner(list.loads, owner) <= kg_of_owner(list.loads, owner)
-  prove catch_up_kg_of_owner(list.declined, owner) <= kg_of_owner(list.declined, owner)
 }
 
 proof fn lead_is_kept(reckoning: Reckoning, settlement: Settlement, owner: Str, other: Str) {
@@ -196,14 +186,8 @@ proof fn lead_is_kept(reckoning: Reckoning, settlement: Settlement, owner: Str, 
             ) {
           kept * other_rafts < (other_kept + 1) * rafts
         }
-      } by {
-        is_below(Ratio { kg: kept, rafts }, reckoning.rise(third), Ratio {
-          kg: other_kept + 1,
-          rafts: other_rafts,
-        })
       }
 
-      prove kept * other_rafts < (other_kept + 1) * rafts
       lead_over(
         total_kg(reckoning.before(owner)),
         total_kg(reckoning.before(other)),
@@ -242,9 +226,4 @@ proof fn lead_over(
   require (now - was) * other_rafts < (kg + 1) * rafts
 
   claim other_now * rafts - now * other_rafts + rafts > other_was * rafts - was * other_rafts
-}
-
-proof fn is_below(a: Ratio, b: Ratio, c: Ratio) {
-  require a.rafts > 0, b.rafts > 0, c.rafts > 0, a.is_at_most(b), not c.is_at_most(b)
-  claim not c.is_at_most(a)
 }

@@ -116,14 +116,5 @@ proof fn keeps_the_rounded_rise(reckoning: Reckoning, rise: PerRaft, owner: Str,
   prove Ratio { kg, rafts }.is_at_most(exact(rise))
   prove every other: Text {
     if reckoning.is_lowered(other) { Ratio { kg, rafts }.is_at_most(reckoning.rise(other)) }
-  } by {
-    at_most_is_transitive(Ratio { kg, rafts }, exact(rise), reckoning.rise(other))
   }
-
-  prove kg == reckoning.lost_kg(owner) or not Ratio { kg: kg + 1, rafts }.is_at_most(exact(rise))
-}
-
-proof fn at_most_is_transitive(a: Ratio, b: Ratio, c: Ratio) {
-  require a.rafts >= 0, b.rafts > 0, c.rafts > 0, a.is_at_most(b), b.is_at_most(c)
-  claim a.is_at_most(c)
 }
