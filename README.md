@@ -3,6 +3,7 @@
 A Stet library, with a small command, that shares a day's orders among a mussel cooperative's rafts.
 It offers worthwhile boatloads to the owners who are furthest behind per raft, remembers the turns
 that closures take from them, and returns the harvest list and the standing for tomorrow.
+In the evening it settles that standing by what was really landed.
 
 ## Running it
 `stet build` writes the command to tmp/main. In this demo, Ana's waters are closed on Monday, and on
@@ -22,10 +23,12 @@ Tuesday's report begins:
     103    Cannery  Brais  Ons      Bueu B    large   ordinary  2500
 
 - `sales` turns past sales into a standing. With `--standing FILE` it adds to one, for a new member
-  or a sale outside the rotation. Don't enter a harvest list's loads, since `plan` counts those.
+  or a sale outside the rotation. Don't enter a harvest list's loads or the day's weighings, since
+  `plan` and `settle` count those.
 - `plan` prints the report, or JSON with `--json`. Call the owners from the top of the list. If one
   declines, add that to the day's file and run it again with the same morning's standing. The loads
   above theirs don't change.
+- `settle` counts the day by what was landed, [as below](#settling-the-day).
 - It exits with 2 for a mistake in the input, and with 3 if it can't save or print.
 
 A day's file has these fields, as in [demo/tuesday.json](demo/tuesday.json). Amounts are whole kilograms.
@@ -58,7 +61,33 @@ Each owner's account has the kilograms that they've **sold**, **declined** and a
   than a worthwhile load waits, so a debt may stay unpaid for as long as all the orders are small.
 - **A declined load** counts as if it had been sold, and goes to the next in line.
 
-[NOTES.md](NOTES.md) has the finer rules.
+## Settling the day
+Give `settle` the day's file and the morning's standing **as they were when the list went out,** since
+it works the list out again. Don't add a noon closure to that file. In the demo, Ana's waters close
+before her last trip on Tuesday, and Brais comes in light.
+
+    tmp/main settle demo/tuesday.json --standing tmp/after-monday.json \
+      --landed demo/tuesday-landed.json --save tmp/after-tuesday.json --next tmp/wednesday.json
+
+The report begins as follows, and goes on to any remaining lost turns and the standing.
+
+    Landings for 2027-03-09
+    Order  Buyer    Owner  Short     Listed  Landed
+    103    Cannery  Ana    closure    17500   11200
+    103    Cannery  Brais  declined    2500    2400
+
+The [landed file](demo/tuesday-landed.json) is a list of weighings. Each has an `order`, a `raft`, its
+`kg` (0 if nothing came) and optionally a `why`, "buyer" or "closure". Each listed order and owner needs one.
+
+- **What was landed is sold,** listed or not. It counts first as the listed catch-up.
+- **A shortfall is declined,** unless it has a `why`. Then it's given back, and isn't charged.
+- **Giving back can move the line back.** The day's lost turns are then cut to the least rise per raft of
+  those who are left lower than planned, which may be nothing.
+- `--save` writes the settled standing. Plan tomorrow from that, and not from the one that `plan` saved.
+- `--next` writes the next date's file, with the stock that's left and no orders or declines. **Add any
+  new closure to it yourself,** since a `why` closes no waters.
+
+[NOTES.md](NOTES.md) has the finer rules of turns and of settling.
 
 ## The library
 It does no input or output. `plan_day` in src/plan.stet is the main call, and `Day`, `Standing` and
@@ -75,6 +104,9 @@ pub fn first_morning(day: Day, sales: [Sale]) -> Standing {
   plan.tomorrow
 }
 ```
+
+In src/settle.stet, `settle_day(day, morning, weighings)` returns the landings, the remaining lost
+turns and the settled standing, and `next_day(day, weighings)` returns the next date's `Day`.
 
 ## What's proved and what's tested
 **Proved** of every plan that `plan_day` returns:
@@ -116,14 +148,33 @@ closures, a day that's already counted, and an owner with no account or with two
 standing. Otherwise it refuses only by saying that a total is too large. And past sales add to what
 their owners have sold, and change no other amount.
 
+**Proved** of every settlement that `settle_day` returns:
+- Each owner's sales rise by exactly what their rafts landed.
+- If each owner lands what they were listed for each order, the standing is exactly the plan's.
+- The accounts and lost turns are exactly those that the rules for settling give, as they're written in
+  [src/reckoning.stet](src/reckoning.stet), from the right totals for each order and owner.
+- An owner who has a `why` for every shortfall has declined only what they declined in the plan. Apart
+  from lost turns that are struck off, their debt falls by no more than they landed or declined there.
+- Apart from lost turns that are struck off, no debt falls by more than the catch-up that the plan
+  listed or that was declined in it.
+- An owner whose waters were all closed has a lead over each other owner with rafts that's at least the
+  smaller of the morning's and the plan's, or is short of it by under a kilogram of that other's account.
+
+It's proved that `settle_day` refuses whatever `plan_day` does, a weighing with an unknown order or raft,
+from closed waters or below the grade, a listed order and owner with no weighing, and both kinds of `why`.
+Otherwise it refuses only by saying that a total is too large. And the day that `next_day` returns has the
+next date, no orders or declines, each raft's stock less what it landed, down to 0, and no other change.
+
 The proofs stop at the library, and don't rule out a panic.
 
-**Only tested:** that a day whose totals fit is planned without a refusal or a panic, the order in
+**Only tested:** that a day whose totals fit is planned and settled without a refusal or a panic, the order in
 which orders are filled, which of an owner's rafts supplies a load, whether a load that would leave a
 small remainder is trimmed, that debts are paid off in the end if the orders are large enough, which
-past sales are refused, how long a day takes, reading and saving files, the report and the command.
-The tests compare random days with a plain model, at small and huge amounts, follow a lead through
+past sales are refused, the order of the landings, what a refusal names, when `next_day` refuses,
+how long a day takes, reading and saving files, the reports and the command.
+The tests compare random days and evenings with plain models, at small and huge amounts, follow a lead through
 random closures, follow a 120-day season, and audit a closure and a reopening for 3,300 rafts, where a
-day takes about half a second, even with ten years of old closures in its file.
+day takes about half a second, even with ten years of old closures in its file. Settling that day
+with 100,000 weighings takes about as long.
 
 **Checked as it runs:** the ranges of the input's numbers, and that no total grows too large.

@@ -54,7 +54,7 @@ test "plan prints and saves what the library returns, however often it's run" wi
 
 const demo = embed "../demo/"
 
-test "the README's demo prints the catch-up load and what it took" with scenarios {
+test "the README's demo prints the catch-up load and what it took, and settles it" with scenarios {
   with_tool(() => {
     for (name, contents) in demo { write_file(name, contents) }
     expect run_command("sales sales.json --save opening") == CommandResult {}
@@ -68,6 +68,15 @@ test "the README's demo prints the catch-up load and what it took" with scenario
       103    Cannery  Brais  Ons      Bueu B    large   ordinary  2500
 
       Catch-up took 5500 kg of the 5500 kg allowed
+
+      """)
+    evening =
+      run_command("settle tuesday.json --standing after-monday --landed tuesday-landed.json")
+    expect evening.stdout.starts_with("""
+      Landings for 2027-03-09
+      Order  Buyer    Owner  Short     Listed  Landed
+      103    Cannery  Ana    closure    17500   11200
+      103    Cannery  Brais  declined    2500    2400
 
       """)
   })
