@@ -1,13 +1,13 @@
-// The library's reckoning call, `settle_day`, which counts a day by what was really landed.
+// The library's evening call, `settle_day`, which counts a day by what was really landed.
 part proofs/settle
 
 import ./books { Ratio, raft_count }
 import ./day { Day, Kg, Raft }
-import ./reckoning { Reckoning, counted_catch_up_kg, taken_off_kg, total_kg, unexplained_kg }
 import ./harvest { Load, catch_up_kg_of_owner, kg_of_owner }
 import ./landing { BadWeighing, Landing, Weighing, tally }
 import ./plan { Plan, plan_day }
 import ./queue { exact }
+import ./reckoning { Reckoning, counted_catch_up_kg, taken_off_kg, total_kg, unexplained_kg }
 import ./scales { are_the_totals, go_with_the_list, kg_landed_by, kg_landed_from, landed_kg }
 import ./safeguards {
   charges_no_more_than_it_should, is_as_listed, keeps_a_lead, settling_does_no_harm,
