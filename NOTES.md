@@ -1,15 +1,15 @@
 # Notes
 
 ## Open questions
-1. **Should one load that's given back whole strike off all of the day's lost turns?** Taken as yes,
-   since its owner then rose by nothing. If Ana is closed while Brais and Carme are listed 8,000 kg each,
-   and Carme's buyer cancels, Ana is owed nothing, though Brais sold 8,000. She has it as a lead over
-   him instead, which the agreed part doesn't limit.
-2. **Should `--next` close the waters of a weighing whose `why` is "closure"?** Taken as no, since all
-   else is to stay unchanged. Unless the office adds that closure, tomorrow's list may send a boat there.
-3. **Should extra kilograms on one order make up for a shortfall on another?** Taken as no, since each
-   order is totaled by itself. So 4,000 kg weighed under the wrong order counts twice: sold on that one,
-   and declined on the right one.
+1. **Should a new season wipe the turns that are still owed for closures?** Taken as no, since rule 5
+   outranks the clean slate. So while an owner with rafts is owed something, everyone starts level but not
+   at 0. If Ana is owed 8,000 kg on two rafts, Brais starts with 4,000 "Sold" on his one, which isn't a real
+   sale. If he started at 0, Ana would sit out an ordinary load for each catch-up load, and gain nothing.
+2. **Should an owner who is closed when a season starts keep their lead too?** Taken as no, since a standing
+   can't tell a lead that a closure left from one that came of merely selling less. Only what's owed is kept.
+3. **Should the debt of an owner with no rafts on the first day raise the others' start?** Taken as no, or
+   a member who has left would keep every season from starting at 0. They're still owed it, and get it as
+   catch-up if they return. But it then only brings them level with the others, and not ahead.
 
 ## Rules that must always hold
 1. Nothing is harvested from closed waters.
@@ -25,6 +25,8 @@
 9. What's given back is never charged to its owner, and catch-up never counts for more than was listed.
 10. Apart from rounding, settling leaves an owner whose waters were all closed with a lead over anyone
     that's at least the smaller of the morning's and the plan's.
+11. Starting a season drops no account, and lets no day be counted twice.
+12. Starting the same season again, from the new standing, changes nothing.
 
 ## Other rules
 - Orders for larger grades are filled first, and within a grade, in the order that they're entered.
@@ -49,18 +51,19 @@
 - The last of what's owed is rounded up to a worthwhile load, all of which counts as catch-up.
 - An owner who declines gets no more offers that day. If their turn doesn't come, it costs nothing.
 - A declined catch-up load comes off what's owed, and uses none of the agreed part.
-- Sales never stop counting, and are divided by the rafts that the owner has today. So a new member
-  with no sales, or an owner who buys a raft, goes first until level.
+- Sales count until a new season is started, and are divided by the rafts that the owner has today. So in
+  mid-season a new member with no sales, or an owner who buys a raft, goes first until level.
 - A day has to be later than the last one in the standing. Days may be skipped, so a stale standing
   is taken without a warning.
 - Every listed owner needs an account. An owner who isn't listed keeps theirs untouched.
 - An unknown zone, owner or field is refused, as are two names that differ only in case or outer spaces.
 - An amount or an account's total of 2^53 kg or more is refused, since JSON readers may round it.
 - `sales` opens an account for any new name, even a misspelled one, and counts a file entered twice twice.
-- `sales` never replaces a file. `plan` and `settle` replace any file but their own inputs.
+- `sales` and `season` never replace a file. `plan` and `settle` replace any file but their own inputs.
 
 ## Other rules of settling
 - What was listed and what was landed are totaled for each order and owner, from any of their rafts.
+  Extra kilograms on one order don't make up for a shortfall on another.
 - What was landed is sold, even if it's unlisted, under a worthwhile load, or beyond the order, boat or stock.
 - Landed kilograms count first as the listed catch-up. Extra ones pay no debt and add no lost turn.
 - A shortfall with no `why` is declined, and declined catch-up comes off what's owed. The plan's own
@@ -69,11 +72,22 @@
 - A debt falls by all of the day's catch-up that still counts, but by no more than the plan took off.
 - If that leaves any owners' exact "Per raft" lower than planned, nobody's lost turns may exceed the least
   that one of them still rose today, apart from lost turns, times their own rafts, rounded down. The excess
-  comes off their lost turns and what they're owed, which stops at 0.
+  comes off their lost turns and what they're owed, which stops at 0. So one load that's given back whole
+  can strike off all of the day's lost turns.
 - A listed order and owner needs a weighing, even of 0 kg.
 - A weighing from closed waters or below the order's grade is refused, even one of 0 kg. So are both kinds
   of `why` for one order and owner, even if nothing is short.
 - `--next` moves the date on by one, drops the orders and declines, and takes what each raft landed off
-  its stock, which stops at 0. It's refused for 9999-12-31.
+  its stock, which stops at 0. It closes no waters, whatever a `why` says. It's refused for 9999-12-31.
 - `--save` and `--next` can't be one file. They're saved in that order, each whole or not at all, and then
   the report is printed. After exit code 3, the same command can be run again.
+
+## Other rules of a new season
+- What was sold and declined is wiped. What's owed is kept, and so is the last counted day.
+- Every owner with rafts on the first day, new or not, starts at the same "Per raft". That's the most that
+  one of them is owed per raft, rounded up to a whole kilogram, so it's 0 if none of them is owed anything.
+  Their "Sold" is that times their rafts, less what they're owed.
+- An owner who has no rafts that day, or isn't in its file, starts with nothing sold or declined.
+- The first day's orders, declines and closures are checked as `plan` checks them, and change nothing.
+- The season's date isn't saved, so `plan` still takes any day after the last counted one.
+- The new standing is saved and then printed. If only the printing fails, the file stays.
