@@ -163,13 +163,13 @@ spec fn closing(day: Day, plan: Plan) -> Books {
   }
 }
 
-spec fn goes_with(day: Day, standing: Standing) -> Bool {
+pub spec fn goes_with(day: Day, standing: Standing) -> Bool {
   (if standing.last_day is some(last_day) { last_day < day.date })
     and are_distinct(standing.accounts.keys())
     and every owner, _ in day.owners { standing.accounts.has(owner) }
 }
 
-fn check_standing(day: Day, standing: Standing) {
+pub fn check_standing(day: Day, standing: Standing) {
   claim succeeds == goes_with(day, standing)
 
   if standing.last_day is some(last_day) and day.date <= last_day {

@@ -1,8 +1,11 @@
-// Follows a cooperative through a long closure, to see that the rules add up to a fair season.
-import ./day { Closure, Day, Owner }
-import ./plan { plan_day }
-import ./samples { march, order, raft, sample_day }
-import ./standing { Account, Standing }
+// Follows a cooperative through a long closure, to see that the rules add up to a fair season,
+// and then starts new ones.
+import random
+import ./day { Closure, Decline, Mistake, Owner }
+import ./model { random_day }
+import ./plan { WrongStanding, plan_day }
+import ./samples { closed, march, order, raft, sample_day, sold }
+import ./standing { TooManyKilograms }
 
 const boat_kg = 4000
 const ordered_kg = 96_000
@@ -53,4 +56,113 @@ test "reopened growers catch up in full, and never shut the others out" {
   per_raft =
     day.raft_counts().map((owner, rafts) => standing.accounts[owner].sold_kg / rafts).sorted()
   expect per_raft[11] - per_raft[0] <= boat_kg
+}
+
+test "a new season wipes what was sold and declined, and keeps every account and the last day" {
+  var day = sample_day(), last = Standing { ..sold(9000, 500, 70), last_day: march(9) }
+  day.declines.push(Decline { owner: "Ana" })
+  day.owners["Dora"] = Owner { boat_kg }
+  last.accounts["Ana"].declined_kg = 6000
+  last.accounts["Xoán"] = Account { sold_kg: 7, declined_kg: 8 }
+  accounts = Map.of(["Ana", "Brais", "Carme", "Dora", "Xoán"], name => (Text(name), Account {}))
+  expect start_season(day, last) == Standing { last_day: march(9), accounts }
+}
+
+test "lost turns are still owed, and everyone with rafts starts level, even a newcomer" {
+  var day = sample_day(), last = sold(90_000, 500, 70)
+  day.rafts["A2"] = raft("Ana", "Cangas")
+  day.owners["Dora"] = Owner { boat_kg }
+  for name in ["D1", "D2", "D3"] { day.rafts[name] = raft("Dora", "Bueu") }
+  last.accounts["Ana"].owed_kg = 8001
+  last.accounts["Brais"].owed_kg = 1000
+  expect start_season(day, last).accounts == Map.of_pairs([
+    ("Ana", Account { sold_kg: 1, owed_kg: 8001 }),
+    ("Brais", Account { sold_kg: 3001, owed_kg: 1000 }),
+    ("Carme", Account { sold_kg: 4001 }),
+    ("Dora", Account { sold_kg: 12_003 }),
+  ])
+}
+
+test "an owner with no rafts is still owed their turns, which don't raise the others' start" {
+  var day = sample_day(), last = sold(1, 2, 3), expected = sold()
+  if each(false, true) { day.owners["Xoán"] = Owner { boat_kg } }
+  last.accounts["Xoán"] = Account { sold_kg: 7, declined_kg: 8, owed_kg: 9000 }
+  expected.accounts["Xoán"] = Account { owed_kg: 9000 }
+  expect start_season(day, last) == expected
+}
+
+test "turns lost last season are made up in the new one, on top of a fair share" {
+  var day = Day { ..sample_day(16_000), date: march(1), closures: [closed("Cangas")] }
+  var standing = sold(50_000, 50_000, 50_000), listed_kg = Map<Text, Int>()
+  standing = plan_day(day, standing).tomorrow
+  expect standing.accounts["Ana"].owed_kg == 8000
+
+  day = Day { ..day, date: march(2), closures: [] }
+  standing = start_season(day, standing)
+  for date in 2..=9 {
+    plan = plan_day(Day { ..day, date: march(date) }, standing)
+    for load in plan.list.loads { listed_kg.get_or_insert(load.owner, 0) += load.kg }
+    standing = plan.tomorrow
+  }
+
+  expect listed_kg == Map.of_pairs([("Ana", 48_000), ("Brais", 40_000), ("Carme", 40_000)])
+}
+
+test "a season can't start on a day that's counted" {
+  last_day = march(each(10, 11))
+  expect start_season(sample_day(), Standing {
+    ..sold(),
+    last_day,
+  }) fails WrongStanding.already_counted(last_day)
+}
+
+test "a new owner can't be a second spelling of an account, even one that isn't in the day" {
+  var last = Standing.empty()
+  last.accounts[each("ana", " Ana ")] = Account {}
+  expect start_season(sample_day(), last) fails Mistake.repeated_name("Ana")
+}
+
+test "the largest debt is carried, unless it makes someone's start too large" {
+  var day = sample_day(), last = sold()
+  last.accounts["Ana"].owed_kg = (1 << 53) - 1
+  expect start_season(day, last).accounts["Brais"].sold_kg == (1 << 53) - 1
+
+  for number in 0..each(1, 2000) { day.rafts["B1.{number}"] = raft("Brais", "Bueu") }
+  expect start_season(day, last) fails TooManyKilograms {}
+}
+
+// Tries each level in turn, until one leaves room for what everyone with rafts is owed.
+fn modeled_start(day: Day, last: Standing) -> Standing {
+  for level in 0..Int.max_value() {
+    var accounts = Map<Text, Account>(), has_room = true
+    for owner in last.accounts.keys() + day.owners.keys() {
+      owed_kg = last.accounts.get(owner)?.owed_kg else 0
+      share_kg = level * day.rafts.count((_, each) => each.owner == owner)
+      if share_kg < owed_kg and day.rafts.any((_, each) => each.owner == owner) { has_room = false }
+      accounts[owner] = Account { sold_kg: max(share_kg - owed_kg, 0), owed_kg }
+    }
+
+    if has_room { return Standing { ..last, accounts } }
+  }
+
+  panic("some level has room")
+}
+
+test "random seasons start as in the plain model, and starting again changes nothing" (seed: u64) {
+  var rng = random.new(seed), last = Standing.empty()
+  day = random_day(edit rng, 10)
+  if rng.below(2) == 0 { last.last_day = march(9) }
+  for owner in day.owners.keys() + ["Xoán"] {
+    if rng.below(4) == 0 { continue }
+    last.accounts[owner] = Account {
+      sold_kg: rng.below(40),
+      declined_kg: rng.below(10),
+      owed_kg: rng.below(2) * rng.below(40),
+    }
+  }
+
+  fresh = start_season(day, last)
+  expect fresh == modeled_start(day, last)
+  expect start_season(day, fresh) == fresh
+  expect plan_day(day, fresh).tomorrow.last_day == day.date
 }
