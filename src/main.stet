@@ -6,8 +6,9 @@ import json { Json }
 import system
 import ./day { Day }
 import ./landing { Weighing }
-import ./report { landings_report, report }
+import ./report { landings_report, report, season_report }
 import ./plan { plan_day }
+import ./season { start_season }
 import ./settle { next_day, settle_day }
 import ./standing { Sale, Standing }
 
@@ -16,6 +17,7 @@ type Command =
   | sales(sales: cli.File, SalesOptions)  // enter past sales, to start a standing or add to one
   | plan(day: cli.File, PlanOptions)      // print the day's harvest list and tomorrow's standing
   | settle(day: cli.File, SettleOptions)  // count the day by what was really landed
+  | season(day: cli.File, SeasonOptions)  // start the rotation afresh, before planning this day
 
 data SalesOptions {
   standing: cli.File?,  // the standing to add to
@@ -35,9 +37,15 @@ data SettleOptions {
   next: cli.File?,     // where to save the next date's file, with the stock that's left
 }
 
+data SeasonOptions {
+  standing: cli.File,  // last season's standing
+  save: cli.File,      // a new file for the new season's
+}
+
 Command is cli.Cli
 SalesOptions is cli.Cli { standing as "--standing FILE", save as "--save FILE" }
 PlanOptions is cli.Cli { standing as "--standing FILE", save as "--save FILE" }
+SeasonOptions is cli.Cli { standing as "--standing FILE", save as "--save FILE" }
 
 SettleOptions is cli.Cli {
   standing as "--standing FILE",
@@ -137,6 +145,16 @@ fn print_settlement(file: cli.File, options: SettleOptions) {
   io.write_stdout(landings_report(day, settlement))
 }
 
+fn print_season(file: cli.File, options: SeasonOptions) {
+  day = read_json<Day>(file)
+  last_season = read_json<Standing>(options.standing)
+  standing = start_season(day, last_season) catch e { fail BadInput { message: "{e}" } }
+
+  // Replacing a file here could wipe out last season's record.
+  io.save_new(options.save.path(), to_json(standing))
+  io.write_stdout(season_report(day, standing))
+}
+
 fn main() -> u8 {
   command = cli.read<Command>("turns") catch e { return cli.report(e) }
   {
@@ -144,6 +162,7 @@ fn main() -> u8 {
       :sales(file, options) => enter_sales(file, options)
       :plan(file, options) => print_plan(file, options)
       :settle(file, options) => print_settlement(file, options)
+      :season(file, options) => print_season(file, options)
     }
   } catch e {
     return match e {

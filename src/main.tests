@@ -162,6 +162,7 @@ table Concurrent | arguments: Str {
   plan           | "plan day --standing standing --save next"
   read           | "plan day --standing next"
   settle         | "settle day --standing standing --landed landed --save next"
+  season         | "season day --standing standing --save next"
 }
 
 test "two commands at once act as if one ran after the other" (
@@ -291,4 +292,69 @@ test "an output that can't be saved exits with 3 and prints no report" with scen
 test "whatever fails, each of settle's outputs is saved whole or not at all" with scenarios {
   option = each("--save", "--next")
   with_tool(() => check_all_or_nothing("{settling} {option} new"))
+}
+
+const starting = "season day --standing standing"
+
+test "season saves and prints a level standing, in which lost turns are still owed" with scenarios {
+  var last = sold(9000, 500, 70)
+  last.accounts["Carme"].owed_kg = 4000
+  with_tool(() => {
+    write_file("standing", json.encode(last))
+    printed = """
+      New season from 2027-03-10
+
+      Standing for tomorrow, next in line first
+      Owner  Rafts  Sold  Declined  Owed  Per raft
+      Carme      1     0         0  4000      4000
+      Ana        1  4000         0     0      4000
+      Brais      1  4000         0     0      4000
+
+      """
+    expect run_command("{starting} --save new") == CommandResult { stdout: printed }
+    expect saved("new") == start_season(sample_day(), last)
+  })
+}
+
+test "settle and sales take a new season's standing" with scenarios {
+  with_tool(() => {
+    expect run_command("{starting} --save new").exit_code == 0
+    write_file("landed", `[{"order": "first", "raft": "A1", "kg": 4000}]`)
+    expect run_command("settle day --standing new --landed landed --save evening").exit_code == 0
+    expect saved("evening").accounts == sold(ana: 4000).accounts
+    expect run_command("sales sales --standing new --save more") == CommandResult {}
+    expect saved("more") == sold(5, 0, 2)
+  })
+}
+
+test "season never replaces a file" with scenarios {
+  output = each("day", "standing", "sales")
+  with_tool(() => {
+    before = read_file(output)
+    expect run_command("{starting} --save {output}")
+      == refusal(3, "\"{output}\": it already exists")
+    expect read_file(output) == before
+  })
+}
+
+test "season names a slip in either file as plan does, and saves nothing" with scenarios {
+  (file, right, wrong) = each(
+    ("day", `"kg":4000`, `"kg":0`),
+    ("day", `"boat_kg"`, `"boat"`),
+    ("day", `"zone":"Cangas"`, `"zone":"Canjas"`),
+    ("day", `"declines":[]`, `"declines":[{"owner":"Dora"}]`),
+    ("standing", `"owed_kg"`, `"owed"`),
+    ("standing", `"Carme"`, `"ANA"`),
+  )
+  with_tool(() => {
+    write_file(file, (read_file(file) else panic("it's there")).replace(right, wrong))
+    refused = run_command("plan day --standing standing")
+    expect refused.exit_code == 2
+    expect run_command("{starting} --save new") == refused
+    expect read_file("new") is none
+  })
+}
+
+test "whatever fails, a new season's standing is saved whole or not at all" with scenarios {
+  with_tool(() => check_all_or_nothing("{starting} --save new"))
 }

@@ -1,4 +1,4 @@
-// Lays out a plan or a settlement as text for the office to print.
+// Lays out a plan, a settlement or a new season as text for the office to print.
 import unicode { Align }
 import ./day { Day, Kg }
 import ./harvest { Load }
@@ -36,6 +36,10 @@ pub fn landings_report(day: Day, settlement: Settlement) -> Text {
   if not settlement.lost_kg.is_empty() { sections.push(lost_section(settlement.lost_kg)) }
   sections.push(standing_section(day, settlement.tomorrow))
   sections.join("\n")
+}
+
+pub fn season_report(day: Day, standing: Standing) -> Text {
+  "New season from {day.date}\n\n" + standing_section(day, standing)
 }
 
 fn lost_section(lost_kg: Map<Text, Kg>) -> Text {

@@ -61,3 +61,26 @@ settle_exits 0 --save link --next next.json > out
 grep -q '^17  *Cannery  Ana  *buyer  *6000  *500$' out
 grep -q '"stock_kg": 19500' next.json
 "$PROGRAM" plan next.json --standing evening.json | grep -q 'Harvest list for 2027-03-10'
+
+season_exits() {
+  wanted=$1 code=0
+  "$PROGRAM" season next.json --standing evening.json --save "$2" 2> err || code=$?
+  [ "$code" = "$wanted" ] || { echo "season --save $2 exited with $code" >&2; cat err >&2; exit 1; }
+}
+
+# A new season doesn't replace the old one's record through a link.
+cp evening.json record.json
+season_exits 3 link
+cmp evening.json record.json
+
+season_exits 3 missing/season.json > out
+[ ! -s out ]
+
+season_exits 0 season.json > out
+grep -q '^New season from 2027-03-10$' out
+
+# The standing is saved before it's printed.
+if [ -e /dev/full ]; then
+  season_exits 3 unprinted.json > /dev/full
+  cmp season.json unprinted.json
+fi
