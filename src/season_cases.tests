@@ -1,0 +1,138 @@
+// The cases that came with the request for `season`, run through the real main.
+import json
+import time { Date }
+import server/scenarios { CommandResult, read_file, run_command, write_file }
+import ./day { Day, Decline, Owner }
+import ./main
+import ./samples { order, raft }
+import ./standing { Account, Standing }
+
+fn date(month: Int, day: Int) -> Date { Date.of(2027, month, day) else panic("that's a date") }
+
+fn first_day(brais: Str = "Brais") -> Day {
+  Day {
+    date: date(9, 1),
+    min_load_kg: 1500,
+    catch_up_percent: 25,
+    zones: ["Bueu B", "Cangas F"],
+    closures: [],
+    owners: Map.of_pairs([
+      ("Carme", Owner { boat_kg: 4000 }),
+      ("Ana", Owner { boat_kg: 6000 }),
+      (Text(brais), Owner { boat_kg: 5000 }),
+    ]),
+    rafts: Map.of_pairs([
+      ("Rosa", raft("Ana", "Cangas F", stock_kg: 20_000)),
+      ("Lua", raft("Ana", "Cangas F", stock_kg: 20_000)),
+      ("Ons", raft(brais, "Bueu B", stock_kg: 20_000)),
+      ("Faro", raft("Carme", "Bueu B", stock_kg: 20_000)),
+    ]),
+    orders: Map.of_pairs([("501", order(13_000))]),
+  }
+}
+
+fn counted_day() -> Day { Day { ..first_day(), date: date(8, 31) } }
+
+fn last_season() -> Standing {
+  Standing {
+    last_day: date(8, 31),
+    accounts: Map.of_pairs([
+      ("Ana", Account { sold_kg: 170_000, declined_kg: 6000 }),
+      ("Brais", Account { sold_kg: 81_500 }),
+      ("Carme", Account { sold_kg: 72_000, declined_kg: 12_000 }),
+    ]),
+  }
+}
+
+fn started(day: Day, standing: Standing) -> CommandResult {
+  write_file("day.json", json.encode(day))
+  write_file("old.json", json.encode(standing))
+  run_command("season day.json --standing old.json --save new.json")
+}
+
+const already_counted = "turns: the standing already counts the harvest of 2027-08-31\n"
+
+test "a season starts level, is planned from that, and can be started again" with scenarios {
+  scenarios.run(main.main, autostart: false, () => {
+    outcome = started(first_day(), last_season())
+    expect outcome.exit_code == 0
+    expect outcome.stdout == """
+      New season from 2027-09-01
+
+      Standing for tomorrow, next in line first
+      Owner  Rafts  Sold  Declined  Owed  Per raft
+      Ana        2     0         0     0         0
+      Brais      1     0         0     0         0
+      Carme      1     0         0     0         0
+
+      """
+    planned = run_command("plan day.json --standing new.json")
+    expect planned.exit_code == 0
+    expect planned.stdout == """
+      Harvest list for 2027-09-01
+      Order  Buyer    Owner  Raft  Zone      Grade   Turn        kg
+      501    Cannery  Ana    Lua   Cangas F  medium  ordinary  6000
+      501    Cannery  Brais  Ons   Bueu B    medium  ordinary  5000
+      501    Cannery  Carme  Faro  Bueu B    medium  ordinary  2000
+
+      Standing for tomorrow, next in line first
+      Owner  Rafts  Sold  Declined  Owed  Per raft
+      Carme      1  2000         0     0      2000
+      Ana        2  6000         0     0      3000
+      Brais      1  5000         0     0      5000
+
+      """
+    write_file("counted.json", json.encode(counted_day()))
+    expect run_command("plan counted.json --standing new.json")
+      == CommandResult { exit_code: 2, stderr: already_counted }
+
+    expect run_command("season day.json --standing new.json --save again.json") == outcome
+    expect read_file("again.json") == read_file("new.json")
+
+    expect run_command("season day.json --standing old.json --save old.json")
+      == CommandResult { exit_code: 3, stderr: `turns: "old.json": it already exists` + "\n" }
+  })
+}
+
+test "a new owner gets an account, and one who has left keeps theirs" with scenarios {
+  var day = first_day(), standing = Standing { ..last_season(), last_day: none }
+  day.owners["Dora"] = Owner { boat_kg: 8000 }
+  for name in ["Salvora", "Cies", "Tambo"] {
+    day.rafts[name] = raft("Dora", "Bueu B", :large, 9000)
+  }
+
+  day.declines.push(Decline { owner: "Ana" })
+  standing.accounts["Bento"] = Account { sold_kg: 40_000, declined_kg: 1500 }
+  scenarios.run(main.main, autostart: false, () => {
+    outcome = started(day, standing)
+    expect outcome.exit_code == 0
+    expect outcome.stdout == """
+      New season from 2027-09-01
+
+      Standing for tomorrow, next in line first
+      Owner  Rafts  Sold  Declined  Owed  Per raft
+      Ana        2     0         0     0         0
+      Brais      1     0         0     0         0
+      Carme      1     0         0     0         0
+      Dora       3     0         0     0         0
+      Bento      0     0         0     0         -
+
+      """
+  })
+}
+
+test "a day that's already counted is refused, and nothing is saved" with scenarios {
+  scenarios.run(main.main, autostart: false, () => {
+    expect started(counted_day(), last_season())
+      == CommandResult { exit_code: 2, stderr: already_counted }
+    expect read_file("new.json") is none
+  })
+}
+
+test "a second spelling of an account is refused, and nothing is saved" with scenarios {
+  scenarios.run(main.main, autostart: false, () => {
+    expect started(first_day(brais: "brais"), last_season())
+      == CommandResult { exit_code: 2, stderr: `turns: "brais" is listed twice` + "\n" }
+    expect read_file("new.json") is none
+  })
+}
