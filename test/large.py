@@ -1,6 +1,6 @@
 #!/usr/bin/env python3
-# Plans and settles a day for a cooperative as large as all of Galicia, about 3,300 rafts, and
-# audits both.
+# Plans and settles a day for a cooperative as large as all of Galicia, about 3,300 rafts, starts
+# a new season, and audits each.
 import json
 import os
 import random
@@ -193,3 +193,19 @@ def audit_light(turns):
 # An owner who lands no more than their catch-up hasn't risen, which strikes off every lost turn.
 assert audit_light(["ordinary", "catch_up"]) == 0
 assert audit_light(["ordinary"]) > 0
+
+# A new season starts the morning after the closure, while turns are still owed.
+with open("day.json", "w") as file:
+    json.dump({**day, "date": "2027-03-11"}, file)
+for standing, output in [("planned.json", "season.json"), ("season.json", "again.json")]:
+    command = [os.environ["PROGRAM"], "season", "day.json", "--standing", standing, "--save", output]
+    before = os.times().children_user
+    subprocess.check_call(command, stdout=subprocess.DEVNULL)
+    expect_within(os.times().children_user - before, seconds, "a new season")
+assert read("again.json") == read("season.json")
+
+fresh = read("season.json")["accounts"]
+assert {n: a["owed_kg"] for n, a in fresh.items()} == {n: a["owed_kg"] for n, a in planned.items()}
+[level] = {Fraction(sum(account.values()), raft_counts[name]) for name, account in fresh.items()}
+assert 0 <= level - max(Fraction(a["owed_kg"], raft_counts[n]) for n, a in planned.items()) < 1
+assert catch_up_kg(plan("season.json", "reopened.json", date="2027-03-11")) > 0
