@@ -119,8 +119,6 @@ fn leveled(day: Day, accounts: Map<Text, Account>) -> Map<Text, Account> {
     if starts_at(day, accounts, other) { other == level_kg }
   }
 
-  prove if is_fresh(day, accounts) { starts_at(day, accounts, level_kg) }
-
   var fresh = Map<Text, Account>()
   owners = accounts.keys()
   for at, owner in owners {
