@@ -3,7 +3,7 @@
 A Stet library, with a small command, that shares a day's orders among a mussel cooperative's rafts.
 It offers worthwhile boatloads to the owners who are furthest behind per raft, remembers the turns
 that closures take from them, and returns the harvest list and the standing for tomorrow.
-In the evening it settles that standing by what was really landed.
+In the evening it settles that standing by what was really landed, and each season it starts afresh.
 
 ## Running it
 `stet build` writes the command to tmp/main. In this demo, Ana's waters are closed on Monday, and on
@@ -29,6 +29,7 @@ Tuesday's report begins:
   declines, add that to the day's file and run it again with the same morning's standing. The loads
   above theirs don't change.
 - `settle` counts the day by what was landed, [as below](#settling-the-day).
+- `season` starts the rotation afresh, [as below](#starting-a-season).
 - It exits with 2 for a mistake in the input, and with 3 if it can't save or print.
 
 A day's file has these fields, as in [demo/tuesday.json](demo/tuesday.json). Amounts are whole kilograms.
@@ -87,7 +88,30 @@ The [landed file](demo/tuesday-landed.json) is a list of weighings. Each has an 
 - `--next` writes the next date's file, with the stock that's left and no orders or declines. **Add any
   new closure to it yourself,** since a `why` closes no waters.
 
-[NOTES.md](NOTES.md) has the finer rules of turns and of settling.
+## Starting a season
+Give `season` the file for the season's first day, and last season's final standing, once that's settled.
+It plans nothing, so plan that day afterwards from the new standing. It never replaces a file.
+
+    tmp/main season demo/tuesday.json --standing tmp/after-monday.json --save tmp/new-season.json
+
+- **What was sold and declined is wiped,** so everyone starts level, at 0 if no turns are owed.
+- **A new owner gets an account,** and starts level with the rest. An owner who isn't listed keeps
+  theirs, with nothing sold or declined. List everyone's rafts, since only those with rafts are leveled.
+- **Turns lost to closures are still owed.** They count in "Per raft", so everyone then starts at the most
+  that an owner with rafts is owed per raft, rounded up. **"Sold" makes up the difference, and isn't a
+  real sale.**
+
+In the demo, Ana is still owed for Monday's closure:
+
+    New season from 2027-03-09
+
+    Standing for tomorrow, next in line first
+    Owner  Rafts  Sold  Declined   Owed  Per raft
+    Ana        2     0         0  14000      7000
+    Brais      1  7000         0      0      7000
+    Carme      1  7000         0      0      7000
+
+[NOTES.md](NOTES.md) has the finer rules of turns, of settling and of a new season.
 
 ## The library
 It does no input or output. `plan_day` in src/plan.stet is the main call, and `Day`, `Standing` and
@@ -107,6 +131,7 @@ pub fn first_morning(day: Day, sales: [Sale]) -> Standing {
 
 In src/settle.stet, `settle_day(day, morning, weighings)` returns the landings, the remaining lost
 turns and the settled standing, and `next_day(day, weighings)` returns the next date's `Day`.
+In src/season.stet, `start_season(day, last_season)` returns the new season's standing.
 
 ## What's proved and what's tested
 **Proved** of every plan that `plan_day` returns:
@@ -165,16 +190,30 @@ from closed waters or below the grade, a listed order and owner with no weighing
 Otherwise it refuses only by saying that a total is too large. And the day that `next_day` returns has the
 next date, no orders or declines, each raft's stock less what it landed, down to 0, and no other change.
 
+**Proved** of every standing that `start_season` returns:
+- It has every old account, one for each of the day's owners, and no others.
+- It keeps the last counted day, so `plan_day` returns no plan from it for that day or an earlier one.
+- Everyone is owed exactly what they were, and has declined nothing. Those with no rafts have sold nothing.
+- Everyone with rafts has exactly the same "Per raft", which is the least whole number that has room for what
+  each of them is owed. If none of them is owed anything, nobody has sold anything.
+- Starting the same season again from it isn't refused, and gives the same accounts and last day.
+
+It's proved that `start_season` refuses a day with a slip in its names or closures, a day that's already
+counted, and two spellings among the accounts and the new owners. Otherwise it refuses only by saying that
+a total is too large.
+
 The proofs stop at the library, and don't rule out a panic.
 
 **Only tested:** that a day whose totals fit is planned and settled without a refusal or a panic, the order in
 which orders are filled, which of an owner's rafts supplies a load, whether a load that would leave a
 small remainder is trimmed, that debts are paid off in the end if the orders are large enough, which
 past sales are refused, the order of the landings, what a refusal names, when `next_day` refuses,
+that a season whose totals fit is started, and last season's lost turns are then made up on top of a fair share,
 how long a day takes, reading and saving files, the reports and the command.
 The tests compare random days and evenings with plain models, at small and huge amounts, follow a lead through
 random closures, follow a 120-day season, and audit a closure and a reopening for 3,300 rafts, where a
 day takes about half a second, even with ten years of old closures in its file. Settling that day
-with 100,000 weighings takes about as long.
+with 100,000 weighings takes about as long. They also compare random new seasons with a plain model, and
+start one for those 3,300 rafts.
 
 **Checked as it runs:** the ranges of the input's numbers, and that no total grows too large.

@@ -82,6 +82,24 @@ test "the README's demo prints the catch-up load and what it took, and settles i
   })
 }
 
+test "the README's demo starts a season while Ana is still owed" with scenarios {
+  with_tool(() => {
+    for (name, contents) in demo { write_file(name, contents) }
+    expect run_command("sales sales.json --save opening") == CommandResult {}
+    expect run_command("plan monday.json --standing opening --save after-monday").exit_code == 0
+    expect run_command("season tuesday.json --standing after-monday --save new").stdout == """
+      New season from 2027-03-09
+
+      Standing for tomorrow, next in line first
+      Owner  Rafts  Sold  Declined   Owed  Per raft
+      Ana        2     0         0  14000      7000
+      Brais      1  7000         0      0      7000
+      Carme      1  7000         0      0      7000
+
+      """
+  })
+}
+
 test "a slip in past sales is named, and nothing is saved" with scenarios {
   (sales, message) = each(
     (`[{"owner": "ANA", "kg": 1}]`, `"ANA" is listed twice`),
