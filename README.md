@@ -134,9 +134,12 @@ turns and the settled standing, and `next_day(day, weighings)` returns the next 
 In src/season.stet, `start_season(day, last_season)` returns the new season's standing.
 
 ## What's proved and what's tested
+The proofs are about the library's answers, and take the office's closures, grades and stock as entered.
+They don't cover the command, and don't rule out a panic.
+
 **Proved** of every plan that `plan_day` returns:
 - No load comes from closed waters or is below the buyer's grade.
-- No raft gives more than its stock, and each order's loads and unfilled kilograms add up to it.
+- No raft gives more than its stock. Each order's loads and unfilled kilograms add up to what was ordered.
 - Every load is worth the trip and fits the boat, and no boat goes over its daily limit.
 - An order is only left short if nobody could bring another worthwhile load for it from open waters,
   apart from owners who declined. Nobody declines unless the office entered it.
@@ -144,72 +147,82 @@ In src/season.stet, `start_season(day, last_season)` returns the new season's st
 - An owner's sold and declined kilograms change by exactly their own loads and declined offers, and
   what they're owed falls only by their own catch-up offers. So an owner whose waters are all closed
   is charged nothing, and is owed no less than before.
-- An owner whose waters are all closed doesn't end the day behind anyone whom they began it ahead of
-  or level with, if that other owner hasn't declined and could still bring a worthwhile load from an
-  open raft that meets every order's grade. The two may end up level, and the other may win the tie.
-- Nobody loses more in a day than their closed rafts hold, or than their boat's daily limit if it has
-  one. So an owner whose waters are all open loses nothing.
+- An owner whose waters are all closed isn't overtaken that day by anyone who stays ready for every order.
+  That's someone who hasn't declined, and could still bring a worthwhile load from an open raft that meets
+  every order's grade. The two may end up level, and the other may win the tie.
+- An owner's lost turns in a day come to no more than their closed rafts hold, or than their boat's daily
+  limit. So an owner whose waters are all open loses nothing.
 
-It's also proved that the plan comes from the morning's standing by a series of offers, each of which
-keeps these rules from [src/fairness.stet](src/fairness.stet):
+It's also **proved** that some series of offers leads from the morning's standing to exactly the plan's loads,
+declines and accounts, and that each offer keeps these rules from [src/fairness.stet](src/fairness.stet):
 - An ordinary offer goes to whoever is furthest behind per raft among those who could supply it, with
   ties broken as in NOTES.md.
-- A catch-up offer goes only to an owner who is owed something, and to the one who has had least among
-  those who could supply it. If the order has no room for two worthwhile loads, they're only those
-  whose catch-up would fill it. It comes off what they're owed, whether it's taken or declined.
-- An order's ordinary offers don't begin while anyone could supply catch-up for it, apart from an
-  owner whose own catch-up load would leave it short by less than a worthwhile load.
-- An offer is the most that its raft may bring in one trip, or is trimmed to leave one worthwhile load.
+- A catch-up offer goes to whoever has sold and declined least per raft, among those who are owed something
+  and could supply it. If the order has no room for two worthwhile loads, the offer has to fill it. It comes
+  off what they're owed, whether it's taken or declined.
+- Each order's catch-up is offered before its ordinary loads, as far as the agreed part allows. But an
+  owner's catch-up may wait if it would leave the order short by less than a worthwhile load.
+- An offer is as large as the order, the raft and the boat allow, or is trimmed to leave one worthwhile load.
+  Catch-up is also held to the agreed part, and to what's owed or one worthwhile load, whichever is more.
 - A turn is lost by exactly those whom an ordinary load passes over because their waters are closed.
-  Its size is as given above, up to the daily limit by their closed stock and their boat.
+  Its size is as in [How turns work](#how-turns-work), up to the day's limit on lost turns.
 - No offer shrinks another owner's lead over the front of the line, which is the least exact
   "Per raft" among those who could have supplied it.
 
-The plan doesn't record where the declined offers fell among the loads, or which load cost which turn.
-So that proof says that there is such a series, with exactly the plan's loads, declines and totals.
-
-Three more things are proved. `plan_day` always ends. It refuses a day with a slip in its names or
-closures, a day that's already counted, and an owner with no account or with two spellings in the
-standing. Otherwise it refuses only by saying that a total is too large. And past sales add to what
-their owners have sold, and change no other amount.
-
 **Proved** of every settlement that `settle_day` returns:
 - Each owner's sales rise by exactly what their rafts landed.
-- If each owner lands what they were listed for each order, the standing is exactly the plan's.
-- The accounts and lost turns are exactly those that the rules for settling give, as they're written in
-  [src/reckoning.stet](src/reckoning.stet), from the right totals for each order and owner.
-- An owner who has a `why` for every shortfall has declined only what they declined in the plan. Apart
-  from lost turns that are struck off, their debt falls by no more than they landed or declined there.
-- Apart from lost turns that are struck off, no debt falls by more than the catch-up that the plan
-  listed or that was declined in it.
-- An owner whose waters were all closed has a lead over each other owner with rafts that's at least the
-  smaller of the morning's and the plan's, or is short of it by under a kilogram of that other's account.
+- If exactly the list is landed, by order and owner, the standing is exactly the plan's.
+- The accounts and lost turns are exactly what the rules in [src/reckoning.stet](src/reckoning.stet) give
+  for the rows of landings, and each row has the right totals for its order and owner.
+- An owner who has a `why` for every shortfall has declined only what they declined in the plan. Their debt
+  falls by no more than what they landed, plus the catch-up that they declined in the plan.
+- No debt falls by more than the catch-up that the plan offered its owner. This rule and the one before
+  don't count the day's own lost turns, which settling may strike off.
+- An owner whose waters were all closed keeps a lead over each other owner with rafts. It's at least the
+  smaller of the morning's lead and the plan's, apart from under a kilogram of rounding.
 
-It's proved that `settle_day` refuses whatever `plan_day` does, a weighing with an unknown order or raft,
-from closed waters or below the grade, a listed order and owner with no weighing, and both kinds of `why`.
-Otherwise it refuses only by saying that a total is too large. And the day that `next_day` returns has the
-next date, no orders or declines, each raft's stock less what it landed, down to 0, and no other change.
+**Proved** of every day that `next_day` returns: it has the next date, no orders or declines, each raft's stock
+less what it landed, down to 0, and no other change.
+
+**Proved** of past sales: they add to what their owners have sold, and change no other amount.
 
 **Proved** of every standing that `start_season` returns:
 - It has every old account, one for each of the day's owners, and no others.
 - It keeps the last counted day, so `plan_day` returns no plan from it for that day or an earlier one.
-- Everyone is owed exactly what they were, and has declined nothing. Those with no rafts have sold nothing.
-- Everyone with rafts has exactly the same "Per raft", which is the least whole number that has room for what
-  each of them is owed. If none of them is owed anything, nobody has sold anything.
+- Everyone is owed exactly what they were, and has declined nothing.
+- Everyone with rafts on the first day has exactly the same "Per raft". It's the most that one of them is
+  owed per raft, rounded up. If none of them is owed anything, nobody has sold anything.
+- An owner with no rafts that day has sold nothing. **That doesn't make them level:** they may return far
+  ahead of the others, or behind them because of a closure. See the two bugs in [REVIEWS.md](REVIEWS.md).
 - Starting the same season again from it isn't refused, and gives the same accounts and last day.
 
-It's proved that `start_season` refuses a day with a slip in its names or closures, a day that's already
-counted, and two spellings among the accounts and the new owners. Otherwise it refuses only by saying that
-a total is too large.
+Of the rule that **a closure never costs an owner their priority,** only the parts above are proved. A closed
+owner can still fall behind someone who couldn't supply the loads that passed them. And a new season keeps
+what they're owed, but wipes any lead that the closure left them.
 
-The proofs stop at the library, and don't rule out a panic.
+**Proved** about refusals:
+- `plan_day`, `settle_day` and `start_season` refuse a day that's already counted, an unknown zone or owner,
+  and a closure that ends before it begins. The first two also refuse an owner with no account.
+- All three refuse two zones, owners, rafts, orders or accounts whose names differ only in case, in outer
+  spaces or in how the same accent was typed. That includes a new season's new accounts. **Any other
+  difference makes a new name,** so "Antón" and "Anton" can be two owners.
+- `settle_day` refuses whatever `plan_day` does, and a weighing with an unknown order or raft, from closed
+  waters or below the grade. It refuses a listed order and owner with no weighing, and both kinds of `why`
+  for one order and owner.
+- Their only other refusal says that a total is too large.
 
-**Only tested:** that a day whose totals fit is planned and settled without a refusal or a panic, the order in
-which orders are filled, which of an owner's rafts supplies a load, whether a load that would leave a
-small remainder is trimmed, that debts are paid off in the end if the orders are large enough, which
-past sales are refused, the order of the landings, what a refusal names, when `next_day` refuses,
-that a season whose totals fit is started, and last season's lost turns are then made up on top of a fair share,
-how long a day takes, reading and saving files, the reports and the command.
+It's also proved that `plan_day` always ends.
+
+**Only tested:**
+- That a day is planned and settled, and a season started, without a refusal or a panic if the totals fit.
+- The order in which orders are filled, which of an owner's rafts supplies a load, and whether a load that
+  would leave a small remainder is trimmed.
+- That debts are paid off in the end if the orders are large enough. Last season's come on top of a fair
+  share, for owners who had rafts on the new season's first day.
+- That the landings have just one row for each order and owner, and the order of those rows.
+- Which past sales are refused, when `next_day` refuses, and what a refusal names.
+- Reading and saving files, the reports, the command, and how long a day takes.
+
 The tests compare random days and evenings with plain models, at small and huge amounts, follow a lead through
 random closures, follow a 120-day season, and audit a closure and a reopening for 3,300 rafts, where a
 day takes about half a second, even with ten years of old closures in its file. Settling that day
