@@ -3,7 +3,7 @@ import json
 import server/scenarios { CommandResult, run_command, write_file }
 import ./day { Closure, Day, Kg, Order, Owner, Percent, PositiveKg, Raft }
 import ./main
-import ./samples { march, order, raft }
+import ./samples { march, order, raft, sold_and_owed }
 import ./standing { Account, Standing }
 
 fn day_of(rafts: List<(Text, Raft)>, boat_kg: PositiveKg, catch_up_percent: Percent) -> Day {
@@ -57,15 +57,8 @@ fn cangas_closed(day: Day) -> Day {
 
 fn market(kg: PositiveKg) -> Order { Order { ..order(kg), buyer: "Market" } }
 
-// Takes what each owner has sold and is owed.
 fn morning(accounts: List<(Text, Kg, Kg)>) -> Standing {
-  Standing {
-    last_day: march(30),
-    accounts: Map.of(
-      accounts,
-      ((owner, sold_kg, owed_kg)) => (copy owner, Account { sold_kg, owed_kg }),
-    ),
-  }
+  Standing { ..sold_and_owed(accounts), last_day: march(30) }
 }
 
 fn settled(day: Day, standing: Standing, weighings: List<Text>) -> CommandResult {

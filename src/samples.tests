@@ -2,7 +2,7 @@
 import time { Date }
 import ./day { Closure, Day, Grade, Kg, Order, Owner, PositiveKg, Raft }
 import ./landing { Weighing, Why }
-import ./standing { Sale, Standing }
+import ./standing { Account, Sale, Standing }
 
 pub fn march(day: Int) -> Date { Date.of(2027, 3, day) else panic("March has that day") }
 
@@ -45,4 +45,39 @@ pub fn sold(ana: Kg = 0, brais: Kg = 0, carme: Kg = 0) -> Standing {
 // Returns a weighing for the sample day's order.
 pub fn weighed(raft: Str, kg: Kg, why: Why? = none) -> Weighing {
   Weighing { order: "first", raft, kg, why }
+}
+
+pub fn september(day: Int) -> Date { Date.of(2027, 9, day) else panic("September has that day") }
+
+// Takes the owner of each raft, from R1 on. A raft's zone is its owner's initial.
+pub fn september_day(raft_owners: List<Text>, ordered_kg: PositiveKg) -> Day {
+  var day = Day {
+    date: september(1),
+    min_load_kg: 1500,
+    catch_up_percent: 25,
+    zones: [],
+    closures: [],
+    owners: Map(),
+    rafts: Map(),
+    orders: Map.of_pairs([("601", order(ordered_kg))]),
+  }
+
+  for at, owner in raft_owners {
+    zone = owner.first_bytes(1)
+    day.zones.push_unique(zone)
+    day.owners[owner] = Owner { boat_kg: 4000 }
+    day.rafts["R{at + 1}"] = raft(owner, zone)
+  }
+
+  day
+}
+
+// Takes what each owner has sold and is owed.
+pub fn sold_and_owed(accounts: List<(Text, Kg, Kg)>) -> Standing {
+  Standing {
+    accounts: Map.of(
+      accounts,
+      ((owner, sold_kg, owed_kg)) => (copy owner, Account { sold_kg, owed_kg }),
+    ),
+  }
 }

@@ -1,0 +1,117 @@
+// Catch-up from rafts and boats that have little to spare.
+import json
+import server/scenarios { run_command, write_file }
+import ./day { Day, Owner }
+import ./main
+import ./plan { plan_day }
+import ./samples { september, september_day, sold_and_owed }
+import ./standing { Standing }
+
+fn printed(day: Day, standing: Standing) -> Text {
+  write_file("day.json", json.encode(day))
+  write_file("standing.json", json.encode(standing))
+  outcome = run_command("plan day.json --standing standing.json")
+  expect outcome.exit_code == 0
+  outcome.stdout
+}
+
+// The order takes all that the three boats can bring in a day.
+fn one_trip_each() -> Day {
+  var day = september_day(["Ana", "Brais", "Carme"], 12_000)
+  for name in day.owners.keys() { day.owners[name].daily_kg = 4000 }
+  day
+}
+
+fn six_days_closed() -> Standing {
+  sold_and_owed([("Ana", 0, 24_000), ("Brais", 24_000, 0), ("Carme", 24_000, 0)])
+}
+
+test "a catch-up load is cut to leave a worthwhile load in the boat's day" with scenarios {
+  scenarios.run(main.main, autostart: false, () => {
+    expect printed(one_trip_each(), six_days_closed()) == """
+      Harvest list for 2027-09-01
+      Order  Buyer    Owner  Raft  Zone  Grade   Turn        kg
+      601    Cannery  Ana    R1    A     medium  catch-up  2500
+      601    Cannery  Ana    R1    A     medium  ordinary  1500
+      601    Cannery  Brais  R2    B     medium  ordinary  4000
+      601    Cannery  Carme  R3    C     medium  ordinary  4000
+
+      Catch-up took 2500 kg of the 3000 kg allowed
+
+      Standing for tomorrow, next in line first
+      Owner  Rafts   Sold  Declined   Owed  Per raft
+      Ana        1   4000         0  21500     25500
+      Brais      1  28000         0      0     28000
+      Carme      1  28000         0      0     28000
+
+      """
+  })
+}
+
+test "a catch-up load is cut to leave a worthwhile load on the raft" with scenarios {
+  var day = september_day(["Ana", "Brais", "Carme"], 12_000)
+  for name in day.rafts.keys() { day.rafts[name].stock_kg = 4000 }
+  standing = sold_and_owed([("Ana", 0, 4000), ("Brais", 4000, 0), ("Carme", 4000, 0)])
+  scenarios.run(main.main, autostart: false, () => {
+    expect printed(day, standing) == """
+      Harvest list for 2027-09-01
+      Order  Buyer    Owner  Raft  Zone  Grade   Turn        kg
+      601    Cannery  Ana    R1    A     medium  catch-up  2500
+      601    Cannery  Ana    R1    A     medium  ordinary  1500
+      601    Cannery  Brais  R2    B     medium  ordinary  4000
+      601    Cannery  Carme  R3    C     medium  ordinary  4000
+
+      Catch-up took 2500 kg of the 3000 kg allowed
+
+      Standing for tomorrow, next in line first
+      Owner  Rafts  Sold  Declined  Owed  Per raft
+      Ana        1  4000         0  1500      5500
+      Brais      1  8000         0     0      8000
+      Carme      1  8000         0     0      8000
+
+      """
+  })
+}
+
+test "a load that can't be cut is offered whole, or waits and holds up nobody" with scenarios {
+  var day = september_day(["Ana", "Brais", "Carme", "Dora"], 18_000)
+  for name in ["Ana", "Brais"] { day.owners[name] = Owner { boat_kg: 2500, daily_kg: 2500 } }
+  standing = sold_and_owed([
+    ("Ana", 0, 2000),
+    ("Brais", 1000, 7000),
+    ("Carme", 2000, 6000),
+    ("Dora", 8000, 0),
+  ])
+  scenarios.run(main.main, autostart: false, () => {
+    expect printed(day, standing) == """
+      Harvest list for 2027-09-01
+      Order  Buyer    Owner  Raft  Zone  Grade   Turn        kg
+      601    Cannery  Ana    R1    A     medium  catch-up  2500
+      601    Cannery  Carme  R3    C     medium  catch-up  2000
+      601    Cannery  Brais  R2    B     medium  ordinary  2500
+      601    Cannery  Carme  R3    C     medium  ordinary  4000
+      601    Cannery  Dora   R4    D     medium  ordinary  4000
+      601    Cannery  Carme  R3    C     medium  ordinary  3000
+
+      Catch-up took 4500 kg of the 4500 kg allowed
+
+      Standing for tomorrow, next in line first
+      Owner  Rafts   Sold  Declined  Owed  Per raft
+      Ana        1   2500         0     0      2500
+      Brais      1   3500         0  7000     10500
+      Dora       1  12000         0     0     12000
+      Carme      1  11000         0  4000     15000
+
+      """
+  })
+}
+
+test "day after day, catching up costs neither the owner nor the buyer" {
+  var standing = six_days_closed()
+  for date in 1..=8 {
+    plan = plan_day(Day { ..one_trip_each(), date: september(date) }, standing)
+    standing = plan.tomorrow
+    expect plan.list.unfilled_kg.is_empty()
+    expect standing.accounts["Ana"].sold_kg == 4000 * date
+  }
+}
