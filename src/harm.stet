@@ -5,7 +5,7 @@ part proofs/harm
 import ./books { Books, Ratio, opening, raft_count }
 import ./day { Day }
 import ./fairness { History, Step, is_in_turn, leads_fairly }
-import ./harvest { catch_up_kg_of_owner, fits_the_day, is_open, is_shut_in, kg_of_owner }
+import ./harvest { Load, catch_up_kg_of_owner, fits_the_day, is_open, is_shut_in, kg_of_owner }
 import ./standing { Standing }
 
 // The owner loses no more than their closed rafts hold, or than their boat can bring in a day. So
@@ -38,6 +38,26 @@ pub spec fn is_paid_once(morning: Books, evening: Books, owner: Str) -> Bool {
       and (owed_kg > 0 or offered_kg == 0)
       and evening.account(owner).owed_kg == max(owed_kg - offered_kg, 0)
   }
+}
+
+// No load strands mussels, whatever the agreed part and the debts are.
+pub spec fn strands_nothing(day: Day, loads: [Load]) -> Bool {
+  opaque
+  every at, load in loads { not strands_some(day, loads[..at], load) }
+}
+
+// Returns true if the load leaves too little for another trip, on its raft or in its boat's day,
+// though it could have been larger. It couldn't if it fills the boat, finishes the order, or leaves
+// just the order's last worthwhile load.
+spec fn strands_some(day: Day, earlier: [Load], load: Load) -> Bool {
+  books = Books { ..opening(day, Standing.empty()), loads: earlier }
+  boat = day.owners.get(load.owner) else return true
+  spare_kg = books.within_reach(load.owner, books.stock_kg(load.raft)) - load.kg
+  unfilled_kg = books.wanted_kg(load.order) - load.kg
+  0 < spare_kg < day.min_load_kg
+    and load.kg < boat.boat_kg
+    and unfilled_kg != 0
+    and unfilled_kg != day.min_load_kg
 }
 
 // An owner whose waters are all closed isn't overtaken by anyone who was ready for every order.

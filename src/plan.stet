@@ -4,7 +4,10 @@ import time { Date }
 import ./books { Books, opening }
 import ./day { Day, are_distinct, check_distinct }
 import ./fairness { leads_fairly }
-import ./harm { fairness_does_no_harm, is_not_overtaken, is_paid_once, loses_only_what_was_closed }
+import ./harm {
+  fairness_does_no_harm, is_not_overtaken, is_paid_once, loses_only_what_was_closed,
+  strands_nothing,
+}
 import ./harvest {
   HarvestList, catch_up_kg, catch_up_kg_of_owner, fits_the_day, is_allowed, is_entered, is_shut_in,
   kg_for_order, kg_from_raft, kg_of_owner, shut_in_owners_have_none,
@@ -118,6 +121,9 @@ pub fn plan_day(day: Day, standing: Standing) -> Plan {
         and is_paid_once(opening(day, standing), closing(day, result), owner)
     }
   }
+
+  // Neither the agreed part nor a debt's size makes a load leave too little for another trip.
+  claim if succeeds { strands_nothing(day, result.list.loads) }
 
   // A closure doesn't put an owner behind someone who could have supplied every load that day.
   claim if succeeds {

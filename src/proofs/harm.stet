@@ -19,6 +19,7 @@ spec fn is_unharmed(morning: Books, now: Books, owner: Str, raft: Str) -> Bool {
   loses_only_what_was_closed(now, owner)
     and is_paid_once(morning, now, owner)
     and is_not_overtaken(morning, now, owner, raft)
+    and strands_nothing(now.day, now.loads)
 }
 
 proof fn stays_unharmed(history: History, morning: Books, now: Books, owner: Str, raft: Str) {
@@ -37,6 +38,7 @@ proof fn stays_unharmed(history: History, morning: Books, now: Books, owner: Str
     losses_stay_limited(step, owner)
     stays_paid_once(morning, step, owner)
     stays_ahead(morning, step, owner, raft)
+    still_strands_nothing(step)
   }
 }
 
@@ -60,6 +62,16 @@ proof fn stays_paid_once(morning: Books, step: Step, owner: Str) {
   claim is_paid_once(morning, step.after, owner)
 
   prove step.charges(owner) and step.lost_kg(owner) >= 0
+}
+
+proof fn still_strands_nothing(step: Step) {
+  spec (before, after) = (step.before, step.after)
+
+  require step.is_fair(), strands_nothing(before.day, before.loads)
+
+  claim strands_nothing(after.day, after.loads)
+
+  prove not strands_some(before.day, before.loads, step.offer)
 }
 
 proof fn stays_ahead(morning: Books, step: Step, owner: Str, raft: Str) {
