@@ -10,6 +10,10 @@
 3. **Should the debt of an owner with no rafts on the first day raise the others' start?** Taken as no, or
    a member who has left would keep every season from starting at 0. They're still owed it, and get it as
    catch-up if they return. But it then only brings them level with the others, and not ahead.
+4. **Should catch-up also look past the owner's next trip?** Taken as no, since the rule is to cut it just
+   enough to leave one worthwhile load. But then it can still cost a sale. Say that Ana can bring 8,000 kg a day
+   in a 4,000 kg boat, Brais can bring 4,000, the order is 12,000 and a worthwhile load is 1,500. At 25%, she gets
+   3,000 of catch-up and a full boat, and the last 1,000 goes unfilled. With no catch-up, the order is filled.
 
 ## Rules that must always hold
 1. Nothing is harvested from closed waters.
@@ -27,6 +31,8 @@
     that's at least the smaller of the morning's and the plan's.
 11. Starting a season drops no account, and lets no day be counted twice.
 12. Starting the same season again, from the new standing, changes nothing.
+13. Neither the agreed part nor a debt's size makes a catch-up load leave a remainder too small for a trip,
+    on its raft or in its boat's day.
 
 ## Other rules
 - Orders for larger grades are filled first, and within a grade, in the order that they're entered.
@@ -38,6 +44,8 @@
   or resized for a buyer, even if that leaves them short while there's stock.
 - A catch-up load waits if it would leave an order short by less than a worthwhile load. It holds
   up nobody else's: an order with no room for two loads goes to the first in line whose catch-up fills it.
+- Those two rules apply after a catch-up load is cut or made whole. So a whole one may be trimmed for the
+  buyer, and leave a small remainder, just as an ordinary one may.
 - The line for a load is the taker and whoever else could have supplied a worthwhile load for that
   order from open waters just then. It leaves out those who have already declined today. Its front is
   their least exact "Per raft", and the same owners are compared before and after the load.

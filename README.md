@@ -60,6 +60,10 @@ Each owner's account has the kilograms that they've **sold**, **declined** and a
 - **Catch-up loads** pay what's owed. They come first in each order until the agreed part is used,
   and go to whoever has sold and declined least per raft. One that would leave the order short by less
   than a worthwhile load waits, so a debt may stay unpaid for as long as all the orders are small.
+- **Catch-up leaves enough for another trip.** If the agreed part or the debt makes it smaller than the
+  raft's ordinary load, it's cut, if need be, to leave a worthwhile load on the raft and in the boat's day.
+  If that's too small, the whole ordinary load is catch-up, even beyond the debt. And if that doesn't fit
+  the agreed part, the raft's catch-up waits, and holds up no other.
 - **A declined load** counts as if it had been sold, and goes to the next in line.
 
 ## Settling the day
@@ -144,6 +148,9 @@ They don't cover the command, and don't rule out a panic.
 - An order is only left short if nobody could bring another worthwhile load for it from open waters,
   apart from owners who declined. Nobody declines unless the office entered it.
 - Catch-up loads take no more than the agreed part of the day's orders.
+- Each load uses up its raft or its boat's day, or leaves a worthwhile load in both. The only exceptions
+  are a load that fills the boat, finishes its order, or leaves the order exactly one worthwhile load.
+  So a full boat that follows a catch-up load can still leave too little for a trip.
 - An owner's sold and declined kilograms change by exactly their own loads and declined offers, and
   what they're owed falls only by their own catch-up offers. So an owner whose waters are all closed
   is charged nothing, and is owed no less than before.
@@ -164,6 +171,7 @@ declines and accounts, and that each offer keeps these rules from [src/fairness.
   owner's catch-up may wait if it would leave the order short by less than a worthwhile load.
 - An offer is as large as the order, the raft and the boat allow, or is trimmed to leave one worthwhile load.
   Catch-up is also held to the agreed part, and to what's owed or one worthwhile load, whichever is more.
+  It's then cut, made whole or left to wait, as in [How turns work](#how-turns-work).
 - A turn is lost by exactly those whom an ordinary load passes over because their waters are closed.
   Its size is as in [How turns work](#how-turns-work), up to the day's limit on lost turns.
 - No offer shrinks another owner's lead over the front of the line, which is the least exact

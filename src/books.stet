@@ -44,8 +44,8 @@ pub spec fn Books.catch_up_left_kg(self) -> Int {
 }
 
 // Returns the largest load that the raft has for the order, whether its waters are open or closed.
-// Only an owner who is owed something has a catch-up load, and it's at most what they're owed, or
-// one worthwhile load. It has to fill an order that has no room for two.
+// Only an owner who is owed something has a catch-up load. It has to fill an order that has no room
+// for two.
 pub spec fn Books.full_load_kg(self, order: Str, raft: Str, turn: Turn) -> Int {
   source = @day.rafts.get(raft) else return 0
   owner = @day.owners.get(source.owner) else return 0
@@ -57,8 +57,19 @@ pub spec fn Books.full_load_kg(self, order: Str, raft: Str, turn: Turn) -> Int {
 
   owed_kg = @account(source.owner).owed_kg
   if owed_kg == 0 { return 0 }
-  due_kg = min(min(kg, max(owed_kg, @day.min_load_kg)), @catch_up_left_kg())
-  if due_kg < @wanted_kg(order) < 2 * @day.min_load_kg { 0 } else { due_kg }
+  load_kg = @as_catch_up_kg(kg, owed_kg, @within_reach(source.owner, @stock_kg(raft)))
+  if load_kg < @wanted_kg(order) < 2 * @day.min_load_kg { 0 } else { load_kg }
+}
+
+// Where the agreed part or the debt makes a catch-up load smaller than the ordinary one, it's cut
+// to leave a worthwhile load of `room_kg`, which is what's on the raft and within the daily limit.
+// If the cut load isn't worthwhile, it's the whole ordinary load, or nothing if that doesn't fit.
+spec fn Books.as_catch_up_kg(self, ordinary_kg: Int, owed_kg: Int, room_kg: Int) -> Int {
+  min_kg = @day.min_load_kg
+  due_kg = min(min(ordinary_kg, max(owed_kg, min_kg)), @catch_up_left_kg())
+  if due_kg == ordinary_kg or room_kg - due_kg >= min_kg { return due_kg }
+  if room_kg - min_kg >= min_kg { return room_kg - min_kg }
+  if ordinary_kg <= @catch_up_left_kg() { ordinary_kg } else { 0 }
 }
 
 pub spec fn Books.has_a_load(self, order: Str, raft: Str, turn: Turn) -> Bool {

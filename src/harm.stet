@@ -27,14 +27,14 @@ spec fn closed_kg(day: Day, owner: Str, name: Str) -> Int {
 }
 
 // An owner who loses no turn today is offered no catch-up unless they were owed something, and less
-// than one worthwhile load too much. All of it comes off what they're owed.
+// than two worthwhile loads too much. All of it comes off what they're owed.
 pub spec fn is_paid_once(morning: Books, evening: Books, owner: Str) -> Bool {
   opaque
   owed_kg = morning.account(owner).owed_kg
   offered_kg =
     catch_up_kg_of_owner(evening.loads, owner) + catch_up_kg_of_owner(evening.declined, owner)
   if (evening.lost_kg.get(owner) else 0) == 0 {
-    offered_kg < owed_kg + evening.day.min_load_kg
+    offered_kg < owed_kg + 2 * evening.day.min_load_kg
       and (owed_kg > 0 or offered_kg == 0)
       and evening.account(owner).owed_kg == max(owed_kg - offered_kg, 0)
   }

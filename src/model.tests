@@ -42,25 +42,26 @@ fn Model.rank(self, owner: Str, turn: Turn) -> (Int, Int, Text) {
   (had + owed, had, owner)
 }
 
+// Returns the catch-up that the raft has in place of an ordinary load, which may be too small.
+fn Model.catch_up(self, raft: Str, ordinary: Int) -> Int {
+  owner = @day.rafts[raft].owner
+  if @accounts[owner].owed_kg == 0 { return 0 }
+  allowed = @day.orders.values().sum(each => each.kg) * @day.catch_up_percent / 100
+  left = allowed - @kg(load => load.turn is :catch_up)
+  var kg: Int = min(max(@accounts[owner].owed_kg, @day.min_load_kg), left)
+  if kg >= ordinary { return ordinary }
+  for limit in [@stock(raft), @reach(owner)] { kg = min(kg, limit - @day.min_load_kg) }
+  if kg >= @day.min_load_kg { kg } else if ordinary <= left { ordinary } else { 0 }
+}
+
 // Returns the worthwhile load that each raft has for the order, open or closed, best first.
 fn Model.possible(self, order: Str, turn: Turn) -> List<Load> {
-  allowed = @day.orders.values().sum(each => each.kg) * @day.catch_up_percent / 100
   var loads = List<Load>()
   for name, raft in @day.rafts {
     owner = raft.owner
-    var limits: List<Int> = [
-      @wanted(order),
-      @stock(name),
-      @day.owners[owner].boat_kg,
-      @reach(owner),
-    ]
-    if turn is :catch_up {
-      owed = @accounts[owner].owed_kg
-      limits.push(if owed == 0 { 0 } else { max(owed, @day.min_load_kg) })
-      limits.push(allowed - @kg(load => load.turn is :catch_up))
-    }
-
-    kg = limits.sorted()[0]
+    limits: List<Int> = [@wanted(order), @stock(name), @day.owners[owner].boat_kg, @reach(owner)]
+    ordinary = limits.sorted()[0]
+    kg = if turn is :catch_up { @catch_up(name, ordinary) } else { ordinary }
     if kg >= @day.min_load_kg
         and Int(raft.grade) >= Int(@day.orders[order].grade)
         and @list.declined.all(offer => offer.owner != owner) {

@@ -219,6 +219,45 @@ test "a small catch-up load doesn't cost an owner the rest of their boat's day" 
   expect plan_day(day, owed(8000)).summary() == "A1 1000*, A1 3000"
 }
 
+// Ana can bring `room_kg` today, either because that's on her raft or because it's her daily limit.
+fn with_room(room_kg: PositiveKg, ordered_kg: PositiveKg, is_on_the_raft: Bool) -> Day {
+  var day = sample_day(ordered_kg)
+  if is_on_the_raft {
+    day.rafts["A1"].stock_kg = room_kg
+  } else {
+    day.owners["Ana"].daily_kg = room_kg
+  }
+
+  day
+}
+
+test "a catch-up load is cut just enough to leave another trip, or goes whole, or waits" {
+  (room_kg, owed_kg, agreed_kg, first_loads) = each(
+    (4000, 9000, 3000, "A1 3000*, A1 1000"),
+    (3999, 9000, 3000, "A1 2999*, A1 1000"),
+    (3999, 3000, 3500, "A1 2999*, A1 1000"),
+    (4500, 9000, 3999, "A1 3500*, A1 1000"),
+    (4500, 9000, 4000, "A1 4000*, B1 4000"),
+    (2000, 9000, 1999, "A1 1000*, A1 1000"),
+    (1999, 1, 1999, "A1 1999*, B1 4000"),
+    (1999, 1, 1998, "A1 1999, B1 4000"),
+  )
+  day = with_room(room_kg, 4 * agreed_kg, is_on_the_raft: each(true, false))
+  expect plan_day(day, owed(owed_kg)).summary().starts_with("{first_loads},")
+}
+
+test "a raft whose catch-up waits doesn't hold up its owner's other raft" {
+  var day = with_room(1999, 6000, is_on_the_raft: true)
+  day.rafts["A2"] = raft("Ana", "Cangas", :large)
+  expect plan_day(day, owed(9000)).summary() == "A2 1500*, A1 1999, A2 2501"
+}
+
+test "a whole load of catch-up is trimmed, or waits, if it would leave the order short" {
+  (ordered_kg, loads) = each((1800, "A1 1800*"), (1999, "A1 1800"), (2500, "A1 1500*, B1 1000"))
+  day = with_room(1800, ordered_kg, is_on_the_raft: each(true, false))
+  expect plan_day(Day { ..day, catch_up_percent: 100 }, owed(1)).summary() == loads
+}
+
 test "a load is trimmed so that the rest of the order is worth a trip" {
   expect plan_day(sample_day(8001), sold()).summary() == "A1 4000, B1 3001, C1 1000"
 }

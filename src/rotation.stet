@@ -302,10 +302,8 @@ fn Rotation.candidate(self, order: Str, name: Str, turn: Turn) -> Candidate? {
   account = @accounts[raft.owner]
   if turn is :catch_up {
     if account.owed_kg == 0 { return none }
-
-    // The last of a debt is rounded up to a worthwhile load, or it could never be paid.
-    load_kg = min(load_kg, max(account.owed_kg, @day.min_load_kg))
-    load_kg = min(load_kg, @catch_up_left_kg)
+    room_kg = @within_reach(raft.owner, stock_kg)
+    load_kg = try @catch_up_load_kg(account.owed_kg, load_kg, room_kg)
 
     // The rest of so small an order wouldn't be worth a trip, and another raft may fill all of it.
     if load_kg < @wanted_kg(order) < 2 * @day.min_load_kg { return none }
@@ -321,6 +319,18 @@ fn Rotation.candidate(self, order: Str, name: Str, turn: Turn) -> Candidate? {
     stock_kg,
     load_kg: Int(load_kg),
   }
+}
+
+// Returns the catch-up that a raft brings in place of its ordinary load, or none if it has to wait.
+// `room_kg` is the most that the raft's stock and the boat's daily limit both allow.
+fn Rotation.catch_up_load_kg(self, owed_kg: Kg, ordinary_kg: i128, room_kg: i128) -> i128? {
+  // The last of a debt is rounded up to a worthwhile load, or it could never be paid.
+  due_kg = min(max(owed_kg, @day.min_load_kg), @catch_up_left_kg)
+
+  // Part of a load has to leave enough for another trip, or the owner would lose that sale.
+  part_kg = min(due_kg, room_kg - @day.min_load_kg)
+  if due_kg < ordinary_kg and part_kg >= @day.min_load_kg { return part_kg }
+  if ordinary_kg <= @catch_up_left_kg { ordinary_kg } else { none }
 }
 
 fn Rotation.wanted_kg(self, order: Str) -> Kg {
