@@ -4,7 +4,7 @@ import random
 import ./day { Closure, Decline, Mistake, Owner }
 import ./model { random_day }
 import ./plan { WrongStanding, plan_day }
-import ./samples { closed, march, order, raft, sample_day, sold }
+import ./samples { closed, march, order, raft, sample_day, september_day, sold, sold_and_owed }
 import ./standing { TooManyKilograms }
 
 const boat_kg = 4000
@@ -106,6 +106,48 @@ test "turns lost last season are made up in the new one, on top of a fair share"
   }
 
   expect listed_kg == Map.of_pairs([("Ana", 48_000), ("Brais", 40_000), ("Carme", 40_000)])
+}
+
+// Starts a season on `first`, and returns what each owner is listed for in the days after it.
+fn listed_after(first: Day, last: Standing, later: Day, days: Int) -> Text {
+  var standing = start_season(first, last)
+  var listed_kg = Map.of(later.owners.keys(), owner => (copy owner, 0))
+  for elapsed in 1..=days {
+    date = first.date.plus_days(elapsed) else panic("that's a date")
+    plan = plan_day(Day { ..later, date }, standing)
+    for load in plan.list.loads { listed_kg[load.owner] += load.kg }
+    standing = plan.tomorrow
+  }
+
+  listed_kg.map((owner, kg) => "{owner} {kg}").join(", ")
+}
+
+// Ana is owed as much as each of the others has sold.
+fn after_a_closure(kg: Kg) -> Standing {
+  sold_and_owed([("Ana", 0, kg), ("Brais", kg, 0), ("Carme", kg, 0), ("Dora", kg, 0)])
+}
+
+test "an owner who parts with a raft shares by the one that's left" {
+  first = september_day(["Ana", "Brais", "Carme", "Brais"], 16_000)
+  later = september_day(["Ana", "Brais", "Carme", "Carme"], 16_000)
+  expect listed_after(first, after_a_closure(160_000), later, 30)
+    == "Ana 212000, Brais 92000, Carme 176000"
+}
+
+test "an owner or a newcomer whose raft comes a day late gets no head start" {
+  late = each("Dora", "Eloy")
+  var first = september_day(["Ana", "Brais", "Carme"], 16_000)
+  first.owners["Eloy"] = Owner { boat_kg }
+  later = september_day(["Ana", "Brais", "Carme", late], 16_000)
+  expect listed_after(first, after_a_closure(160_000), later, 13)
+    == "Ana 92000, Brais 40000, Carme 40000, {late} 36000"
+}
+
+test "an owed owner who misses the first day takes her turn with the rest" {
+  first = september_day(["Brais", "Carme"], 4000)
+  later = september_day(["Ana", "Brais", "Carme"], 4000)
+  expect listed_after(first, after_a_closure(24_000), later, 12)
+    == "Ana 16000, Brais 16000, Carme 16000"
 }
 
 test "a season can't start on a day that's counted" {

@@ -2,9 +2,9 @@
 import json
 import time { Date }
 import server/scenarios { CommandResult, read_file, run_command, write_file }
-import ./day { Day, Decline, Owner }
+import ./day { Day, Decline, Owner, PositiveKg }
 import ./main
-import ./samples { order, raft }
+import ./samples { order, raft, september, september_day, sold_and_owed }
 import ./standing { Account, Standing }
 
 fn date(month: Int, day: Int) -> Date { Date.of(2027, month, day) else panic("that's a date") }
@@ -134,5 +134,100 @@ test "a second spelling of an account is refused, and nothing is saved" with sce
     expect started(first_day(brais: "brais"), last_season())
       == CommandResult { exit_code: 2, stderr: `turns: "brais" is listed twice` + "\n" }
     expect read_file("new.json") is none
+  })
+}
+
+fn second_day(raft_owners: List<Text>, ordered_kg: PositiveKg) -> Text {
+  json.encode(Day { ..september_day(raft_owners, ordered_kg), date: september(2) })
+}
+
+test "everyone is still level when rafts change hands or come late" with scenarios {
+  var day = Day { ..september_day(["Ana", "Brais", "Carme", "Brais"], 1), orders: Map() }
+  day.owners["Eloy"] = Owner { boat_kg: 4000 }
+  last = sold_and_owed([
+    ("Ana", 0, 160_000),
+    ("Brais", 320_000, 0),
+    ("Carme", 160_000, 0),
+    ("Dora", 160_000, 0),
+  ])
+  scenarios.run(main.main, autostart: false, () => {
+    outcome = started(day, Standing { ..last, last_day: date(8, 31) })
+    expect outcome.exit_code == 0
+    expect outcome.stdout == """
+      New season from 2027-09-01
+
+      Standing for tomorrow, next in line first
+      Owner  Rafts  Sold  Declined    Owed  Carried  Per raft
+      Ana        1     0         0  160000   160000         0
+      Brais      2     0         0       0        0         0
+      Carme      1     0         0       0        0         0
+      Dora       0     0         0       0        0         -
+      Eloy       0     0         0       0        0         -
+
+      """
+    write_file(
+      "second.json",
+      second_day(["Ana", "Brais", "Carme", "Carme", "Dora", "Eloy"], 32_000),
+    )
+    planned = run_command("plan second.json --standing new.json")
+    expect planned.exit_code == 0
+    expect planned.stdout == """
+      Harvest list for 2027-09-02
+      Order  Buyer    Owner  Raft  Zone  Grade   Turn        kg
+      601    Cannery  Ana    R1    A     medium  catch-up  4000
+      601    Cannery  Ana    R1    A     medium  catch-up  4000
+      601    Cannery  Ana    R1    A     medium  ordinary  4000
+      601    Cannery  Brais  R2    B     medium  ordinary  4000
+      601    Cannery  Carme  R3    C     medium  ordinary  4000
+      601    Cannery  Dora   R5    D     medium  ordinary  4000
+      601    Cannery  Eloy   R6    E     medium  ordinary  4000
+      601    Cannery  Carme  R4    C     medium  ordinary  4000
+
+      Catch-up took 8000 kg of the 8000 kg allowed
+
+      Standing for tomorrow, next in line first
+      Owner  Rafts   Sold  Declined    Owed  Carried  Per raft
+      Ana        1  12000         0  152000   160000      4000
+      Brais      1   4000         0       0        0      4000
+      Carme      2   8000         0       0        0      4000
+      Dora       1   4000         0       0        0      4000
+      Eloy       1   4000         0       0        0      4000
+
+      """
+  })
+}
+
+test "an owed owner who misses the first day is first in line when she returns" with scenarios {
+  day = Day { ..september_day(["Brais", "Carme"], 1), orders: Map() }
+  last = sold_and_owed([("Ana", 0, 24_000), ("Brais", 24_000, 0), ("Carme", 24_000, 0)])
+  scenarios.run(main.main, autostart: false, () => {
+    outcome = started(day, Standing { ..last, last_day: date(8, 31) })
+    expect outcome.exit_code == 0
+    expect outcome.stdout == """
+      New season from 2027-09-01
+
+      Standing for tomorrow, next in line first
+      Owner  Rafts  Sold  Declined   Owed  Carried  Per raft
+      Brais      1     0         0      0        0         0
+      Carme      1     0         0      0        0         0
+      Ana        0     0         0  24000    24000         -
+
+      """
+    write_file("second.json", second_day(["Ana", "Brais", "Carme"], 4000))
+    write_file("landed.json", `[{"order": "601", "raft": "R1", "kg": 3900}]`)
+    settled = run_command("settle second.json --standing new.json --landed landed.json")
+    expect settled.exit_code == 0
+    expect settled.stdout == """
+      Landings for 2027-09-02
+      Order  Buyer    Owner  Short     Listed  Landed
+      601    Cannery  Ana    declined    4000    3900
+
+      Standing for tomorrow, next in line first
+      Owner  Rafts  Sold  Declined   Owed  Carried  Per raft
+      Brais      1     0         0      0        0         0
+      Carme      1     0         0      0        0         0
+      Ana        1  3900       100  24000    24000      4000
+
+      """
   })
 }
