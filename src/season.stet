@@ -223,3 +223,20 @@ pub proof fn the_count_begins_from_0(day: Day, last_season: Standing) {
     every _, account in fresh.accounts { account.sold_kg == 0 and account.declined_kg == 0 }
   }
 }
+
+// A season starts with nothing sold and everyone level, whatever rafts they have on any `later`
+// day, and everyone is still owed what they were.
+pub proof fn everyone_starts_level(
+  day: Day,
+  last_season: Standing,
+  later: Day,
+  owner: Text,
+  other: Text,
+) {
+  claim if start_season(day, last_season) returns fresh {
+    spec books = opening(later, fresh)
+    books.place(owner).is_level_with(books.place(other))
+      and books.account(owner).sold_kg == 0
+      and books.account(owner).owed_kg == opening(day, last_season).account(owner).owed_kg
+  }
+}
