@@ -30,7 +30,7 @@ pub type Rotation {
   harvested_kg: Map<Text, Int> = Map(),  // by raft
   delivered_kg: Map<Text, Int> = Map(),  // by order
   lost_kg: Map<Text, Kg> = Map(),        // by owner
-  carried_kg: Map<Text, Int> = Map(),    // by owner
+  brought_kg: Map<Text, Int> = Map(),    // by owner
   load_counts: Map<Text, Int> = Map(),   // by owner
 }
   claim every load in @loads { is_allowed(@day, load) }
@@ -46,7 +46,7 @@ pub type Rotation {
     kg_for_order(@loads, name) == (@delivered_kg.get(name) else 0) <= order.kg
   }
   claim every name, owner in @day.owners {
-    kg_of_owner(@loads, name) == (@carried_kg.get(name) else 0)
+    kg_of_owner(@loads, name) == (@brought_kg.get(name) else 0)
       and fits_the_day(owner, kg_of_owner(@loads, name))
   }
   claim every owner, before in @morning.accounts {
@@ -241,7 +241,7 @@ spec fn Rotation.has_room_for(self, load: Load) -> Bool {
     and not @has_declined.has(load.owner)
     and (@harvested_kg.get(load.raft) else 0) + load.kg <= @day.rafts[load.raft].stock_kg
     and (@delivered_kg.get(load.order) else 0) + load.kg <= @day.orders[load.order].kg
-    and fits_the_day(@day.owners[load.owner], (@carried_kg.get(load.owner) else 0) + load.kg)
+    and fits_the_day(@day.owners[load.owner], (@brought_kg.get(load.owner) else 0) + load.kg)
     and (load.turn is :ordinary or load.kg <= @catch_up_left_kg)
 }
 
@@ -340,7 +340,7 @@ fn Rotation.wanted_kg(self, order: Str) -> Kg {
 // Returns how much of `kg` the owner's boat could still bring in today.
 fn Rotation.within_reach(self, owner: Str, kg: i128) -> i128 {
   daily_kg = @day.owners[owner].daily_kg else return kg
-  min(kg, daily_kg - (@carried_kg.get(owner) else 0))
+  min(kg, daily_kg - (@brought_kg.get(owner) else 0))
 }
 
 fn Rotation.will_decline(self, owner: Str) -> Bool {
@@ -362,7 +362,7 @@ fn Rotation.assign(edit self, take load: Load) {
 
   @harvested_kg.get_or_insert(load.raft, 0) += load.kg
   @delivered_kg.get_or_insert(load.order, 0) += load.kg
-  @carried_kg.get_or_insert(load.owner, 0) += load.kg
+  @brought_kg.get_or_insert(load.owner, 0) += load.kg
   @load_counts.increment(load.owner)
   @loads.push(load)
 }
