@@ -144,7 +144,8 @@ pub spec fn Books.goes_before(self, owner: Str, other: Str, turn: Turn) -> Bool 
 
 pub spec fn Books.had(self, owner: Str) -> Ratio {
   account = @account(owner)
-  Ratio { kg: account.sold_kg + account.declined_kg, rafts: raft_count(@day, owner) }
+  kg = account.sold_kg + account.declined_kg - account.carried_kg
+  Ratio { kg, rafts: raft_count(@day, owner) }
 }
 
 // This is the report's "Per raft", before rounding.

@@ -4,7 +4,7 @@ import random
 import ./day { Day, Kg }
 import ./harvest { Load }
 import ./landing { Weighing, Why }
-import ./model { random_day, scaled }
+import ./model { random_day, scaled, with_random_carried }
 import ./plan { Plan, plan_day }
 import ./settle { settle_day }
 import ./standing { Account, Standing }
@@ -15,7 +15,9 @@ fn Evening.rafts(self, owner: Str) -> Int { @day.rafts.count((_, raft) => raft.o
 
 fn Evening.lost(self, owner: Str) -> Int { @plan.list.lost_kg.get(owner) else 0 }
 
-fn total(account: Account) -> Int { account.sold_kg + account.declined_kg + account.owed_kg }
+fn total(account: Account) -> Int {
+  account.sold_kg + account.declined_kg + account.owed_kg - account.carried_kg
+}
 
 fn catch_up(loads: [Load]) -> Int {
   loads.filter(load => load.turn is :catch_up).sum(load => load.kg)
@@ -23,24 +25,24 @@ fn catch_up(loads: [Load]) -> Int {
 
 // Returns the owner's account before any lost turn is struck off.
 fn Evening.corrected(self, owner: Str) -> Account {
-  var account = @plan.tomorrow.accounts[owner]
+  planned = @plan.tomorrow.accounts[owner]
+  var sold_kg = planned.sold_kg, declined_kg = planned.declined_kg
   var counts = catch_up(@plan.list.declined.filter(offer => offer.owner == owner))
   for order, _ in @day.orders {
     loads = @plan.list.loads.filter(load => load.order == order and load.owner == owner)
     own = @weighings.filter(each => each.order == order and @day.rafts[each.raft].owner == owner)
     (listed, landed) = (loads.sum(load => load.kg), own.sum(each => each.kg))
-    account.sold_kg += landed - listed
+    sold_kg += landed - listed
     if own.any(each => each.why is not none) {
       counts += min(landed, catch_up(loads))
     } else {
-      if landed < listed { account.declined_kg += listed - landed }
+      if landed < listed { declined_kg += listed - landed }
       counts += catch_up(loads)
     }
   }
 
-  taken_off = @morning.accounts[owner].owed_kg + @lost(owner) - account.owed_kg
-  if counts < taken_off { account.owed_kg += taken_off - counts }
-  account
+  taken_off = @morning.accounts[owner].owed_kg + @lost(owner) - planned.owed_kg
+  Account { ..planned, sold_kg, declined_kg, owed_kg: planned.owed_kg + max(taken_off - counts, 0) }
 }
 
 fn Evening.modeled(self) -> (Map<Text, Account>, Map<Text, Kg>) {
@@ -68,11 +70,13 @@ fn listed_evening(edit rng: random.Rng, unit: Int) -> Evening {
   day = scaled(random_day(edit rng, 10), unit)
   var morning = Standing.empty()
   for owner, _ in day.owners {
-    morning.accounts[owner] = Account {
+    account = Account {
       sold_kg: rng.below(4 * unit),
       declined_kg: rng.below(2 * unit),
       owed_kg: rng.below(2) * rng.below(6 * unit),
     }
+
+    morning.accounts[owner] = with_random_carried(edit rng, account)
   }
 
   plan = plan_day(day, morning)

@@ -63,6 +63,7 @@ pub spec fn Step.charges(self, owner: Str) -> Bool {
     and after.sold_kg == before.sold_kg + (if @is_taken() { kg } else { 0 })
     and after.declined_kg == before.declined_kg + (if @is_taken() { 0 } else { kg })
     and after.owed_kg == before.owed_kg - paid_kg + @lost_kg(owner)
+    and after.carried_kg == before.carried_kg
 }
 
 // Returns the turn that the owner loses to this offer.

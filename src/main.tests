@@ -345,6 +345,47 @@ test "settle and sales take a new season's standing" with scenarios {
   })
 }
 
+// Each of these takes the file named "standing", and saves one named "new".
+const commands: List<Text> = [
+  "sales sales --standing standing --save new",
+  "plan day --standing standing --save new",
+  "settle day --standing standing --landed landed --save new",
+  "season day --standing standing --save new",
+]
+
+// Brais and Carme have accounts as they were saved before any had a carried amount.
+fn write_carried(kg: Int) {
+  older = `{"sold_kg": 0, "declined_kg": 0, "owed_kg": 0}`
+  ana = `{"sold_kg": 1, "declined_kg": 20, "owed_kg": 300, "carried_kg": ` + "{kg}}"
+  write_file(
+    "standing",
+    `{"accounts": {` + "\"Ana\": {ana}, \"Brais\": {older}, \"Carme\": {older}}}",
+  )
+}
+
+test "sales, plan and settle keep a carried amount, and an older account has none" with scenarios {
+  command = commands[each(0..3)]
+  with_tool(() => {
+    write_carried(321)
+    write_file("landed", `[{"order": "first", "raft": "A1", "kg": 0, "why": "buyer"}]`)
+    write_file("day", json.encode(sample_day(1000)))
+    expect run_command(command).exit_code == 0
+    expect saved("new").accounts.map((_, account) => account.carried_kg) == [321, 0, 0]
+  })
+}
+
+test "an account that carries more than its other amounts together is refused" with scenarios {
+  command = each(commands)
+  with_tool(() => {
+    write_carried(322)
+    expect run_command(command) == refusal(
+      2,
+      "standing: accounts.Ana: can't carry more than its sold, declined and owed together",
+    )
+    expect read_file("new") is none
+  })
+}
+
 test "season never replaces a file" with scenarios {
   output = each("day", "standing", "sales")
   with_tool(() => {

@@ -37,7 +37,7 @@ fn Model.rafts(self, owner: Str) -> Int { @day.rafts.count((_, raft) => raft.own
 
 fn Model.rank(self, owner: Str, turn: Turn) -> (Int, Int, Text) {
   account = @accounts[owner]
-  had = (account.sold_kg + account.declined_kg) * 12 / @rafts(owner)
+  had = (account.sold_kg + account.declined_kg - account.carried_kg) * 12 / @rafts(owner)
   owed = if turn is :ordinary { account.owed_kg * 12 / @rafts(owner) } else { 0 }
   (had + owed, had, owner)
 }
@@ -234,16 +234,24 @@ pub fn scaled(take day: Day, unit: Int) -> Day {
   day
 }
 
+// Half of all accounts carry nothing, and the rest carry any amount that they may.
+pub fn with_random_carried(edit rng: random.Rng, account: Account) -> Account {
+  most_kg = account.sold_kg + account.declined_kg + account.owed_kg
+  Account { ..account, carried_kg: rng.below(2) * rng.below(most_kg + 1) }
+}
+
 // No proof says that a day whose totals fit is planned, and not refused or ended by a panic.
 test "uneven accounts and huge amounts are planned as the model plans them" (seed: u64) {
   var rng = random.new(seed), standing = level_standing()
   unit = each(1, 1 << 46)
   for owner in owners {
-    standing.accounts[owner] = Account {
+    account = Account {
       sold_kg: rng.below(40 * unit),
       declined_kg: rng.below(10 * unit),
       owed_kg: rng.below(2) * rng.below(40 * unit),
     }
+
+    standing.accounts[owner] = with_random_carried(edit rng, account)
   }
 
   // An owner has under 80 units of stock, so every total stays below 128 units.

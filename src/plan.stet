@@ -73,12 +73,14 @@ pub fn plan_day(day: Day, standing: Standing) -> Plan {
     every name, owner in day.owners { fits_the_day(owner, kg_of_owner(result.list.loads, name)) }
   }
 
-  // Every account is carried forward, and charged for exactly its own loads and declined offers.
+  // Every account is kept, with its carried amount, and is charged for exactly its own loads and
+  // declined offers.
   claim if succeeds {
     every owner, before in standing.accounts {
       result.tomorrow.accounts.get(owner) is some(after)
         and after.sold_kg == before.sold_kg + kg_of_owner(result.list.loads, owner)
         and after.declined_kg == before.declined_kg + kg_of_owner(result.list.declined, owner)
+        and after.carried_kg == before.carried_kg
     }
   }
 

@@ -192,6 +192,17 @@ test "the agreed part covers all orders and owners, and goes to whoever has had 
   expect plan.list.loads.count(load => load.turn is :catch_up) == 2
 }
 
+test "catch-up and ties go first to whoever has most left of what they carried, per raft" {
+  var day = sample_day(16_000), standing = sold()
+  day.rafts["B2"] = raft("Brais", "Bueu", stock_kg: 0)
+  standing.accounts["Brais"] = Account { owed_kg: 9000, carried_kg: 9000 }
+  standing.accounts["Carme"] = Account { owed_kg: 5000, carried_kg: 5000 }
+  plan = plan_day(day, standing)
+  expect plan.summary() == "C1 4000*, B1 4000, C1 4000, A1 4000"
+  expect plan.tomorrow.accounts["Carme"]
+    == Account { sold_kg: 8000, owed_kg: 1000, carried_kg: 5000 }
+}
+
 test "what's owed waits while the waters are closed, or the agreed part is too small" {
   day = each(cangas_closed(20_000), sample_day(3999), Day { ..sample_day(), catch_up_percent: 0 })
   plan = plan_day(day, owed(8000))

@@ -111,6 +111,7 @@ pub spec fn closed_kg_among(candidates: [Candidate], owner: Str) -> Int {
 // of the open candidates, and the taker stays in it even if they have no more to give.
 pub fn front_after(candidates: [Candidate], taker: Rank, load_kg: Kg) -> PerRaft {
   require taker.place.rafts > 0
+  proved require every candidate in candidates { candidate.rank.has_rafts() }
 
   spec moved = PerRaft { ..taker.place, kg: taker.place.kg + load_kg }
   claim result.rafts > 0

@@ -24,8 +24,9 @@ pub spec fn Reckoning.planned(self, owner: Str) -> Account {
 
 pub spec fn Reckoning.lost_kg(self, owner: Str) -> Int { @plan.list.lost_kg.get(owner) else 0 }
 
+// Returns all that counts in an owner's "Per raft".
 pub spec fn total_kg(account: Account) -> Int {
-  account.sold_kg + account.declined_kg + account.owed_kg
+  account.sold_kg + account.declined_kg + account.owed_kg - account.carried_kg
 }
 
 // A shortfall with no `why` is declined.
@@ -99,6 +100,7 @@ pub spec fn Reckoning.is_settled(self, owner: Str, after: Account, lost_kg: Int)
   after.sold_kg == before.sold_kg + landed_kg(@landings, owner)
     and after.declined_kg == before.declined_kg + @declined_kg(owner)
     and after.owed_kg == max(before.owed_kg + lost_kg - @paid_kg(owner), 0)
+    and after.carried_kg == before.carried_kg
 }
 
 pub spec fn Reckoning.gives(self, tomorrow: Standing, lost_kg: Map<Text, Kg>) -> Bool {

@@ -98,11 +98,11 @@ fn standing_table(day: Day, standing: Standing) -> Text {
   })
 
   members.sort_with((a, b) => a.is_listed_before(b))
-  format(
-    ["Owner"],
-    ["Rafts", "Sold", "Declined", "Owed", "Per raft"],
-    members.map(member => member.row()),
-  )
+  shows_carried = members.any(member => member.account.carried_kg > 0)
+  var headings: List<Text> = ["Rafts", "Sold", "Declined", "Owed"]
+  if shows_carried { headings.push("Carried") }
+  headings.push("Per raft")
+  format(["Owner"], headings, members.map(member => member.row(shows_carried)))
 }
 
 // Those who have no rafts today aren't in the queue, and are listed last.
@@ -116,16 +116,17 @@ fn Member.is_listed_before(self, other: Member) -> Bool {
 
 fn Member.rank(self) -> Rank { Rank.of(@name, @account, @rafts, :ordinary) }
 
-fn Member.row(self) -> List<Text> {
-  per_raft = if @rafts == 0 { "-" } else { "{@rank().place.kg / @rafts}" }
-  [
+fn Member.row(self, shows_carried: Bool) -> List<Text> {
+  var cells: List<Text> = [
     @name,
     "{@rafts}",
     "{@account.sold_kg}",
     "{@account.declined_kg}",
     "{@account.owed_kg}",
-    per_raft,
   ]
+  if shows_carried { cells.push("{@account.carried_kg}") }
+  cells.push(if @rafts == 0 { "-" } else { "{@rank().place.kg / @rafts}" })
+  cells
 }
 
 // Columns of words come first, and then columns of numbers.

@@ -40,6 +40,24 @@ test "a report has the loads, what's declined, lost or unfilled, and the standin
     """
 }
 
+test "a standing shows what's carried, and leaves it out of each owner's place" {
+  var standing = sold(500, 700, 500)
+  standing.accounts["Carme"] = Account { sold_kg: 2500, owed_kg: 6000, carried_kg: 8000 }
+  expect standing_table(sample_day(), standing) == """
+    Owner  Rafts  Sold  Declined  Owed  Carried  Per raft
+    Carme      1  2500         0  6000     8000       500
+    Ana        1   500         0     0        0       500
+    Brais      1   700         0     0        0       700
+
+    """
+}
+
+test "a carried amount is shown even if it's paid off, and its owner has no rafts" {
+  var standing = sold()
+  standing.accounts["Xoán"] = Account { sold_kg: 1, carried_kg: 1 }
+  expect standing_table(sample_day(), standing).contains("Owed  Carried  Per raft")
+}
+
 test "a day with no loads says so" {
   day = Day { ..sample_day(), closures: [closed("Cangas"), closed("Bueu")] }
   expect report(day, plan_day(day, sold())).starts_with("Harvest list for 2027-03-10\n(none)\n")

@@ -53,6 +53,7 @@ pub type Rotation {
     @accounts.get(owner) is some(now)
       and now.sold_kg == before.sold_kg + kg_of_owner(@loads, owner)
       and now.declined_kg == before.declined_kg + kg_of_owner(@declined, owner)
+      and now.carried_kg == before.carried_kg
       and now.owed_kg <= before.owed_kg + (@lost_kg.get(owner) else 0)
       and now.owed_kg
         >= before.owed_kg

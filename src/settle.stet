@@ -23,11 +23,12 @@ pub data Settlement {
 // Returns the standing by what was landed. `day` and `morning` have to be as they were when the
 // list went out, since the list is worked out from them again.
 pub fn settle_day(day: Day, morning: Standing, weighings: [Weighing]) -> Settlement {
-  // Each owner's sales rise by exactly what their rafts landed.
+  // Each owner's sales rise by exactly what their rafts landed, and their carried amount is kept.
   claim if succeeds {
     every owner, before in morning.accounts {
       result.tomorrow.accounts.get(owner) is some(after)
         and after.sold_kg == before.sold_kg + kg_landed_by(day, weighings, owner)
+        and after.carried_kg == before.carried_kg
     }
   }
 
@@ -264,6 +265,7 @@ fn Charge.add_landing(edit self, landing: Landing) {
 // Today's catch-up may have paid for a lost turn that's now struck off, so a debt stops at 0.
 fn Charge.added_to(self, morning: Account, lost_kg: Kg) -> Account {
   Account {
+    ..morning,
     sold_kg: checked_kg(morning.sold_kg + @sold_kg),
     declined_kg: checked_kg(morning.declined_kg + @declined_kg),
     owed_kg: checked_kg(max(morning.owed_kg + lost_kg - @paid_kg, 0)),

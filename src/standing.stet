@@ -1,4 +1,4 @@
-// What's carried from one day to the next: how much of the rotation each owner has had.
+// What's kept from one day to the next: how much of the rotation each owner has had.
 import json { Json }
 import time { Date }
 import ./day { Kg, are_distinct, check_distinct }
@@ -7,7 +7,10 @@ pub data Account {
   sold_kg: Kg = 0,
   declined_kg: Kg = 0,  // turns that were offered and refused, which don't come back
   owed_kg: Kg = 0,      // turns that were lost to closures, and haven't been made up yet
+  carried_kg: Kg = 0,   // what was owed when the season started
 }
+  where carried_kg <= sold_kg + declined_kg + owed_kg,
+    "can't carry more than its sold, declined and owed together"
 
 pub data Standing {
   last_day: Date? = none,        // the latest day whose harvest is counted here
@@ -45,6 +48,7 @@ pub fn Standing.with_sales(take self, sales: [Sale]) -> Standing {
           == before.sold_kg + sales.sum(sale => if sale.owner == owner { sale.kg } else { 0 })
         and after.declined_kg == before.declined_kg
         and after.owed_kg == before.owed_kg
+        and after.carried_kg == before.carried_kg
     }
   }
 
@@ -60,17 +64,21 @@ pub fn Standing.with_sales(take self, sales: [Sale]) -> Standing {
   self
 }
 
-// Returns what the owner has really had. This is their priority, and no closure changes it.
-pub fn Account.had(self, rafts: Size) -> PerRaft { PerRaft { kg: @sold_kg + @declined_kg, rafts } }
+// Returns what the owner has really had. This is their priority, and no closure changes it. An
+// owner who carried a debt into the season starts below 0.
+pub fn Account.had(self, rafts: Size) -> PerRaft {
+  PerRaft { kg: @sold_kg + @declined_kg - @carried_kg, rafts }
+}
 
 // Returns the owner's place in the queue for ordinary loads, where less goes first. Lost turns
 // count here because they come back as catch-up. Otherwise reopened rafts would take every order.
+// Those that were carried don't, or their owner would sit out an ordinary load for each of them.
 pub fn Account.place(self, rafts: Size) -> PerRaft {
-  PerRaft { kg: @sold_kg + @declined_kg + @owed_kg, rafts }
+  PerRaft { kg: @sold_kg + @declined_kg + @owed_kg - @carried_kg, rafts }
 }
 
 // Kilograms per raft, kept as a fraction so that rounding never decides whose turn it is.
-pub data PerRaft { kg: Size, rafts: Size }
+pub data PerRaft { kg: Int, rafts: Size }
 
 pub fn PerRaft.is_behind(self, other: PerRaft) -> Bool {
   claim result == (@kg * other.rafts < other.kg * @rafts)

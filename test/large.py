@@ -182,7 +182,7 @@ def audit_light(turns):
     for name in names:
         owed = max(min(lost.get(name, 0), int(least * raft_counts[name])) - paid[name], 0)
         sold_kg = morning[name]["sold_kg"] + sold[name]
-        assert settled[name] == {"sold_kg": sold_kg, "declined_kg": 0, "owed_kg": owed}, name
+        assert settled[name] == {"sold_kg": sold_kg, "declined_kg": 0, "owed_kg": owed, "carried_kg": 0}, name
 
     left = {n: {**r, "stock_kg": max(r["stock_kg"] - by_raft[n], 0)} for n, r in rafts.items()}
     changes = {"date": "2027-03-11", "rafts": left, "orders": {}, "declines": []}
