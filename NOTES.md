@@ -1,16 +1,7 @@
 # Notes
 
 ## Open questions
-1. **Should a new season wipe the turns that are still owed for closures?** Taken as no, since rule 5
-   outranks the clean slate. So while an owner with rafts is owed something, everyone starts level but not
-   at 0. If Ana is owed 8,000 kg on two rafts, Brais starts with 4,000 "Sold" on his one, which isn't a real
-   sale. If he started at 0, Ana would sit out an ordinary load for each catch-up load, and gain nothing.
-2. **Should an owner who is closed when a season starts keep their lead too?** Taken as no, since a standing
-   can't tell a lead that a closure left from one that came of merely selling less. Only what's owed is kept.
-3. **Should the debt of an owner with no rafts on the first day raise the others' start?** Taken as no, or
-   a member who has left would keep every season from starting at 0. They're still owed it, and get it as
-   catch-up if they return. But it then only brings them level with the others, and not ahead.
-4. **Should catch-up also look past the owner's next trip?** Taken as no, since the rule is to cut it just
+1. **Should catch-up also look past the owner's next trip?** Taken as no, since the rule is to cut it just
    enough to leave one worthwhile load. But then it can still cost a sale. Say that Ana can bring 8,000 kg a day
    in a 4,000 kg boat, Brais can bring 4,000, the order is 12,000 and a worthwhile load is 1,500. At 25%, she gets
    3,000 of catch-up and a full boat, and the last 1,000 goes unfilled. With no catch-up, the order is filled.
@@ -21,7 +12,8 @@
 3. No raft is listed for more than its ready stock, in whole kilograms.
 4. Every listed load is worth the trip, and fits the boat.
 5. A closure never costs an owner their accumulated priority. A load that goes past a closed owner
-   never shrinks their lead over the front of the line.
+   never shrinks their lead over the front of the line. A new season keeps what a closure left owed,
+   and not the lead.
 6. Catch-up loads never take more than the agreed part of a day's orders.
 7. The turn goes to the owner who is furthest behind per raft, and a declined turn doesn't come back.
 8. Settling raises each owner's sales by exactly what their rafts landed, and landing exactly the list
@@ -33,11 +25,14 @@
 12. Starting the same season again, from the new standing, changes nothing.
 13. Neither the agreed part nor a debt's size makes a catch-up load leave a remainder too small for a trip,
     on its raft or in its boat's day.
+14. A season starts with nothing sold and everyone level, whatever rafts they have then or later, and
+    everyone is still owed what they were.
 
 ## Other rules
 - Orders for larger grades are filled first, and within a grade, in the order that they're entered.
-- Level owners go by who has sold and declined less per raft, and then by name. A closed owner who
+- Level owners go by their sold and declined, less carried, per raft, and then by name. A closed owner who
   was level with the front gets no favor in that tie.
+- Names go in Unicode order, so "de la Torre" and "Ángel" come after "Xoán".
 - An owner supplies from the closest grade that will do, and then from the fullest raft.
 - A load comes from one raft and goes to one order. An order below a worthwhile load goes unfilled.
 - A load is trimmed if that lets a last worthwhile load finish the order. No turn is otherwise skipped
@@ -65,6 +60,7 @@
   is taken without a warning.
 - Every listed owner needs an account. An owner who isn't listed keeps theirs untouched.
 - An unknown zone, owner or field is refused, as are two names that differ only in case or outer spaces.
+- A standing in JSON, whether saved or printed, has a `carried_kg` for every account, even if it's 0.
 - An amount or an account's total of 2^53 kg or more is refused, since JSON readers may round it.
 - `sales` opens an account for any new name, even a misspelled one, and counts a file entered twice twice.
 - `sales` and `season` never replace a file. `plan` and `settle` replace any file but their own inputs.
@@ -91,11 +87,9 @@
   the report is printed. After exit code 3, the same command can be run again.
 
 ## Other rules of a new season
-- What was sold and declined is wiped. What's owed is kept, and so is the last counted day.
-- Every owner with rafts on the first day, new or not, starts at the same "Per raft". That's the most that
-  one of them is owed per raft, rounded up to a whole kilogram, so it's 0 if none of them is owed anything.
-  Their "Sold" is that times their rafts, less what they're owed.
-- An owner who has no rafts that day, or isn't in its file, starts with nothing sold or declined.
+- The last counted day is kept.
+- A carried amount stays as it is even once the debt is paid, and so does the "Carried" column.
+- Any new name among the first day's owners gets an account without a warning, even a misspelled one.
 - The first day's orders, declines and closures are checked as `plan` checks them, and change nothing.
 - The season's date isn't saved, so `plan` still takes any day after the last counted one.
 - The new standing is saved and then printed. If only the printing fails, the file stays.

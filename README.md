@@ -47,10 +47,11 @@ A day's file has these fields, as in [demo/tuesday.json](demo/tuesday.json). Amo
 | `declines` | Optional. Each `owner` who refuses an offer, after taking `after_loads` loads (0 if left out) |
 
 ## How turns work
-Each owner's account has the kilograms that they've **sold**, **declined** and are **owed**.
+Each owner's account has the kilograms that they've **sold**, **declined** and are **owed**. It also has
+their **carried** amount, which is what they were owed when the season started.
 
-- **An ordinary load** goes to the owner with the least of all three per raft, among those who can
-  supply it. That's the report's "Per raft".
+- **An ordinary load** goes to the owner with the least sold, declined and owed, less carried, per raft,
+  among those who can supply it. That's the report's "Per raft".
 - **A turn is lost** when a load goes past an owner only because their waters are closed. It's added
   to what they're owed. Its size is how far that load moves the front of the line, times their rafts,
   rounded down to whole kilograms. That may be nothing, and then it isn't listed.
@@ -58,8 +59,9 @@ Each owner's account has the kilograms that they've **sold**, **declined** and a
   loads when they reopen. The lead is kept only against those who could have supplied the load. It
   may shrink against an owner who couldn't, such as one with the wrong grade or too little stock.
 - **Catch-up loads** pay what's owed. They come first in each order until the agreed part is used,
-  and go to whoever has sold and declined least per raft. One that would leave the order short by less
-  than a worthwhile load waits, so a debt may stay unpaid for as long as all the orders are small.
+  and go to whoever has the least sold and declined, less carried, per raft, which may be negative. One
+  that would leave the order short by less than a worthwhile load waits, so a debt may stay unpaid for as
+  long as all the orders are small.
 - **Catch-up leaves enough for another trip.** If the agreed part or the debt makes it smaller than the
   raft's ordinary load, it's cut, if need be, to leave a worthwhile load on the raft and in the boat's day.
   If that's too small, the whole ordinary load is catch-up, even beyond the debt. And if that doesn't fit
@@ -98,22 +100,24 @@ It plans nothing, so plan that day afterwards from the new standing. It never re
 
     tmp/main season demo/tuesday.json --standing tmp/after-monday.json --save tmp/new-season.json
 
-- **What was sold and declined is wiped,** so everyone starts level, at 0 if no turns are owed.
-- **A new owner gets an account,** and starts level with the rest. An owner who isn't listed keeps
-  theirs, with nothing sold or declined. List everyone's rafts, since only those with rafts are leveled.
-- **Turns lost to closures are still owed.** They count in "Per raft", so everyone then starts at the most
-  that an owner with rafts is owed per raft, rounded up. **"Sold" makes up the difference, and isn't a
-  real sale.**
+- **What was sold and declined is wiped,** so everyone starts level at 0, whatever rafts they have then or later.
+- **A new owner gets an account,** and an owner who isn't listed keeps theirs. Both start level with the rest.
+- **Turns lost to closures are still owed,** and are also the owner's carried amount. That comes off their
+  "Per raft", so they catch up on top of a fair share. It's fixed until the next season's start replaces it.
+
+A printed standing has a "Carried" column only if someone has such an amount. In a standing's file it's
+`carried_kg`, which is 0 if left out. A file that carries more than an account's sold, declined and owed
+together is refused.
 
 In the demo, Ana is still owed for Monday's closure:
 
     New season from 2027-03-09
 
     Standing for tomorrow, next in line first
-    Owner  Rafts  Sold  Declined   Owed  Per raft
-    Ana        2     0         0  14000      7000
-    Brais      1  7000         0      0      7000
-    Carme      1  7000         0      0      7000
+    Owner  Rafts  Sold  Declined   Owed  Carried  Per raft
+    Ana        2     0         0  14000    14000         0
+    Brais      1     0         0      0        0         0
+    Carme      1     0         0      0        0         0
 
 [NOTES.md](NOTES.md) has the finer rules of turns, of settling and of a new season.
 
@@ -153,7 +157,7 @@ They don't cover the command, and don't rule out a panic.
   So a full boat that follows a catch-up load can still leave too little for a trip.
 - An owner's sold and declined kilograms change by exactly their own loads and declined offers, and
   what they're owed falls only by their own catch-up offers. So an owner whose waters are all closed
-  is charged nothing, and is owed no less than before.
+  is charged nothing, and is owed no less than before. No carried amount changes.
 - An owner whose waters are all closed isn't overtaken that day by anyone who stays ready for every order.
   That's someone who hasn't declined, and could still bring a worthwhile load from an open raft that meets
   every order's grade. The two may end up level, and the other may win the tie.
@@ -164,9 +168,9 @@ It's also **proved** that some series of offers leads from the morning's standin
 declines and accounts, and that each offer keeps these rules from [src/fairness.stet](src/fairness.stet):
 - An ordinary offer goes to whoever is furthest behind per raft among those who could supply it, with
   ties broken as in NOTES.md.
-- A catch-up offer goes to whoever has sold and declined least per raft, among those who are owed something
-  and could supply it. If the order has no room for two worthwhile loads, the offer has to fill it. It comes
-  off what they're owed, whether it's taken or declined.
+- A catch-up offer goes to whoever has the least sold and declined, less carried, per raft, among those who
+  are owed something and have a catch-up load for the order. If it has no room for two worthwhile loads, the
+  offer has to fill it. It comes off what they're owed, whether it's taken or declined.
 - Each order's catch-up is offered before its ordinary loads, as far as the agreed part allows. But an
   owner's catch-up may wait if it would leave the order short by less than a worthwhile load.
 - An offer is as large as the order, the raft and the boat allow, or is trimmed to leave one worthwhile load.
@@ -178,7 +182,7 @@ declines and accounts, and that each offer keeps these rules from [src/fairness.
   "Per raft" among those who could have supplied it.
 
 **Proved** of every settlement that `settle_day` returns:
-- Each owner's sales rise by exactly what their rafts landed.
+- Each owner's sales rise by exactly what their rafts landed, and no carried amount changes.
 - If exactly the list is landed, by order and owner, the standing is exactly the plan's.
 - The accounts and lost turns are exactly what the rules in [src/reckoning.stet](src/reckoning.stet) give
   for the rows of landings, and each row has the right totals for its order and owner.
@@ -197,11 +201,8 @@ less what it landed, down to 0, and no other change.
 **Proved** of every standing that `start_season` returns:
 - It has every old account, one for each of the day's owners, and no others.
 - It keeps the last counted day, so `plan_day` returns no plan from it for that day or an earlier one.
-- Everyone is owed exactly what they were, and has declined nothing.
-- Everyone with rafts on the first day has exactly the same "Per raft". It's the most that one of them is
-  owed per raft, rounded up. If none of them is owed anything, nobody has sold anything.
-- An owner with no rafts that day has sold nothing. **That doesn't make them level:** they may return far
-  ahead of the others, or behind them because of a closure. See the two bugs in [REVIEWS.md](REVIEWS.md).
+- Everyone is owed exactly what they were, carries exactly that, and has sold and declined nothing.
+- Everyone has exactly the same "Per raft", whatever rafts they have on the first day or on any other.
 - Starting the same season again from it isn't refused, and gives the same accounts and last day.
 
 Of the rule that **a closure never costs an owner their priority,** only the parts above are proved. A closed
@@ -217,7 +218,7 @@ what they're owed, but wipes any lead that the closure left them.
 - `settle_day` refuses whatever `plan_day` does, and a weighing with an unknown order or raft, from closed
   waters or below the grade. It refuses a listed order and owner with no weighing, and both kinds of `why`
   for one order and owner.
-- Their only other refusal says that a total is too large.
+- `start_season` refuses nothing else. The others' only other refusal says that a total is too large.
 
 It's also proved that `plan_day` always ends.
 
@@ -226,7 +227,7 @@ It's also proved that `plan_day` always ends.
 - The order in which orders are filled, which of an owner's rafts supplies a load, and whether a load that
   would leave a small remainder is trimmed.
 - That debts are paid off in the end if the orders are large enough. Last season's come on top of a fair
-  share, for owners who had rafts on the new season's first day.
+  share. And that owners who were level, and keep their rafts, get the same turns after a new season starts.
 - That the landings have just one row for each order and owner, and the order of those rows.
 - Which past sales are refused, when `next_day` refuses, and what a refusal names.
 - Reading and saving files, the reports, the command, and how long a day takes.
@@ -237,4 +238,5 @@ day takes about half a second, even with ten years of old closures in its file. 
 with 100,000 weighings takes about as long. They also compare random new seasons with a plain model, and
 start one for those 3,300 rafts.
 
-**Checked as it runs:** the ranges of the input's numbers, and that no total grows too large.
+**Checked as it runs:** the ranges of the input's numbers, that no total grows too large, and that no account
+carries more than its sold, declined and owed together.

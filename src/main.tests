@@ -91,10 +91,10 @@ test "the README's demo starts a season while Ana is still owed" with scenarios 
       New season from 2027-03-09
 
       Standing for tomorrow, next in line first
-      Owner  Rafts  Sold  Declined   Owed  Per raft
-      Ana        2     0         0  14000      7000
-      Brais      1  7000         0      0      7000
-      Carme      1  7000         0      0      7000
+      Owner  Rafts  Sold  Declined   Owed  Carried  Per raft
+      Ana        2     0         0  14000    14000         0
+      Brais      1     0         0      0        0         0
+      Carme      1     0         0      0        0         0
 
       """
   })
@@ -323,10 +323,10 @@ test "season saves and prints a level standing, in which lost turns are still ow
       New season from 2027-03-10
 
       Standing for tomorrow, next in line first
-      Owner  Rafts  Sold  Declined  Owed  Per raft
-      Carme      1     0         0  4000      4000
-      Ana        1  4000         0     0      4000
-      Brais      1  4000         0     0      4000
+      Owner  Rafts  Sold  Declined  Owed  Carried  Per raft
+      Carme      1     0         0  4000     4000         0
+      Ana        1     0         0     0        0         0
+      Brais      1     0         0     0        0         0
 
       """
     expect run_command("{starting} --save new") == CommandResult { stdout: printed }

@@ -1,11 +1,10 @@
 // Follows a cooperative through a long closure, to see that the rules add up to a fair season,
 // and then starts new ones.
 import random
-import ./day { Closure, Decline, Mistake, Owner }
-import ./model { random_day }
+import ./day { Closure, Decline, Kg, Mistake, Owner }
+import ./model { random_day, with_random_carried }
 import ./plan { WrongStanding, plan_day }
 import ./samples { closed, march, order, raft, sample_day, september_day, sold, sold_and_owed }
-import ./standing { TooManyKilograms }
 
 const boat_kg = 4000
 const ordered_kg = 96_000
@@ -68,26 +67,28 @@ test "a new season wipes what was sold and declined, and keeps every account and
   expect start_season(day, last) == Standing { last_day: march(9), accounts }
 }
 
-test "lost turns are still owed, and everyone with rafts starts level, even a newcomer" {
+test "lost turns are still owed, and replace what was carried before" {
   var day = sample_day(), last = sold(90_000, 500, 70)
   day.rafts["A2"] = raft("Ana", "Cangas")
   day.owners["Dora"] = Owner { boat_kg }
   for name in ["D1", "D2", "D3"] { day.rafts[name] = raft("Dora", "Bueu") }
   last.accounts["Ana"].owed_kg = 8001
   last.accounts["Brais"].owed_kg = 1000
+  last.accounts["Ana"].carried_kg = 20_000
+  last.accounts["Carme"].carried_kg = 70
   expect start_season(day, last).accounts == Map.of_pairs([
-    ("Ana", Account { sold_kg: 1, owed_kg: 8001 }),
-    ("Brais", Account { sold_kg: 3001, owed_kg: 1000 }),
-    ("Carme", Account { sold_kg: 4001 }),
-    ("Dora", Account { sold_kg: 12_003 }),
+    ("Ana", Account { owed_kg: 8001, carried_kg: 8001 }),
+    ("Brais", Account { owed_kg: 1000, carried_kg: 1000 }),
+    ("Carme", Account {}),
+    ("Dora", Account {}),
   ])
 }
 
-test "an owner with no rafts is still owed their turns, which don't raise the others' start" {
+test "an owner with no rafts is still owed their turns, and carries them" {
   var day = sample_day(), last = sold(1, 2, 3), expected = sold()
   if each(false, true) { day.owners["Xoán"] = Owner { boat_kg } }
   last.accounts["Xoán"] = Account { sold_kg: 7, declined_kg: 8, owed_kg: 9000 }
-  expected.accounts["Xoán"] = Account { owed_kg: 9000 }
+  expected.accounts["Xoán"] = Account { owed_kg: 9000, carried_kg: 9000 }
   expect start_season(day, last) == expected
 }
 
@@ -164,30 +165,25 @@ test "a new owner can't be a second spelling of an account, even one that isn't 
   expect start_season(sample_day(), last) fails Mistake.repeated_name("Ana")
 }
 
-test "the largest debt is carried, unless it makes someone's start too large" {
-  var day = sample_day(), last = sold()
-  last.accounts["Ana"].owed_kg = (1 << 53) - 1
-  expect start_season(day, last).accounts["Brais"].sold_kg == (1 << 53) - 1
-
-  for number in 0..each(1, 2000) { day.rafts["B1.{number}"] = raft("Brais", "Bueu") }
-  expect start_season(day, last) fails TooManyKilograms {}
+test "the largest debt is carried, however many rafts the others have" {
+  most = (1 << 53) - 1
+  var day = sample_day(), last = sold(), expected = sold()
+  for number in 0..each(0, 1, 2000) { day.rafts["B1.{number}"] = raft("Brais", "Bueu") }
+  last.accounts["Ana"].owed_kg = most
+  expected.accounts["Ana"] = Account { owed_kg: most, carried_kg: most }
+  expect start_season(day, last) == expected
+  expect plan_day(day, expected).tomorrow.accounts["Ana"]
+    == Account { sold_kg: 4000, owed_kg: most - 1000, carried_kg: most }
 }
 
-// Tries each level in turn, until one leaves room for what everyone with rafts is owed.
 fn modeled_start(day: Day, last: Standing) -> Standing {
-  for level in 0..Int.max_value() {
-    var accounts = Map<Text, Account>(), has_room = true
-    for owner in last.accounts.keys() + day.owners.keys() {
-      owed_kg = last.accounts.get(owner)?.owed_kg else 0
-      share_kg = level * day.rafts.count((_, each) => each.owner == owner)
-      if share_kg < owed_kg and day.rafts.any((_, each) => each.owner == owner) { has_room = false }
-      accounts[owner] = Account { sold_kg: max(share_kg - owed_kg, 0), owed_kg }
-    }
-
-    if has_room { return Standing { ..last, accounts } }
+  var accounts = Map<Text, Account>()
+  for owner in last.accounts.keys() + day.owners.keys() {
+    owed_kg = last.accounts.get(owner)?.owed_kg else 0
+    accounts[owner] = Account { owed_kg, carried_kg: owed_kg }
   }
 
-  panic("some level has room")
+  Standing { ..last, accounts }
 }
 
 test "random seasons start as in the plain model, and starting again changes nothing" (seed: u64) {
@@ -196,15 +192,35 @@ test "random seasons start as in the plain model, and starting again changes not
   if rng.below(2) == 0 { last.last_day = march(9) }
   for owner in day.owners.keys() + ["Xoán"] {
     if rng.below(4) == 0 { continue }
-    last.accounts[owner] = Account {
+    account = Account {
       sold_kg: rng.below(40),
       declined_kg: rng.below(10),
       owed_kg: rng.below(2) * rng.below(40),
     }
+
+    last.accounts[owner] = with_random_carried(edit rng, account)
   }
 
   fresh = start_season(day, last)
   expect fresh == modeled_start(day, last)
   expect start_season(day, fresh) == fresh
   expect plan_day(day, fresh).tomorrow.last_day == day.date
+}
+
+test "if level owners keep their rafts, a new season changes none of their turns" (seed: u64) {
+  var rng = random.new(seed), running = Standing.empty()
+  day = random_day(edit rng, 10)
+  for owner, _ in day.owners {
+    share_kg = 20 * day.rafts.count((_, each) => each.owner == owner)
+    owed_kg = rng.below(2) * rng.below(share_kg + 1)
+    running.accounts[owner] = Account { sold_kg: share_kg - owed_kg, owed_kg }
+  }
+
+  var fresh = start_season(day, running)
+  for date in 10..20 {
+    today = Day { ..day, date: march(date) }
+    (plan, fresh_plan) = (plan_day(today, running), plan_day(today, fresh))
+    expect fresh_plan.list == plan.list
+    (running, fresh) = (plan.tomorrow, fresh_plan.tomorrow)
+  }
 }

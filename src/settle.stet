@@ -295,7 +295,7 @@ fn least_rise(
     }
 
     invariant if least is some(found) {
-      any each, count in raft_counts {
+      found.kg >= 0 and any each, count in raft_counts {
         is_lower(morning, plan, charges, each)
           and found.kg == rise_of(charges, each)
           and found.rafts == count

@@ -205,7 +205,8 @@ for standing, output in [("planned.json", "season.json"), ("season.json", "again
 assert read("again.json") == read("season.json")
 
 fresh = read("season.json")["accounts"]
-assert {n: a["owed_kg"] for n, a in fresh.items()} == {n: a["owed_kg"] for n, a in planned.items()}
-[level] = {Fraction(sum(account.values()), raft_counts[name]) for name, account in fresh.items()}
-assert 0 <= level - max(Fraction(a["owed_kg"], raft_counts[n]) for n, a in planned.items()) < 1
+assert fresh == {
+    name: {"sold_kg": 0, "declined_kg": 0, "owed_kg": old["owed_kg"], "carried_kg": old["owed_kg"]}
+    for name, old in planned.items()
+}
 assert catch_up_kg(plan("season.json", "reopened.json", date="2027-03-11")) > 0

@@ -44,6 +44,7 @@ spec fn is_planned(reckoning: Reckoning, owner: Str) -> Bool {
   reckoning.plan.tomorrow.accounts.has(owner)
     and after.sold_kg == before.sold_kg + kg_of_owner(list.loads, owner)
     and after.declined_kg == before.declined_kg + kg_of_owner(list.declined, owner)
+    and after.carried_kg == before.carried_kg
     and 0
       <= taken_kg
       <= catch_up_kg_of_owner(list.loads, owner) + catch_up_kg_of_owner(list.declined, owner)

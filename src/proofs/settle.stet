@@ -28,7 +28,7 @@ spec fn is_the_least(
       }
   })
     and if least is some(found) {
-      any owner, rafts in raft_counts {
+      found.kg >= 0 and any owner, rafts in raft_counts {
         is_lower(morning, plan, charges, owner)
           and found.kg == rise_of(charges, owner)
           and found.rafts == rafts
@@ -64,7 +64,7 @@ spec fn is_the_least_rise(reckoning: Reckoning, least: PerRaft?) -> Bool {
     }
   })
     and if least is some(found) {
-      any owner: Text {
+      found.kg >= 0 and any owner: Text {
         reckoning.is_lowered(owner) and exact(found) == reckoning.rise(owner)
       }
     }
