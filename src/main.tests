@@ -104,11 +104,21 @@ test "a slip in past sales is named, and nothing is saved" with scenarios {
   (sales, message) = each(
     (`[{"owner": "ANA", "kg": 1}]`, `"ANA" is listed twice`),
     (`[{"owner": "Ana", "kg": 9007199254740991}]`, "a total is too large to keep exactly"),
+    (`[{"owner": "Ana", "kg": 1.5}]`, "sales: [0].kg: must be a whole number"),
   )
   with_tool(() => {
     write_file("sales", sales)
     expect run_command("sales sales --standing standing --save next") == refusal(2, message)
     expect read_file("next") is none
+  })
+}
+
+test "sales with no standing names a slip or a missing file plainly" with scenarios {
+  with_tool(() => {
+    command = "sales s.json --save new.json"
+    expect run_command(command) == refusal(2, `"s.json": no such file or folder`)
+    write_file("s.json", `[{"owner": "Ana", "kg": 1.5}]`)
+    expect run_command(command) == refusal(2, "s.json: [0].kg: must be a whole number")
   })
 }
 
