@@ -363,6 +363,24 @@ const commands: List<Text> = [
   "season day --standing standing --save new",
 ]
 
+test "every command complains in the same plain words of any input it can't read" with scenarios {
+  words = each(commands).words().list()
+  (file, message) = each(
+    ("missing", `"missing": no such file or folder`),
+    ("empty", "empty: line 1: must be JSON, but is empty"),
+  )
+  with_tool(() => {
+    write_file("empty", "")
+    for at, word in words {
+      if at == 0 or word.starts_with("--") or word == "new" { continue }
+      var changed = copy words
+      changed[at] = file
+      expect run_command(changed.join(" ")) == refusal(2, message)
+      expect read_file("new") is none
+    }
+  })
+}
+
 // Brais and Carme have accounts as they were saved before any had a carried amount.
 fn write_carried(kg: Int) {
   older = `{"sold_kg": 0, "declined_kg": 0, "owed_kg": 0}`
