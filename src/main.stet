@@ -81,9 +81,8 @@ fn enter_sales(file: cli.File, options: SalesOptions) {
     Standing.empty()
   }
 
-  after = before.with_sales(read_json<List<Sale>>(file)) catch e {
-    fail BadInput { message: "{e}" }
-  }
+  sales = read_json<List<Sale>>(file)
+  after = before.with_sales(sales) catch e { fail BadInput { message: "{e}" } }
 
   // Replacing a file here could wipe out every owner's priority.
   io.save_new(options.save.path(), to_json(after))
