@@ -30,6 +30,8 @@ Tuesday's report begins:
   above theirs don't change.
 - `settle` counts the day by what was landed, [as below](#settling-the-day).
 - `season` starts the rotation afresh, [as below](#starting-a-season).
+- **An option that's given twice uses only the last,** without a warning. So put all of a day's weighings in
+  one file, since `--landed am.json --landed pm.json` doesn't read the morning's.
 - It exits with 2 for a mistake in the input, and with 3 if it can't save or print.
 
 A day's file has these fields, as in [demo/tuesday.json](demo/tuesday.json). Amounts are whole kilograms.

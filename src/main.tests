@@ -232,6 +232,13 @@ test "settle prints and saves what the library returns, in place of the plan's" 
   })
 }
 
+test "an option that's given twice uses only the last" with scenarios {
+  with_tool(() => {
+    expect run_command("settle day --standing x --landed x --standing standing --landed landed")
+      == run_command(settling)
+  })
+}
+
 test "a slip in the weighings is named, and nothing is saved" with scenarios {
   (right, wrong, message) = each(
     ("2500", "-1", "landed: [0].kg: must be 0 to 9007199254740991"),
