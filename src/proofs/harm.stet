@@ -81,8 +81,6 @@ proof fn stays_ahead(morning: Books, step: Step, owner: Str, raft: Str) {
 
   claim is_not_overtaken(morning, after, owner, raft)
 
-  unfold is_not_overtaken(morning, before, owner, raft)
-  unfold is_not_overtaken(morning, after, owner, raft)
   if is_shut_in(after.day, owner)
       and raft_count(after.day, owner) > 0
       and is_still_ready(after, raft) {

@@ -104,7 +104,6 @@ proof fn charges_are_limited(
   owner: Str,
 ) {
   spec (day, morning, plan) = (reckoning.day, reckoning.morning, reckoning.plan)
-  spec landings = reckoning.landings
 
   require is_tallied(reckoning, weighings), morning.accounts.has(owner)
   require reckoning.gives(settlement.tomorrow, settlement.lost_kg)
@@ -112,11 +111,6 @@ proof fn charges_are_limited(
   claim charges_no_more_than_it_should(day, morning, plan, weighings, settlement, owner)
 
   counts_at_most_what_is_charged(reckoning, owner)
-  if explains_every_shortfall(day, plan, weighings, owner) {
-    prove every each in landings {
-      if each.owner == owner and each.why is none { each.landed_kg >= each.listed_kg }
-    }
-  }
 }
 
 proof fn counts_at_most_what_is_charged(reckoning: Reckoning, owner: Str) {

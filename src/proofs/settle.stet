@@ -114,7 +114,4 @@ proof fn keeps_the_rounded_rise(reckoning: Reckoning, rise: PerRaft, owner: Str,
   claim reckoning.is_still_lost(owner, kg)
 
   prove Ratio { kg, rafts }.is_at_most(exact(rise))
-  prove every other: Text {
-    if reckoning.is_lowered(other) { Ratio { kg, rafts }.is_at_most(reckoning.rise(other)) }
-  }
 }
