@@ -1,11 +1,5 @@
 # Notes
 
-## Open questions
-1. **Should catch-up also look past the owner's next trip?** Taken as no, since the rule is to cut it just
-   enough to leave one worthwhile load. But then it can still cost a sale. Say that Ana can bring 8,000 kg a day
-   in a 4,000 kg boat, Brais can bring 4,000, the order is 12,000 and a worthwhile load is 1,500. At 25%, she gets
-   3,000 of catch-up and a full boat, and the last 1,000 goes unfilled. With no catch-up, the order is filled.
-
 ## Rules that must always hold
 1. Nothing is harvested from closed waters.
 2. No buyer gets mussels below the grade that they ordered, or is listed more than they ordered.
@@ -41,6 +35,9 @@
   up nobody else's: an order with no room for two loads goes to the first in line whose catch-up fills it.
 - Those two rules apply after a catch-up load is cut or made whole. So a whole one may be trimmed for the
   buyer, and leave a small remainder, just as an ordinary one may.
+- Catch-up doesn't look past the owner's next trip, so it can still cost a sale. Say that Ana can bring
+  8,000 kg a day in a 4,000 kg boat, Brais can bring 4,000, the order is 12,000 and a worthwhile load is 1,500.
+  At 25%, she gets 3,000 of catch-up and a full boat, and 1,000 goes unfilled. With no catch-up, it's filled.
 - The line for a load is the taker and whoever else could have supplied a worthwhile load for that
   order from open waters just then. It leaves out those who have already declined today. Its front is
   their least exact "Per raft", and the same owners are compared before and after the load.
@@ -61,7 +58,8 @@
 - Every listed owner needs an account. An owner who isn't listed keeps theirs untouched.
 - An unknown zone, owner or field is refused, as are two names that differ only in case or outer spaces.
 - A standing in JSON, whether saved or printed, has a `carried_kg` for every account, even if it's 0.
-- An amount or an account's total of 2^53 kg or more is refused, since JSON readers may round it.
+- An amount of 2^53 kg or more is refused, since JSON readers may round it. That limit is on each of an
+  account's amounts, and not on their sum.
 - `sales` opens an account for any new name, even a misspelled one, and counts a file entered twice twice.
 - `sales` and `season` never replace a file. `plan` and `settle` replace any file but their own inputs.
 
