@@ -3,8 +3,8 @@ import json
 import server/scenarios { CommandResult, run_command, write_file }
 import ./day { Closure, Day, Kg, Order, Owner, Percent, PositiveKg, Raft }
 import ./main
-import ./samples { march, order, raft, sold_and_owed }
 import ./standing { Account, Standing }
+import ./tests/samples { march, order, raft, sold_and_owed }
 
 fn day_of(rafts: List<(Text, Raft)>, boat_kg: PositiveKg, catch_up_percent: Percent) -> Day {
   Day {

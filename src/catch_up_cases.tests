@@ -4,8 +4,8 @@ import server/scenarios { run_command, write_file }
 import ./day { Day, Owner }
 import ./main
 import ./plan { plan_day }
-import ./samples { september, september_day, sold_and_owed }
 import ./standing { Standing }
+import ./tests/samples { september, september_day, sold_and_owed }
 
 fn printed(day: Day, standing: Standing) -> Text {
   write_file("day.json", json.encode(day))

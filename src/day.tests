@@ -1,4 +1,4 @@
-import ./samples { closed, march, raft, sample_day }
+import ./tests/samples { closed, march, raft, sample_day }
 
 test "a closure covers its first and last days, and only its own zone" {
   date = each(8..=13)

@@ -1,5 +1,5 @@
-import ./samples { closed, order, raft, sample_day, weighed }
 import ./standing { TooManyKilograms }
+import ./tests/samples { closed, order, raft, sample_day, weighed }
 
 const anas_loads: List<Load> = [
   Load { order: "first", owner: "Ana", raft: "A1", kg: 1000, turn: :catch_up },

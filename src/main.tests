@@ -3,7 +3,7 @@ import server/scenarios {
   CommandResult, check_all_or_nothing, check_concurrent, read_file, run_command, write_file,
 }
 import ./plan { Plan }
-import ./samples { sample_day, sold, weighed }
+import ./tests/samples { sample_day, sold, weighed }
 
 fn with_tool(scene: fn()) {
   scenarios.run(main, autostart: false, () => {

@@ -1,6 +1,6 @@
 import ./day { Decline, Kg, Mistake, PositiveKg }
-import ./samples { closed, march, order, raft, sample_day, sold }
 import ./standing { Account, TooManyKilograms }
+import ./tests/samples { closed, march, order, raft, sample_day, sold }
 
 // A star marks a catch-up load.
 fn Plan.summary(self) -> Text {

@@ -1,7 +1,7 @@
 import ./day { Decline }
 import ./plan { plan_day }
-import ./samples { closed, order, raft, sample_day, sold, weighed }
 import ./settle { settle_day }
+import ./tests/samples { closed, order, raft, sample_day, sold, weighed }
 
 test "a report has the loads, what's declined, lost or unfilled, and the standing" {
   var day = sample_day(7000), standing = sold(ana: 8000, brais: 1000)

@@ -2,9 +2,11 @@
 // and then starts new ones.
 import random
 import ./day { Closure, Decline, Kg, Mistake, Owner }
-import ./model { random_day, with_random_carried }
 import ./plan { WrongStanding, plan_day }
-import ./samples { closed, march, order, raft, sample_day, september_day, sold, sold_and_owed }
+import ./tests/random_inputs { random_account, random_day }
+import ./tests/samples {
+  closed, march, order, raft, sample_day, september_day, sold, sold_and_owed,
+}
 
 const boat_kg = 4000
 const ordered_kg = 96_000
@@ -192,13 +194,7 @@ test "random seasons start as in the plain model, and starting again changes not
   if rng.below(2) == 0 { last.last_day = march(9) }
   for owner in day.owners.keys() + ["Xoán"] {
     if rng.below(4) == 0 { continue }
-    account = Account {
-      sold_kg: rng.below(40),
-      declined_kg: rng.below(10),
-      owed_kg: rng.below(2) * rng.below(40),
-    }
-
-    last.accounts[owner] = with_random_carried(edit rng, account)
+    last.accounts[owner] = random_account(edit rng, sold: 40, declined: 10, owed: 40)
   }
 
   fresh = start_season(day, last)

@@ -4,8 +4,8 @@ import time { Date }
 import server/scenarios { CommandResult, read_file, run_command, write_file }
 import ./day { Day, Decline, Owner, PositiveKg }
 import ./main
-import ./samples { order, raft, september, september_day, sold_and_owed }
 import ./standing { Account, Standing }
+import ./tests/samples { order, raft, september, september_day, sold_and_owed }
 
 fn date(month: Int, day: Int) -> Date { Date.of(2027, month, day) else panic("that's a date") }
 

@@ -2,8 +2,8 @@ import time { Date }
 import ./day { Decline }
 import ./landing { Why }
 import ./plan { WrongStanding }
-import ./samples { closed, march, order, raft, sample_day, sold, weighed }
 import ./standing { TooManyKilograms }
+import ./tests/samples { closed, march, order, raft, sample_day, sold, weighed }
 
 fn account(day: Day, morning: Standing, owner: Str, weighings: List<Weighing>) -> Account {
   settle_day(day, morning, weighings).tomorrow.accounts[owner]

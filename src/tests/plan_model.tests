@@ -1,11 +1,13 @@
-// A slow, plain version of the rules, which calls none of the real code. It works out everything
-// afresh from the lists, and compares owners in twelfths, which is exact for up to four rafts each.
+// Plans random days, and compares them with a slow, plain version of the rules. That calls none of
+// the real code. It works out everything afresh from the lists, and compares owners in twelfths,
+// which is exact for up to four rafts each.
 import random
-import ./day { Closure, Day, Decline, Grade, Order, Owner, Raft }
-import ./harvest { HarvestList, Load, Turn }
-import ./plan { plan_day }
+import ../day { Closure, Day, Decline, Grade, Order, Owner, Raft }
+import ../harvest { HarvestList, Load, Turn }
+import ../plan { plan_day }
+import ../standing { Account, Standing }
+import ./random_inputs { owners, random_account, random_day, scaled }
 import ./samples { march }
-import ./standing { Account, Standing }
 
 type Model { day: Day, accounts: Map<Text, Account>, list: HarvestList }
 
@@ -125,7 +127,7 @@ fn Model.lose_turns(edit self, taken: Load) {
   }
 }
 
-fn Model.settle(edit self, offer: Load) {
+fn Model.take_or_decline(edit self, offer: Load) {
   after_loads = @list.loads.count(load => load.owner == offer.owner)
   if @day.declines.has(Decline { owner: offer.owner, after_loads }) {
     @accounts[offer.owner].declined_kg += offer.kg
@@ -145,63 +147,13 @@ fn modeled(day: Day, standing: Standing) -> Model {
   var model = Model { day, accounts: standing.accounts, list }
   for order in day.orders.keys().sorted_by(name => -Int(day.orders[name].grade)) {
     for turn in [Turn.catch_up, Turn.ordinary] {
-      while model.offer(order, turn) is some(offer) { model.settle(offer) }
+      while model.offer(order, turn) is some(offer) { model.take_or_decline(offer) }
     }
 
     if model.wanted(order) > 0 { model.list.unfilled_kg[order] = model.wanted(order) }
   }
 
   model
-}
-
-const owners: List<Text> = ["Carme", "Ana", "Duarte", "Brais"]
-const zones: List<Text> = ["Cangas", "Bueu", "Vigo"]
-
-// The numbers are small, so that ties and exact fits are common.
-pub fn random_day(edit rng: random.Rng, date: Int) -> Day {
-  var day = Day {
-    date: march(date),
-    min_load_kg: 1 + rng.below(4),
-    catch_up_percent: rng.below(101),
-    zones,
-    closures: [],
-    owners: Map(),
-    rafts: Map(),
-    orders: Map(),
-  }
-
-  for owner in owners {
-    day.owners[owner] = Owner { boat_kg: 1 + rng.below(10) }
-    if rng.below(3) == 0 { day.owners[owner].daily_kg = 1 + rng.below(15) }
-    if rng.below(4) == 0 {
-      day.declines.push(Decline { owner, after_loads: rng.below(3) })
-    }
-
-    for number in 0..rng.below(5) {
-      day.rafts["{owner} {number}"] = Raft {
-        owner,
-        zone: zones[rng.below(3)],
-        grade: Grade.all[rng.below(4)],
-        stock_kg: rng.below(20),
-      }
-    }
-  }
-
-  for _ in 0..rng.below(4) {
-    from = date - 2 + rng.below(4)
-    through = if rng.below(3) == 0 { none } else { some(march(from + rng.below(3))) }
-    day.closures.push(Closure { zone: zones[rng.below(3)], from: march(from), through })
-  }
-
-  for number in 0..rng.below(5) {
-    day.orders["{number}"] = Order {
-      buyer: "Cannery",
-      grade: Grade.all[rng.below(4)],
-      kg: 1 + rng.below(30),
-    }
-  }
-
-  day
 }
 
 fn level_standing() -> Standing {
@@ -220,38 +172,13 @@ test "ten random days agree with the plain model" (seed: u64) {
   }
 }
 
-// Returns the day with every amount multiplied by `unit`.
-pub fn scaled(take day: Day, unit: Int) -> Day {
-  day.min_load_kg *= unit
-  for name in day.owners.keys() {
-    edit owner = day.owners[name]
-    owner.boat_kg *= unit
-    if owner.daily_kg is some(kg) { owner.daily_kg = kg * unit }
-  }
-
-  for name in day.rafts.keys() { day.rafts[name].stock_kg *= unit }
-  for name in day.orders.keys() { day.orders[name].kg *= unit }
-  day
-}
-
-// Half of all accounts carry nothing, and the rest carry any amount that they may.
-pub fn with_random_carried(edit rng: random.Rng, account: Account) -> Account {
-  most_kg = account.sold_kg + account.declined_kg + account.owed_kg
-  Account { ..account, carried_kg: rng.below(2) * rng.below(most_kg + 1) }
-}
-
 // No proof says that a day whose totals fit is planned, and not refused or ended by a panic.
 test "uneven accounts and huge amounts are planned as the model plans them" (seed: u64) {
   var rng = random.new(seed), standing = level_standing()
   unit = each(1, 1 << 46)
   for owner in owners {
-    account = Account {
-      sold_kg: rng.below(40 * unit),
-      declined_kg: rng.below(10 * unit),
-      owed_kg: rng.below(2) * rng.below(40 * unit),
-    }
-
-    standing.accounts[owner] = with_random_carried(edit rng, account)
+    standing.accounts[owner] =
+      random_account(edit rng, sold: 40 * unit, declined: 10 * unit, owed: 40 * unit)
   }
 
   // An owner has under 80 units of stock, so every total stays below 128 units.

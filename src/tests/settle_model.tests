@@ -1,13 +1,13 @@
 // Settles random days, and compares them with a slow, plain version of the rules. That starts from
 // the plan's standing and corrects it, in twelfths per raft, which is exact for up to four rafts.
 import random
-import ./day { Day, Kg }
-import ./harvest { Load }
-import ./landing { Weighing, Why }
-import ./model { random_day, scaled, with_random_carried }
-import ./plan { Plan, plan_day }
-import ./settle { settle_day }
-import ./standing { Account, Standing }
+import ../day { Day, Kg }
+import ../harvest { Load }
+import ../landing { Weighing, Why }
+import ../plan { Plan, plan_day }
+import ../settle { settle_day }
+import ../standing { Account, Standing }
+import ./random_inputs { random_account, random_day, scaled }
 
 type Evening { day: Day, morning: Standing, plan: Plan, weighings: List<Weighing> }
 
@@ -70,13 +70,8 @@ fn listed_evening(edit rng: random.Rng, unit: Int) -> Evening {
   day = scaled(random_day(edit rng, 10), unit)
   var morning = Standing.empty()
   for owner, _ in day.owners {
-    account = Account {
-      sold_kg: rng.below(4 * unit),
-      declined_kg: rng.below(2 * unit),
-      owed_kg: rng.below(2) * rng.below(6 * unit),
-    }
-
-    morning.accounts[owner] = with_random_carried(edit rng, account)
+    morning.accounts[owner] =
+      random_account(edit rng, sold: 4 * unit, declined: 2 * unit, owed: 6 * unit)
   }
 
   plan = plan_day(day, morning)

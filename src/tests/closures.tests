@@ -1,9 +1,9 @@
 // What a closure does to an owner's lead over the front of the line.
 import random
-import ./day { Day, Decline, Kg, Owner, PositiveKg }
-import ./plan { Plan, plan_day }
+import ../day { Day, Decline, Kg, Owner, PositiveKg }
+import ../plan { Plan, plan_day }
+import ../standing { Account, Standing }
 import ./samples { closed, march, order, raft, sample_day }
-import ./standing { Account, Standing }
 
 // Each owner has one raft. Ana's is in Cangas, which is closed, and the others are in Bueu.
 fn ana_closed(standing: Standing, ordered_kg: PositiveKg) -> Day {

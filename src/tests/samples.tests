@@ -1,8 +1,8 @@
 // A small cooperative for the tests to start from.
 import time { Date }
-import ./day { Closure, Day, Grade, Kg, Order, Owner, PositiveKg, Raft }
-import ./landing { Weighing, Why }
-import ./standing { Account, Sale, Standing }
+import ../day { Closure, Day, Grade, Kg, Order, Owner, PositiveKg, Raft }
+import ../landing { Weighing, Why }
+import ../standing { Account, Sale, Standing }
 
 pub fn march(day: Int) -> Date { Date.of(2027, 3, day) else panic("March has that day") }
 
