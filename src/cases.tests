@@ -4,11 +4,11 @@ import server/scenarios { CommandResult, run_command, write_file }
 import ./day { Closure, Day, Kg, Order, Owner, Percent, PositiveKg, Raft }
 import ./main
 import ./standing { Account, Standing }
-import ./tests/samples { march, order, raft, sold_and_owed }
+import ./tests/samples { date_of, order, raft, standing_of }
 
 fn day_of(rafts: List<(Text, Raft)>, boat_kg: PositiveKg, catch_up_percent: Percent) -> Day {
   Day {
-    date: march(31),
+    date: date_of(3, 31),
     min_load_kg: 1500,
     catch_up_percent,
     zones: ["Bueu B", "Cangas F"],
@@ -52,14 +52,10 @@ fn uneven_rafts() -> Day {
 }
 
 fn cangas_closed(day: Day) -> Day {
-  Day { ..day, closures: [Closure { zone: "Cangas F", from: march(29) }] }
+  Day { ..day, closures: [Closure { zone: "Cangas F", from: date_of(3, 29) }] }
 }
 
 fn market(kg: PositiveKg) -> Order { Order { ..order(kg), buyer: "Market" } }
-
-fn morning(accounts: List<(Text, Kg, Kg)>) -> Standing {
-  Standing { ..sold_and_owed(accounts), last_day: march(30) }
-}
 
 fn settled(day: Day, standing: Standing, weighings: List<Text>) -> CommandResult {
   write_file("day", json.encode(day))
@@ -70,7 +66,7 @@ fn settled(day: Day, standing: Standing, weighings: List<Text>) -> CommandResult
 
 test "light, heavy and unlisted boats are settled, and tomorrow starts from that" with scenarios {
   day = four_owners()
-  standing = morning([("Ana", 0, 0), ("Brais", 1000, 0), ("Carme", 2000, 0), ("Dora", 9000, 0)])
+  standing = standing_of([0, 1000, 2000, 9000], last_day: date_of(3, 30))
   scenarios.run(main.main, autostart: false, () => {
     outcome = settled(day, standing, [
       `{"order": "101", "raft": "Ons", "kg": 3900}`,
@@ -115,7 +111,7 @@ test "light, heavy and unlisted boats are settled, and tomorrow starts from that
 
 test "catch-up is landed first, and what's declined of it is still paid" with scenarios {
   day = a_raft_each(45, [("102", order(20_000))])
-  standing = morning([("Ana", 0, 3000), ("Brais", 1000, 3000), ("Carme", 2000, 5000)])
+  standing = standing_of([0, 1000, 2000], owed: [3000, 3000, 5000], last_day: date_of(3, 30))
   scenarios.run(main.main, autostart: false, () => {
     outcome = settled(day, standing, [
       `{"order": "102", "raft": "Rosa", "kg": 2000}`,
@@ -143,7 +139,7 @@ test "catch-up is landed first, and what's declined of it is still paid" with sc
 
 test "a rounded-up catch-up load pays what was landed, up to the debt" with scenarios {
   day = a_raft_each(50, [("103", market(9000))])
-  standing = morning([("Ana", 4000, 500), ("Brais", 5000, 500), ("Carme", 0, 0)])
+  standing = standing_of([4000, 5000, 0], owed: [500, 500], last_day: date_of(3, 30))
   scenarios.run(main.main, autostart: false, () => {
     outcome = settled(day, standing, [
       `{"order": "103", "raft": "Rosa", "kg": 300, "why": "closure"}`,
@@ -170,7 +166,7 @@ test "a rounded-up catch-up load pays what was landed, up to the debt" with scen
 
 test "a canceled load cuts the turn that was lost to it" with scenarios {
   day = cangas_closed(uneven_rafts())
-  standing = morning([("Ana", 0, 0), ("Brais", 3000, 0), ("Carme", 9000, 0)])
+  standing = standing_of([0, 3000, 9000], last_day: date_of(3, 30))
   scenarios.run(main.main, autostart: false, () => {
     outcome =
       settled(day, standing, [`{"order": "104", "raft": "Ons", "kg": 1000, "why": "buyer"}`])
@@ -196,7 +192,7 @@ test "a canceled load cuts the turn that was lost to it" with scenarios {
 
 test "catch-up that's given back doesn't move the line" with scenarios {
   day = cangas_closed(a_raft_each(25, [("105", market(2000)), ("106", order(6000))]))
-  standing = morning([("Ana", 0, 0), ("Brais", 1000, 0), ("Carme", 8000, 2000)])
+  standing = standing_of([0, 1000, 8000], owed: [0, 0, 2000], last_day: date_of(3, 30))
   scenarios.run(main.main, autostart: false, () => {
     outcome = settled(day, standing, [
       `{"order": "105", "raft": "Faro", "kg": 0, "why": "buyer"}`,
@@ -225,7 +221,7 @@ test "catch-up that's given back doesn't move the line" with scenarios {
 
 test "a listed owner with no weighing is refused" with scenarios {
   day = four_owners()
-  standing = morning([("Ana", 0, 0), ("Brais", 1000, 0), ("Carme", 2000, 0), ("Dora", 9000, 0)])
+  standing = standing_of([0, 1000, 2000, 9000], last_day: date_of(3, 30))
   scenarios.run(main.main, autostart: false, () => {
     outcome = settled(day, standing, [
       `{"order": "101", "raft": "Rosa", "kg": 4000}`,
@@ -241,7 +237,7 @@ test "a listed owner with no weighing is refused" with scenarios {
 
 test "a weighing from closed waters is refused" with scenarios {
   day = cangas_closed(uneven_rafts())
-  standing = morning([("Ana", 0, 0), ("Brais", 3000, 0), ("Carme", 9000, 0)])
+  standing = standing_of([0, 3000, 9000], last_day: date_of(3, 30))
   scenarios.run(main.main, autostart: false, () => {
     outcome = settled(day, standing, [
       `{"order": "104", "raft": "Ons", "kg": 4000}`,

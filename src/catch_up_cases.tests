@@ -5,7 +5,7 @@ import ./day { Day, Owner }
 import ./main
 import ./plan { plan_day }
 import ./standing { Standing }
-import ./tests/samples { september, september_day, sold_and_owed }
+import ./tests/samples { date_of, september_day, standing_of }
 
 fn printed(day: Day, standing: Standing) -> Text {
   write_file("day.json", json.encode(day))
@@ -22,9 +22,7 @@ fn one_trip_each() -> Day {
   day
 }
 
-fn six_days_closed() -> Standing {
-  sold_and_owed([("Ana", 0, 24_000), ("Brais", 24_000, 0), ("Carme", 24_000, 0)])
-}
+fn six_days_closed() -> Standing { standing_of([0, 24_000, 24_000], owed: [24_000]) }
 
 test "a catch-up load is cut to leave a worthwhile load in the boat's day" with scenarios {
   scenarios.run(main.main, autostart: false, () => {
@@ -51,7 +49,7 @@ test "a catch-up load is cut to leave a worthwhile load in the boat's day" with 
 test "a catch-up load is cut to leave a worthwhile load on the raft" with scenarios {
   var day = september_day(["Ana", "Brais", "Carme"], 12_000)
   for name in day.rafts.keys() { day.rafts[name].stock_kg = 4000 }
-  standing = sold_and_owed([("Ana", 0, 4000), ("Brais", 4000, 0), ("Carme", 4000, 0)])
+  standing = standing_of([0, 4000, 4000], owed: [4000])
   scenarios.run(main.main, autostart: false, () => {
     expect printed(day, standing) == """
       Harvest list for 2027-09-01
@@ -76,12 +74,7 @@ test "a catch-up load is cut to leave a worthwhile load on the raft" with scenar
 test "a load that can't be cut is offered whole, or waits and holds up nobody" with scenarios {
   var day = september_day(["Ana", "Brais", "Carme", "Dora"], 18_000)
   for name in ["Ana", "Brais"] { day.owners[name] = Owner { boat_kg: 2500, daily_kg: 2500 } }
-  standing = sold_and_owed([
-    ("Ana", 0, 2000),
-    ("Brais", 1000, 7000),
-    ("Carme", 2000, 6000),
-    ("Dora", 8000, 0),
-  ])
+  standing = standing_of([0, 1000, 2000, 8000], owed: [2000, 7000, 6000])
   scenarios.run(main.main, autostart: false, () => {
     expect printed(day, standing) == """
       Harvest list for 2027-09-01
@@ -109,7 +102,7 @@ test "a load that can't be cut is offered whole, or waits and holds up nobody" w
 test "day after day, catching up costs neither the owner nor the buyer" {
   var standing = six_days_closed()
   for date in 1..=8 {
-    plan = plan_day(Day { ..one_trip_each(), date: september(date) }, standing)
+    plan = plan_day(Day { ..one_trip_each(), date: date_of(9, date) }, standing)
     standing = plan.tomorrow
     expect plan.list.unfilled_kg.is_empty()
     expect standing.accounts["Ana"].sold_kg == 4000 * date

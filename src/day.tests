@@ -1,15 +1,17 @@
-import ./tests/samples { closed, march, raft, sample_day }
+import ./tests/samples { closed, date_of, raft, sample_day }
 
 test "a closure covers its first and last days, and only its own zone" {
   date = each(8..=13)
-  closures: List<Closure> = [Closure { zone: "Cangas", from: march(10), through: march(12) }]
-  day = Day { ..sample_day(), date: march(date), closures }
+  closures: List<Closure> = [
+    Closure { zone: "Cangas", from: date_of(3, 10), through: date_of(3, 12) },
+  ]
+  day = Day { ..sample_day(), date: date_of(3, date), closures }
   expect day.closed_zones().has("Cangas") == (10 <= date <= 12)
   expect not day.closed_zones().has("Bueu")
 }
 
 test "a closure with no end outlasts one that has been lifted" {
-  lifted = Closure { zone: "Cangas", from: march(2), through: march(3) }
+  lifted = Closure { zone: "Cangas", from: date_of(3, 2), through: date_of(3, 3) }
   date = Date.of(9999, 12, 31) else panic("that's a date")
   day = Day { ..sample_day(), date, closures: [lifted, closed("Cangas")] }
   expect day.closed_zones().has("Cangas")
@@ -46,6 +48,6 @@ test "a name can't be listed in two spellings" {
 }
 
 test "a closure that ends before it begins is refused" {
-  backward = Closure { zone: "Bueu", from: march(12), through: march(9) }
+  backward = Closure { zone: "Bueu", from: date_of(3, 12), through: date_of(3, 9) }
   expect Day { ..sample_day(), closures: [backward] }.check() fails :backward_closure("Bueu")
 }

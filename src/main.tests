@@ -3,12 +3,12 @@ import server/scenarios {
   CommandResult, check_all_or_nothing, check_concurrent, read_file, run_command, write_file,
 }
 import ./plan { Plan }
-import ./tests/samples { sample_day, sold, weighed }
+import ./tests/samples { sample_day, standing_of, weighed }
 
 fn with_tool(scene: fn()) {
   scenarios.run(main, autostart: false, () => {
     write_file("day", json.encode(sample_day()))
-    write_file("standing", json.encode(sold(ana: 1)))
+    write_file("standing", json.encode(standing_of([1, 0, 0])))
     write_file(
       "sales",
       `[{"owner": "Ana", "kg": 5}, {"owner": "Brais", "kg": 0}, {"owner": "Carme", "kg": 2}]`,
@@ -29,16 +29,16 @@ fn refusal(exit_code: u8, message: Str) -> CommandResult {
 test "past sales start a standing or add to one, and never replace a file" with scenarios {
   with_tool(() => {
     expect run_command("sales sales --save new") == CommandResult {}
-    expect saved("new") == sold(5, 0, 2)
+    expect saved("new") == standing_of([5, 0, 2])
     expect run_command("sales sales --standing standing --save more") == CommandResult {}
-    expect saved("more") == sold(6, 0, 2)
+    expect saved("more") == standing_of([6, 0, 2])
     expect run_command("sales sales --save standing") == refusal(3, `"standing": it already exists`)
-    expect saved("standing") == sold(ana: 1)
+    expect saved("standing") == standing_of([1, 0, 0])
   })
 }
 
 test "plan prints and saves what the library returns, however often it's run" with scenarios {
-  plan = plan_day(sample_day(), sold(ana: 1))
+  plan = plan_day(sample_day(), standing_of([1, 0, 0]))
   with_tool(() => {
     for _ in 0..2 {
       expect run_command("plan day --standing standing --save next")
@@ -218,7 +218,7 @@ test "a damaged day is planned or refused, and never crashes the command" (
 const settling = "settle day --standing standing --landed landed"
 
 test "settle prints and saves what the library returns, in place of the plan's" with scenarios {
-  settlement = settle_day(sample_day(), sold(ana: 1), [weighed("B1", 2500, :buyer)])
+  settlement = settle_day(sample_day(), standing_of([1, 0, 0]), [weighed("B1", 2500, :buyer)])
   with_tool(() => {
     expect run_command("plan day --standing standing --save evening").exit_code == 0
     for _ in 0..2 {
@@ -332,8 +332,7 @@ test "whatever fails, each of settle's outputs is saved whole or not at all" wit
 const starting = "season day --standing standing"
 
 test "season saves and prints a level standing, in which lost turns are still owed" with scenarios {
-  var last = sold(9000, 500, 70)
-  last.accounts["Carme"].owed_kg = 4000
+  last = standing_of([9000, 500, 70], owed: [0, 0, 4000])
   with_tool(() => {
     write_file("standing", json.encode(last))
     printed = """
@@ -356,9 +355,9 @@ test "settle and sales take a new season's standing" with scenarios {
     expect run_command("{starting} --save new").exit_code == 0
     write_file("landed", `[{"order": "first", "raft": "A1", "kg": 4000}]`)
     expect run_command("settle day --standing new --landed landed --save evening").exit_code == 0
-    expect saved("evening").accounts == sold(ana: 4000).accounts
+    expect saved("evening").accounts == standing_of([4000, 0, 0]).accounts
     expect run_command("sales sales --standing new --save more") == CommandResult {}
-    expect saved("more") == sold(5, 0, 2)
+    expect saved("more") == standing_of([5, 0, 2])
   })
 }
 

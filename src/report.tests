@@ -1,10 +1,10 @@
 import ./day { Decline }
 import ./plan { plan_day }
 import ./settle { settle_day }
-import ./tests/samples { closed, order, raft, sample_day, sold, weighed }
+import ./tests/samples { closed, order, raft, sample_day, standing_of, weighed }
 
 test "a report has the loads, what's declined, lost or unfilled, and the standing" {
-  var day = sample_day(7000), standing = sold(ana: 8000, brais: 1000)
+  var day = sample_day(7000), standing = standing_of([8000, 1000, 0])
   day.rafts["A2"] = raft("Ana", "Cangas")
   day.closures.push(closed("Cangas"))
   day.orders["second"] = order(2000, :extra)
@@ -41,7 +41,7 @@ test "a report has the loads, what's declined, lost or unfilled, and the standin
 }
 
 test "a standing shows what's carried, and leaves it out of each owner's place" {
-  var standing = sold(500, 700, 500)
+  var standing = standing_of([500, 700, 500])
   standing.accounts["Carme"] = Account { sold_kg: 2500, owed_kg: 6000, carried_kg: 8000 }
   expect standing_table(sample_day(), standing) == """
     Owner  Rafts  Sold  Declined  Owed  Carried  Per raft
@@ -53,19 +53,20 @@ test "a standing shows what's carried, and leaves it out of each owner's place" 
 }
 
 test "a carried amount is shown even if it's paid off, and its owner has no rafts" {
-  var standing = sold()
+  var standing = standing_of()
   standing.accounts["Xoán"] = Account { sold_kg: 1, carried_kg: 1 }
   expect standing_table(sample_day(), standing).contains("Owed  Carried  Per raft")
 }
 
 test "a day with no loads says so" {
   day = Day { ..sample_day(), closures: [closed("Cangas"), closed("Bueu")] }
-  expect report(day, plan_day(day, sold())).starts_with("Harvest list for 2027-03-10\n(none)\n")
+  expect report(day, plan_day(day, standing_of()))
+    .starts_with("Harvest list for 2027-03-10\n(none)\n")
 }
 
 test "a report of landings has what's short and why, the remaining lost turns, and the standing" {
   day = Day { ..sample_day(8000), closures: [closed("Cangas")] }
-  settlement = settle_day(day, sold(), [weighed("C1", 3999), weighed("B1", 500, :closure)])
+  settlement = settle_day(day, standing_of(), [weighed("C1", 3999), weighed("B1", 500, :closure)])
   expect landings_report(day, settlement) == """
     Landings for 2027-03-10
     Order  Buyer    Owner  Short     Listed  Landed
@@ -87,6 +88,6 @@ test "a report of landings has what's short and why, the remaining lost turns, a
 
 test "a day with no weighings says so" {
   day = Day { ..sample_day(), orders: Map() }
-  expect landings_report(day, settle_day(day, sold(), []))
+  expect landings_report(day, settle_day(day, standing_of(), []))
     .starts_with("Landings for 2027-03-10\n(none)\n\nStanding for tomorrow")
 }

@@ -4,16 +4,14 @@ import random
 import ./day { Closure, Decline, Kg, Mistake, Owner }
 import ./plan { WrongStanding, plan_day }
 import ./tests/random_inputs { random_account, random_day }
-import ./tests/samples {
-  closed, march, order, raft, sample_day, september_day, sold, sold_and_owed,
-}
+import ./tests/samples { closed, date_of, order, raft, sample_day, september_day, standing_of }
 
 const boat_kg = 4000
 const ordered_kg = 96_000
 
 // Cangas and Bueu each have six owners and twelve rafts. Cangas is closed for the first 20 days.
 fn cooperative() -> Day {
-  closure = Closure { zone: "Cangas", from: march(1), through: march(20) }
+  closure = Closure { zone: "Cangas", from: date_of(3, 1), through: date_of(3, 20) }
   var day = Day { ..sample_day(), closures: [closure], owners: Map(), rafts: Map() }
   day.orders["first"] = order(ordered_kg)
   for zone in day.zones {
@@ -32,7 +30,7 @@ test "reopened growers catch up in full, and never shut the others out" {
   var standing = Standing { accounts: Map.of(day.owners.keys(), name => (copy name, Account {})) }
   var bueu_kg = List<Int>()
   for elapsed in 0..120 {
-    day.date = march(1).plus_days(elapsed) else panic("that's a date")
+    day.date = date_of(3, 1).plus_days(elapsed) else panic("that's a date")
     plan = plan_day(day, standing)
     standing = plan.tomorrow
     expect plan.list.unfilled_kg.is_empty()
@@ -60,22 +58,20 @@ test "reopened growers catch up in full, and never shut the others out" {
 }
 
 test "a new season wipes what was sold and declined, and keeps every account and the last day" {
-  var day = sample_day(), last = Standing { ..sold(9000, 500, 70), last_day: march(9) }
+  var day = sample_day(), last = standing_of([9000, 500, 70], last_day: date_of(3, 9))
   day.declines.push(Decline { owner: "Ana" })
   day.owners["Dora"] = Owner { boat_kg }
   last.accounts["Ana"].declined_kg = 6000
   last.accounts["Xoán"] = Account { sold_kg: 7, declined_kg: 8 }
   accounts = Map.of(["Ana", "Brais", "Carme", "Dora", "Xoán"], name => (Text(name), Account {}))
-  expect start_season(day, last) == Standing { last_day: march(9), accounts }
+  expect start_season(day, last) == Standing { last_day: date_of(3, 9), accounts }
 }
 
 test "lost turns are still owed, and replace what was carried before" {
-  var day = sample_day(), last = sold(90_000, 500, 70)
+  var day = sample_day(), last = standing_of([90_000, 500, 70], owed: [8001, 1000])
   day.rafts["A2"] = raft("Ana", "Cangas")
   day.owners["Dora"] = Owner { boat_kg }
   for name in ["D1", "D2", "D3"] { day.rafts[name] = raft("Dora", "Bueu") }
-  last.accounts["Ana"].owed_kg = 8001
-  last.accounts["Brais"].owed_kg = 1000
   last.accounts["Ana"].carried_kg = 20_000
   last.accounts["Carme"].carried_kg = 70
   expect start_season(day, last).accounts == Map.of_pairs([
@@ -87,7 +83,7 @@ test "lost turns are still owed, and replace what was carried before" {
 }
 
 test "an owner with no rafts is still owed their turns, and carries them" {
-  var day = sample_day(), last = sold(1, 2, 3), expected = sold()
+  var day = sample_day(), last = standing_of([1, 2, 3]), expected = standing_of()
   if each(false, true) { day.owners["Xoán"] = Owner { boat_kg } }
   last.accounts["Xoán"] = Account { sold_kg: 7, declined_kg: 8, owed_kg: 9000 }
   expected.accounts["Xoán"] = Account { owed_kg: 9000, carried_kg: 9000 }
@@ -95,15 +91,15 @@ test "an owner with no rafts is still owed their turns, and carries them" {
 }
 
 test "turns lost last season are made up in the new one, on top of a fair share" {
-  var day = Day { ..sample_day(16_000), date: march(1), closures: [closed("Cangas")] }
-  var standing = sold(50_000, 50_000, 50_000), listed_kg = Map<Text, Int>()
+  var day = Day { ..sample_day(16_000), date: date_of(3, 1), closures: [closed("Cangas")] }
+  var standing = standing_of([50_000, 50_000, 50_000]), listed_kg = Map<Text, Int>()
   standing = plan_day(day, standing).tomorrow
   expect standing.accounts["Ana"].owed_kg == 8000
 
-  day = Day { ..day, date: march(2), closures: [] }
+  day = Day { ..day, date: date_of(3, 2), closures: [] }
   standing = start_season(day, standing)
   for date in 2..=9 {
-    plan = plan_day(Day { ..day, date: march(date) }, standing)
+    plan = plan_day(Day { ..day, date: date_of(3, date) }, standing)
     for load in plan.list.loads { listed_kg.get_or_insert(load.owner, 0) += load.kg }
     standing = plan.tomorrow
   }
@@ -126,9 +122,7 @@ fn listed_after(first: Day, last: Standing, later: Day, days: Int) -> Text {
 }
 
 // Ana is owed as much as each of the others has sold.
-fn after_a_closure(kg: Kg) -> Standing {
-  sold_and_owed([("Ana", 0, kg), ("Brais", kg, 0), ("Carme", kg, 0), ("Dora", kg, 0)])
-}
+fn after_a_closure(kg: Kg) -> Standing { standing_of([0, kg, kg, kg], owed: [kg]) }
 
 test "an owner who parts with a raft shares by the one that's left" {
   first = september_day(["Ana", "Brais", "Carme", "Brais"], 16_000)
@@ -154,11 +148,11 @@ test "an owed owner who misses the first day takes her turn with the rest" {
 }
 
 test "a season can't start on a day that's counted" {
-  last_day = march(each(10, 11))
-  expect start_season(sample_day(), Standing {
-    ..sold(),
-    last_day,
-  }) fails WrongStanding.already_counted(last_day)
+  last_day = date_of(3, each(10, 11))
+  expect start_season(
+    sample_day(),
+    standing_of(last_day: last_day),
+  ) fails WrongStanding.already_counted(last_day)
 }
 
 test "a new owner can't be a second spelling of an account, even one that isn't in the day" {
@@ -169,7 +163,7 @@ test "a new owner can't be a second spelling of an account, even one that isn't 
 
 test "the largest debt is carried, however many rafts the others have" {
   most = (1 << 53) - 1
-  var day = sample_day(), last = sold(), expected = sold()
+  var day = sample_day(), last = standing_of(), expected = standing_of()
   for number in 0..each(0, 1, 2000) { day.rafts["B1.{number}"] = raft("Brais", "Bueu") }
   last.accounts["Ana"].owed_kg = most
   expected.accounts["Ana"] = Account { owed_kg: most, carried_kg: most }
@@ -191,7 +185,7 @@ fn modeled_start(day: Day, last: Standing) -> Standing {
 test "random seasons start as in the plain model, and starting again changes nothing" (seed: u64) {
   var rng = random.new(seed), last = Standing.empty()
   day = random_day(edit rng, 10)
-  if rng.below(2) == 0 { last.last_day = march(9) }
+  if rng.below(2) == 0 { last.last_day = date_of(3, 9) }
   for owner in day.owners.keys() + ["Xoán"] {
     if rng.below(4) == 0 { continue }
     last.accounts[owner] = random_account(edit rng, sold: 40, declined: 10, owed: 40)
@@ -214,7 +208,7 @@ test "if level owners keep their rafts, a new season changes none of their turns
 
   var fresh = start_season(day, running)
   for date in 10..20 {
-    today = Day { ..day, date: march(date) }
+    today = Day { ..day, date: date_of(3, date) }
     (plan, fresh_plan) = (plan_day(today, running), plan_day(today, fresh))
     expect fresh_plan.list == plan.list
     (running, fresh) = (plan.tomorrow, fresh_plan.tomorrow)

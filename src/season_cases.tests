@@ -1,17 +1,14 @@
 // The cases that came with the request for `season`, run through the real main.
 import json
-import time { Date }
 import server/scenarios { CommandResult, read_file, run_command, write_file }
 import ./day { Day, Decline, Owner, PositiveKg }
 import ./main
 import ./standing { Account, Standing }
-import ./tests/samples { order, raft, september, september_day, sold_and_owed }
-
-fn date(month: Int, day: Int) -> Date { Date.of(2027, month, day) else panic("that's a date") }
+import ./tests/samples { date_of, order, raft, september_day, standing_of }
 
 fn first_day(brais: Str = "Brais") -> Day {
   Day {
-    date: date(9, 1),
+    date: date_of(9, 1),
     min_load_kg: 1500,
     catch_up_percent: 25,
     zones: ["Bueu B", "Cangas F"],
@@ -31,11 +28,11 @@ fn first_day(brais: Str = "Brais") -> Day {
   }
 }
 
-fn counted_day() -> Day { Day { ..first_day(), date: date(8, 31) } }
+fn counted_day() -> Day { Day { ..first_day(), date: date_of(8, 31) } }
 
 fn last_season() -> Standing {
   Standing {
-    last_day: date(8, 31),
+    last_day: date_of(8, 31),
     accounts: Map.of_pairs([
       ("Ana", Account { sold_kg: 170_000, declined_kg: 6000 }),
       ("Brais", Account { sold_kg: 81_500 }),
@@ -138,20 +135,15 @@ test "a second spelling of an account is refused, and nothing is saved" with sce
 }
 
 fn second_day(raft_owners: List<Text>, ordered_kg: PositiveKg) -> Text {
-  json.encode(Day { ..september_day(raft_owners, ordered_kg), date: september(2) })
+  json.encode(Day { ..september_day(raft_owners, ordered_kg), date: date_of(9, 2) })
 }
 
 test "everyone is still level when rafts change hands or come late" with scenarios {
   var day = Day { ..september_day(["Ana", "Brais", "Carme", "Brais"], 1), orders: Map() }
   day.owners["Eloy"] = Owner { boat_kg: 4000 }
-  last = sold_and_owed([
-    ("Ana", 0, 160_000),
-    ("Brais", 320_000, 0),
-    ("Carme", 160_000, 0),
-    ("Dora", 160_000, 0),
-  ])
+  last = standing_of([0, 320_000, 160_000, 160_000], owed: [160_000], last_day: date_of(8, 31))
   scenarios.run(main.main, autostart: false, () => {
-    outcome = started(day, Standing { ..last, last_day: date(8, 31) })
+    outcome = started(day, last)
     expect outcome.exit_code == 0
     expect outcome.stdout == """
       New season from 2027-09-01
@@ -199,9 +191,9 @@ test "everyone is still level when rafts change hands or come late" with scenari
 
 test "an owed owner who misses the first day is first in line when she returns" with scenarios {
   day = Day { ..september_day(["Brais", "Carme"], 1), orders: Map() }
-  last = sold_and_owed([("Ana", 0, 24_000), ("Brais", 24_000, 0), ("Carme", 24_000, 0)])
+  last = standing_of([0, 24_000, 24_000], owed: [24_000], last_day: date_of(8, 31))
   scenarios.run(main.main, autostart: false, () => {
-    outcome = started(day, Standing { ..last, last_day: date(8, 31) })
+    outcome = started(day, last)
     expect outcome.exit_code == 0
     expect outcome.stdout == """
       New season from 2027-09-01

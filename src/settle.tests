@@ -3,22 +3,18 @@ import ./day { Decline }
 import ./landing { Why }
 import ./plan { WrongStanding }
 import ./standing { TooManyKilograms }
-import ./tests/samples { closed, march, order, raft, sample_day, sold, weighed }
+import ./tests/samples { closed, date_of, order, raft, sample_day, standing_of, weighed }
 
 fn account(day: Day, morning: Standing, owner: Str, weighings: List<Weighing>) -> Account {
   settle_day(day, morning, weighings).tomorrow.accounts[owner]
 }
 
-// Ana is first in line, and is listed for all of the sample day's order.
-fn ana_owed(kg: Kg) -> Standing {
-  var standing = sold(brais: 50_000, carme: 50_000)
-  standing.accounts["Ana"].owed_kg = kg
-  standing
-}
+// With these sales, Ana is listed for all of the sample day's order.
+const ana_first: List<Kg> = [0, 50_000, 50_000]
 
 test "landing the list gives the plan's standing, and keeps an unlisted owner's account" {
   day = Day { ..sample_day(8000), closures: [closed("Cangas")] }
-  var morning = sold()
+  var morning = standing_of()
   morning.accounts["Xoán"] = Account { sold_kg: 7, owed_kg: 9 }
   settlement = settle_day(day, morning, [weighed("C1", 4000), weighed("B1", 4000)])
   expect settlement.tomorrow == plan_day(day, morning).tomorrow
@@ -27,14 +23,14 @@ test "landing the list gives the plan's standing, and keeps an unlisted owner's 
 
 test "what's landed is sold, even if it's unlisted, tiny, or beyond the order, boat and stock" {
   weighings = [weighed("A1", 150_000), weighed("C1", 1)]
-  expect settle_day(sample_day(), sold(), weighings).tomorrow.accounts
-    == sold(ana: 150_000, carme: 1).accounts
+  expect settle_day(sample_day(), standing_of(), weighings).tomorrow.accounts
+    == standing_of([150_000, 0, 1]).accounts
 }
 
 test "a shortfall is declined, unless it has a why" {
-  expect account(sample_day(), sold(), "Ana", [weighed("A1", 2500)])
+  expect account(sample_day(), standing_of(), "Ana", [weighed("A1", 2500)])
     == Account { sold_kg: 2500, declined_kg: 1500 }
-  expect account(sample_day(), sold(), "Ana", [weighed("A1", 2500, each(Why.all))])
+  expect account(sample_day(), standing_of(), "Ana", [weighed("A1", 2500, each(Why.all))])
     == Account { sold_kg: 2500 }
 }
 
@@ -42,45 +38,54 @@ test "extra kilograms on one order don't make up for a shortfall on another" {
   var day = sample_day()
   day.orders["second"] = order(500)
   weighings: List<Weighing> = [weighed("A1", 0), Weighing { order: "second", raft: "A1", kg: 4000 }]
-  expect account(day, sold(), "Ana", weighings) == Account { sold_kg: 4000, declined_kg: 4000 }
+  expect account(day, standing_of(), "Ana", weighings)
+    == Account { sold_kg: 4000, declined_kg: 4000 }
 }
 
 // Ana's list is 1,000 kg of catch-up and 3,000 kg of ordinary load.
 test "what's landed counts first as the listed catch-up, and no more of it pays a debt" {
   (kg, owed_kg) = each((0, 5000), (400, 4600), (1000, 4000), (2000, 4000), (9000, 4000))
-  expect account(sample_day(), ana_owed(5000), "Ana", [weighed("A1", kg, :buyer)])
-    == Account { sold_kg: kg, owed_kg }
+  expect account(sample_day(), standing_of(ana_first, owed: [5000]), "Ana", [
+    weighed("A1", kg, :buyer),
+  ]) == Account { sold_kg: kg, owed_kg }
 }
 
 test "catch-up that doesn't come is declined, and still comes off what's owed" {
-  expect account(sample_day(), ana_owed(5000), "Ana", [weighed("A1", 400)])
+  expect account(sample_day(), standing_of(ana_first, owed: [5000]), "Ana", [weighed("A1", 400)])
     == Account { sold_kg: 400, declined_kg: 3600, owed_kg: 4000 }
 }
 
 test "catch-up that was rounded up takes off no more than the plan did" {
   (kg, owed_kg) = each((100, 200), (300, 0), (800, 0))
-  expect account(sample_day(), ana_owed(300), "Ana", [weighed("A1", kg, :closure)])
-    == Account { sold_kg: kg, owed_kg }
+  expect account(sample_day(), standing_of(ana_first, owed: [300]), "Ana", [
+    weighed("A1", kg, :closure),
+  ]) == Account { sold_kg: kg, owed_kg }
 }
 
 test "the plan's declines stand and need no weighing, even if the owner then lands something" {
   day = Day { ..sample_day(), declines: [Decline { owner: "Ana" }] }
   declined = Account { declined_kg: 1000, owed_kg: 4000 }
-  expect account(day, ana_owed(5000), "Ana", [weighed("B1", 4000)]) == declined
-  expect account(day, ana_owed(5000), "Ana", [weighed("B1", 4000), weighed("A1", 700, :buyer)])
-    == Account { ..declined, sold_kg: 700 }
+  expect account(day, standing_of(ana_first, owed: [5000]), "Ana", [weighed("B1", 4000)])
+    == declined
+  expect account(day, standing_of(ana_first, owed: [5000]), "Ana", [
+    weighed("B1", 4000),
+    weighed("A1", 700, :buyer),
+  ]) == Account { ..declined, sold_kg: 700 }
 }
 
 test "a standing that already counts the day is refused" {
   weighings = [weighed("A1", 4000)]
-  evening = settle_day(sample_day(), sold(), weighings).tomorrow
-  expect settle_day(sample_day(), evening, weighings) fails WrongStanding.already_counted(march(10))
+  evening = settle_day(sample_day(), standing_of(), weighings).tomorrow
+  expect settle_day(sample_day(), evening, weighings) fails WrongStanding.already_counted(
+    date_of(3, 10)
+  )
 }
 
 test "the largest total is settled exactly, and a larger one is refused" {
   largest = (1 << 53) - 1
-  expect account(sample_day(), sold(carme: 1), "Ana", [weighed("A1", largest)]).sold_kg == largest
-  expect settle_day(sample_day(), sold(carme: 1), [
+  expect account(sample_day(), standing_of([0, 0, 1]), "Ana", [weighed("A1", largest)]).sold_kg
+    == largest
+  expect settle_day(sample_day(), standing_of([0, 0, 1]), [
     weighed("A1", 0),
     weighed("C1", largest),
   ]) fails TooManyKilograms {}
@@ -95,15 +100,16 @@ fn losers(settlement: Settlement) -> Text {
 
 test "a lost turn is cut to the least rise of those who gave something back" {
   (brais, carme) = each((1000, 3000), (3000, 1000), (9000, 1000))
-  settlement =
-    settle_day(ana_closed(), sold(), [weighed("B1", brais, :buyer), weighed("C1", carme, :closure)])
+  settlement = settle_day(ana_closed(), standing_of(), [
+    weighed("B1", brais, :buyer),
+    weighed("C1", carme, :closure),
+  ])
   expect losers(settlement) == "Ana 1000"
   expect settlement.tomorrow.accounts["Ana"] == Account { owed_kg: 1000 }
 }
 
 test "one load that's given back whole strikes off the day's lost turns, and no older debt" {
-  var morning = sold(brais: 700, carme: 700)
-  morning.accounts["Ana"].owed_kg = 700
+  morning = standing_of([0, 700, 700], owed: [700])
   settlement = settle_day(ana_closed(), morning, [weighed("B1", 4000), weighed("C1", 0, :buyer)])
   expect losers(settlement) == ""
   expect settlement.tomorrow.accounts["Ana"] == Account { owed_kg: 700 }
@@ -111,7 +117,7 @@ test "one load that's given back whole strikes off the day's lost turns, and no 
 
 test "a declined shortfall doesn't move the line back, and extra kilograms don't move it on" {
   weighings = [weighed("B1", each(0, 9000)), weighed("C1", each(0, 9000))]
-  expect losers(settle_day(ana_closed(), sold(), weighings)) == "Ana 4000"
+  expect losers(settle_day(ana_closed(), standing_of(), weighings)) == "Ana 4000"
 }
 
 test "the limit is the exact rise per raft times the closed owner's rafts, rounded down once" {
@@ -119,9 +125,9 @@ test "the limit is the exact rise per raft times the closed owner's rafts, round
   for name in ["B2", "B3"] { day.rafts[name] = raft("Brais", "Bueu") }
   weighings = [weighed("B1", 1000, :buyer)]
   day.rafts["A2"] = raft("Ana", "Cangas")
-  expect losers(settle_day(day, sold(carme: 9000), weighings)) == "Ana 666"
+  expect losers(settle_day(day, standing_of([0, 0, 9000]), weighings)) == "Ana 666"
   day.rafts["A3"] = raft("Ana", "Cangas")
-  expect losers(settle_day(day, sold(carme: 9000), weighings)) == "Ana 1000"
+  expect losers(settle_day(day, standing_of([0, 0, 9000]), weighings)) == "Ana 1000"
 }
 
 test "a debt stops at 0 if today's catch-up paid for a turn that's struck off" {
@@ -131,7 +137,7 @@ test "a debt stops at 0 if today's catch-up paid for a turn that's struck off" {
   day.rafts["A2"] = raft("Ana", "Bueu")
   day.rafts["B1"].grade = :large
   day.orders["large"] = order(4000, :large)
-  morning = sold(carme: 50_000)
+  morning = standing_of([0, 0, 50_000])
   expect plan_day(day, morning).tomorrow.accounts["Ana"].owed_kg == 6000
   settlement = settle_day(day, morning, [
     Weighing { order: "large", raft: "B1", kg: 500, why: :buyer },
@@ -142,7 +148,7 @@ test "a debt stops at 0 if today's catch-up paid for a turn that's struck off" {
 }
 
 test "the next day has no orders or declines, each raft's stock less what it landed, and all else" {
-  var day = Day { ..ana_closed(), date: march(31), declines: [Decline { owner: "Brais" }] }
+  var day = Day { ..ana_closed(), date: date_of(3, 31), declines: [Decline { owner: "Brais" }] }
   day.owners["Carme"].daily_kg = 9000
   var next = Day { ..day, date: Date { year: 2027, month: 4, day: 1 }, orders: Map(), declines: [] }
   next.rafts["B1"].stock_kg = 0

@@ -3,7 +3,7 @@ import random
 import ../day { Day, Decline, Kg, Owner, PositiveKg }
 import ../plan { Plan, plan_day }
 import ../standing { Account, Standing }
-import ./samples { closed, march, order, raft, sample_day }
+import ./samples { closed, date_of, order, raft, sample_day, standing_of }
 
 // Each owner has one raft. Ana's is in Cangas, which is closed, and the others are in Bueu.
 fn ana_closed(standing: Standing, ordered_kg: PositiveKg) -> Day {
@@ -23,16 +23,7 @@ fn ana_closed(standing: Standing, ordered_kg: PositiveKg) -> Day {
   day
 }
 
-const names: List<Text> = ["Ana", "Brais", "Carme", "Dores", "Eloi", "Flora"]
-
-// Takes what each owner has sold, in the order of `names`.
-fn after_selling(sold_kg: List<Kg>) -> Standing {
-  var standing = Standing.empty()
-  for at, kg in sold_kg { standing.accounts[names[at]] = Account { sold_kg: kg } }
-  standing
-}
-
-fn reopened(day: Day) -> Day { Day { ..day, date: march(11), closures: [] } }
+fn reopened(day: Day) -> Day { Day { ..day, date: date_of(3, 11), closures: [] } }
 
 fn takers(plan: Plan) -> Text { plan.list.loads.map(load => load.owner).join(", ") }
 
@@ -41,7 +32,7 @@ fn losers(plan: Plan) -> Text {
 }
 
 test "a one-day closure doesn't cost an owner her place in line" {
-  standing = after_selling([0, 1000, 2000])
+  standing = standing_of([0, 1000, 2000])
   day = ana_closed(standing, 4000)
   monday = plan_day(day, standing)
   tuesday = plan_day(reopened(day), monday.tomorrow)
@@ -52,38 +43,38 @@ test "a one-day closure doesn't cost an owner her place in line" {
 }
 
 test "no turn is lost while the front of the line stays where it was" {
-  standing = after_selling([8000, 20_000, 20_000, 20_000, 20_000])
+  standing = standing_of([8000, 20_000, 20_000, 20_000, 20_000])
   day = ana_closed(standing, 12_000)
   plan = plan_day(day, standing)
-  expect takers(plan) == "Brais, Carme, Dores"
+  expect takers(plan) == "Brais, Carme, Dora"
   expect losers(plan) == ""
   expect plan.tomorrow.accounts["Ana"] == Account { sold_kg: 8000 }
   expect takers(plan_day(reopened(day), plan.tomorrow)) == "Ana, Ana, Ana"
 }
 
 test "a whole round of loads is one lost turn" {
-  standing = after_selling([8000, 20_000, 20_000, 20_000, 20_000])
+  standing = standing_of([8000, 20_000, 20_000, 20_000, 20_000])
   plan = plan_day(ana_closed(standing, 20_000), standing)
-  expect takers(plan) == "Brais, Carme, Dores, Eloi, Brais"
+  expect takers(plan) == "Brais, Carme, Dora, Eloy, Brais"
   expect losers(plan) == "Ana 4000"
 }
 
 test "the line is those who could have supplied the load, and haven't declined" {
-  standing = after_selling([0, 4500, 4600, 4700, 7500, 1000])
+  standing = standing_of([0, 4500, 4600, 4700, 7500, 1000])
   var day = Day { ..ana_closed(standing, 4000), declines: [Decline { owner: "Flora" }] }
   day.rafts["Carme 1"].grade = :small
-  day.rafts["Dores 1"].stock_kg = 1499
+  day.rafts["Dora 1"].stock_kg = 1499
   plan = plan_day(day, standing)
   expect takers(plan) == "Brais"
   expect losers(plan) == "Ana 3000"
 
-  // Eloi would decline too, but he isn't asked, so he's still in line.
-  day.declines.push(Decline { owner: "Eloi" })
+  // Eloy would decline too, but he isn't asked, so he's still in line.
+  day.declines.push(Decline { owner: "Eloy" })
   expect plan_day(day, standing) == plan
 }
 
 test "a lost turn counts each of the closed owner's rafts, and is rounded down once" {
-  standing = after_selling([1000, 3000, 9000])
+  standing = standing_of([1000, 3000, 9000])
   var day = ana_closed(standing, 4000)
   day.rafts["Ana 2"] = raft("Ana", "Cangas")
   for name in ["Brais 2", "Brais 3"] { day.rafts[name] = raft("Brais", "Bueu") }
@@ -95,7 +86,7 @@ test "a lost turn counts each of the closed owner's rafts, and is rounded down o
 }
 
 test "a taker who is alone in line moves it by the whole load, up to each owner's daily limit" {
-  standing = after_selling([3000, 1000, 0])
+  standing = standing_of([3000, 1000, 0])
   var day = ana_closed(standing, 4000)
   day.owners["Carme"].daily_kg = 8000
   for owner in ["Ana", "Carme"] {
@@ -106,8 +97,7 @@ test "a taker who is alone in line moves it by the whole load, up to each owner'
 }
 
 test "an owner who was level with the front stays level, and a tie goes to whoever has had less" {
-  var standing = after_selling([1000, 1000, 0])
-  standing.accounts["Carme"].owed_kg = 2000
+  standing = standing_of([1000, 1000, 0], owed: [0, 0, 2000])
   day = ana_closed(standing, 4000)
   monday = plan_day(day, standing)
   expect losers(monday) == "Ana 1000"
@@ -127,8 +117,7 @@ fn lead_of_ana(day: Day, standing: Standing) -> Int {
 // Everyone but Ana could supply every load, so the line has the same owners throughout.
 test "however long a closure lasts, a lead stays as it was but for rounding" (seed: u64) {
   var rng = random.new(seed)
-  var standing =
-    after_selling([0] + List.filled_by(1 + rng.below(5), _ => Kg(1 + rng.below(20_000))))
+  var standing = standing_of([0] + List.filled_by(1 + rng.below(5), _ => Kg(1 + rng.below(20_000))))
   var day = ana_closed(standing, 4000)
   for owner, _ in standing.accounts {
     day.owners[owner].boat_kg = 1500 + rng.below(5000)
@@ -137,7 +126,7 @@ test "however long a closure lasts, a lead stays as it was but for rounding" (se
   }
 
   for date in 10..20 {
-    day.date = march(date)
+    day.date = date_of(3, date)
     day.orders["first"] = order(1500 + rng.below(20_000))
     plan = plan_day(day, standing)
     gained = lead_of_ana(day, plan.tomorrow) - lead_of_ana(day, standing)

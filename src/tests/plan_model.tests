@@ -7,7 +7,7 @@ import ../harvest { HarvestList, Load, Turn }
 import ../plan { plan_day }
 import ../standing { Account, Standing }
 import ./random_inputs { owners, random_account, random_day, scaled }
-import ./samples { march }
+import ./samples { date_of }
 
 type Model { day: Day, accounts: Map<Text, Account>, list: HarvestList }
 
@@ -31,7 +31,7 @@ fn Model.is_open(self, raft: Str) -> Bool {
   @day.closures.all(
     closure => closure.zone != @day.rafts[raft].zone
       or @day.date < closure.from
-      or (closure.through else march(31)) < @day.date
+      or (closure.through else date_of(3, 31)) < @day.date
   )
 }
 

@@ -2,7 +2,7 @@
 import random
 import ../day { Closure, Day, Decline, Grade, Order, Owner, Raft }
 import ../standing { Account }
-import ./samples { march }
+import ./samples { date_of }
 
 pub const owners: List<Text> = ["Carme", "Ana", "Duarte", "Brais"]
 const zones: List<Text> = ["Cangas", "Bueu", "Vigo"]
@@ -10,7 +10,7 @@ const zones: List<Text> = ["Cangas", "Bueu", "Vigo"]
 // The numbers are small, so that ties and exact fits are common.
 pub fn random_day(edit rng: random.Rng, date: Int) -> Day {
   var day = Day {
-    date: march(date),
+    date: date_of(3, date),
     min_load_kg: 1 + rng.below(4),
     catch_up_percent: rng.below(101),
     zones,
@@ -39,8 +39,8 @@ pub fn random_day(edit rng: random.Rng, date: Int) -> Day {
 
   for _ in 0..rng.below(4) {
     from = date - 2 + rng.below(4)
-    through = if rng.below(3) == 0 { none } else { some(march(from + rng.below(3))) }
-    day.closures.push(Closure { zone: zones[rng.below(3)], from: march(from), through })
+    through = if rng.below(3) == 0 { none } else { some(date_of(3, from + rng.below(3))) }
+    day.closures.push(Closure { zone: zones[rng.below(3)], from: date_of(3, from), through })
   }
 
   for number in 0..rng.below(5) {

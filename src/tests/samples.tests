@@ -2,9 +2,11 @@
 import time { Date }
 import ../day { Closure, Day, Grade, Kg, Order, Owner, PositiveKg, Raft }
 import ../landing { Weighing, Why }
-import ../standing { Account, Sale, Standing }
+import ../standing { Account, Standing }
 
-pub fn march(day: Int) -> Date { Date.of(2027, 3, day) else panic("March has that day") }
+pub fn date_of(month: Int, day: Int) -> Date {
+  Date.of(2027, month, day) else panic("2027 has that date")
+}
 
 pub fn raft(owner: Str, zone: Str, grade: Grade = :medium, stock_kg: Kg = 100_000) -> Raft {
   Raft { owner, zone, grade, stock_kg }
@@ -14,12 +16,12 @@ pub fn order(kg: PositiveKg, grade: Grade = :medium) -> Order {
   Order { buyer: "Cannery", grade, kg }
 }
 
-pub fn closed(zone: Str) -> Closure { Closure { zone, from: march(1) } }
+pub fn closed(zone: Str) -> Closure { Closure { zone, from: date_of(3, 1) } }
 
 // Ana has a raft in Cangas, and Brais and Carme have one each in Bueu. One order is waiting.
 pub fn sample_day(ordered_kg: PositiveKg = 4000) -> Day {
   Day {
-    date: march(10),
+    date: date_of(3, 10),
     min_load_kg: 1000,
     catch_up_percent: 25,
     zones: ["Cangas", "Bueu"],
@@ -34,12 +36,23 @@ pub fn sample_day(ordered_kg: PositiveKg = 4000) -> Day {
   }
 }
 
-pub fn sold(ana: Kg = 0, brais: Kg = 0, carme: Kg = 0) -> Standing {
-  Standing.empty().with_sales([
-    Sale { owner: "Ana", kg: ana },
-    Sale { owner: "Brais", kg: brais },
-    Sale { owner: "Carme", kg: carme },
-  ])
+const names: List<Text> = ["Ana", "Brais", "Carme", "Dora", "Eloy", "Flora"]
+
+// Takes what each owner has sold and is owed, in the order of `names`. There's an account for each
+// amount in `sold`, and those past the end of `owed` are owed nothing.
+pub fn standing_of(
+  sold: List<Kg> = [0, 0, 0],
+  owed: List<Kg> = [],
+  last_day: Date? = none,
+) -> Standing {
+  require owed.size <= sold.size
+
+  var accounts = Map<Text, Account>()
+  for at, sold_kg in sold {
+    accounts[names[at]] = Account { sold_kg, owed_kg: owed.get(at) else 0 }
+  }
+
+  Standing { last_day, accounts }
 }
 
 // Returns a weighing for the sample day's order.
@@ -47,12 +60,10 @@ pub fn weighed(raft: Str, kg: Kg, why: Why? = none) -> Weighing {
   Weighing { order: "first", raft, kg, why }
 }
 
-pub fn september(day: Int) -> Date { Date.of(2027, 9, day) else panic("September has that day") }
-
 // Takes the owner of each raft, from R1 on. A raft's zone is its owner's initial.
 pub fn september_day(raft_owners: List<Text>, ordered_kg: PositiveKg) -> Day {
   var day = Day {
-    date: september(1),
+    date: date_of(9, 1),
     min_load_kg: 1500,
     catch_up_percent: 25,
     zones: [],
@@ -70,14 +81,4 @@ pub fn september_day(raft_owners: List<Text>, ordered_kg: PositiveKg) -> Day {
   }
 
   day
-}
-
-// Takes what each owner has sold and is owed.
-pub fn sold_and_owed(accounts: List<(Text, Kg, Kg)>) -> Standing {
-  Standing {
-    accounts: Map.of(
-      accounts,
-      ((owner, sold_kg, owed_kg)) => (copy owner, Account { sold_kg, owed_kg }),
-    ),
-  }
 }
