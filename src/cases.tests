@@ -4,20 +4,7 @@ import server/scenarios { CommandResult, run_command, write_file }
 import ./day { Closure, Day, Kg, Order, Owner, Percent, PositiveKg, Raft }
 import ./main
 import ./standing { Account, Standing }
-import ./tests/samples { date_of, order, raft, standing_of }
-
-fn day_of(rafts: List<(Text, Raft)>, boat_kg: PositiveKg, catch_up_percent: Percent) -> Day {
-  Day {
-    date: date_of(3, 31),
-    min_load_kg: 1500,
-    catch_up_percent,
-    zones: ["Bueu B", "Cangas F"],
-    closures: [],
-    owners: Map.of(rafts, ((_, each)) => (copy each.owner, Owner { boat_kg })),
-    rafts: Map.of_pairs(rafts),
-    orders: Map(),
-  }
-}
+import ./tests/samples { date_of, day_of, order, raft, standing_of, with_closed }
 
 fn four_owners() -> Day {
   rafts: List<(Text, Raft)> = [
@@ -27,7 +14,7 @@ fn four_owners() -> Day {
     ("Faro", raft("Carme", "Bueu B", stock_kg: 20_000)),
     ("Salvora", raft("Dora", "Bueu B", stock_kg: 20_000)),
   ]
-  Day { ..day_of(rafts, 4000, 25), orders: Map.of_pairs([("101", order(16_000))]) }
+  day_of(date_of(3, 31), rafts, [("101", order(16_000))])
 }
 
 fn a_raft_each(catch_up_percent: Percent, orders: List<(Text, Order)>) -> Day {
@@ -36,7 +23,7 @@ fn a_raft_each(catch_up_percent: Percent, orders: List<(Text, Order)>) -> Day {
     ("Ons", raft("Brais", "Bueu B", stock_kg: 30_000)),
     ("Faro", raft("Carme", "Bueu B", stock_kg: 30_000)),
   ]
-  Day { ..day_of(rafts, 6000, catch_up_percent), orders: Map.of_pairs(orders) }
+  Day { ..day_of(date_of(3, 31), rafts, orders, boat_kg: 6000), catch_up_percent }
 }
 
 fn uneven_rafts() -> Day {
@@ -48,11 +35,7 @@ fn uneven_rafts() -> Day {
     ("Ons III", raft("Brais", "Bueu B", stock_kg: 9000)),
     ("Faro", raft("Carme", "Bueu B", stock_kg: 20_000)),
   ]
-  Day { ..day_of(rafts, 6000, 25), orders: Map.of_pairs([("104", order(6000))]) }
-}
-
-fn cangas_closed(day: Day) -> Day {
-  Day { ..day, closures: [Closure { zone: "Cangas F", from: date_of(3, 29) }] }
+  day_of(date_of(3, 31), rafts, [("104", order(6000))], boat_kg: 6000)
 }
 
 fn market(kg: PositiveKg) -> Order { Order { ..order(kg), buyer: "Market" } }
@@ -165,7 +148,7 @@ test "a rounded-up catch-up load pays what was landed, up to the debt" with scen
 }
 
 test "a canceled load cuts the turn that was lost to it" with scenarios {
-  day = cangas_closed(uneven_rafts())
+  day = with_closed(uneven_rafts(), "Cangas F")
   standing = standing_of([0, 3000, 9000], last_day: date_of(3, 30))
   scenarios.run(main.main, autostart: false, () => {
     outcome =
@@ -191,7 +174,7 @@ test "a canceled load cuts the turn that was lost to it" with scenarios {
 }
 
 test "catch-up that's given back doesn't move the line" with scenarios {
-  day = cangas_closed(a_raft_each(25, [("105", market(2000)), ("106", order(6000))]))
+  day = with_closed(a_raft_each(25, [("105", market(2000)), ("106", order(6000))]), "Cangas F")
   standing = standing_of([0, 1000, 8000], owed: [0, 0, 2000], last_day: date_of(3, 30))
   scenarios.run(main.main, autostart: false, () => {
     outcome = settled(day, standing, [
@@ -236,7 +219,7 @@ test "a listed owner with no weighing is refused" with scenarios {
 }
 
 test "a weighing from closed waters is refused" with scenarios {
-  day = cangas_closed(uneven_rafts())
+  day = with_closed(uneven_rafts(), "Cangas F")
   standing = standing_of([0, 3000, 9000], last_day: date_of(3, 30))
   scenarios.run(main.main, autostart: false, () => {
     outcome = settled(day, standing, [

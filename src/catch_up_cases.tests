@@ -5,7 +5,7 @@ import ./day { Day, Owner }
 import ./main
 import ./plan { plan_day }
 import ./standing { Standing }
-import ./tests/samples { date_of, september_day, standing_of }
+import ./tests/samples { date_of, day_for_owners, standing_of }
 
 fn printed(day: Day, standing: Standing) -> Text {
   write_file("day.json", json.encode(day))
@@ -17,7 +17,7 @@ fn printed(day: Day, standing: Standing) -> Text {
 
 // The order takes all that the three boats can bring in a day.
 fn one_trip_each() -> Day {
-  var day = september_day(["Ana", "Brais", "Carme"], 12_000)
+  var day = day_for_owners(["Ana", "Brais", "Carme"], 12_000)
   for name in day.owners.keys() { day.owners[name].daily_kg = 4000 }
   day
 }
@@ -47,7 +47,7 @@ test "a catch-up load is cut to leave a worthwhile load in the boat's day" with 
 }
 
 test "a catch-up load is cut to leave a worthwhile load on the raft" with scenarios {
-  var day = september_day(["Ana", "Brais", "Carme"], 12_000)
+  var day = day_for_owners(["Ana", "Brais", "Carme"], 12_000)
   for name in day.rafts.keys() { day.rafts[name].stock_kg = 4000 }
   standing = standing_of([0, 4000, 4000], owed: [4000])
   scenarios.run(main.main, autostart: false, () => {
@@ -72,7 +72,7 @@ test "a catch-up load is cut to leave a worthwhile load on the raft" with scenar
 }
 
 test "a load that can't be cut is offered whole, or waits and holds up nobody" with scenarios {
-  var day = september_day(["Ana", "Brais", "Carme", "Dora"], 18_000)
+  var day = day_for_owners(["Ana", "Brais", "Carme", "Dora"], 18_000)
   for name in ["Ana", "Brais"] { day.owners[name] = Owner { boat_kg: 2500, daily_kg: 2500 } }
   standing = standing_of([0, 1000, 2000, 8000], owed: [2000, 7000, 6000])
   scenarios.run(main.main, autostart: false, () => {

@@ -1,4 +1,4 @@
-import ./tests/samples { closed, date_of, raft, sample_day }
+import ./tests/samples { date_of, raft, sample_day, with_closed }
 
 test "a closure covers its first and last days, and only its own zone" {
   date = each(8..=13)
@@ -13,7 +13,7 @@ test "a closure covers its first and last days, and only its own zone" {
 test "a closure with no end outlasts one that has been lifted" {
   lifted = Closure { zone: "Cangas", from: date_of(3, 2), through: date_of(3, 3) }
   date = Date.of(9999, 12, 31) else panic("that's a date")
-  day = Day { ..sample_day(), date, closures: [lifted, closed("Cangas")] }
+  day = with_closed(Day { ..sample_day(), date, closures: [lifted] }, "Cangas")
   expect day.closed_zones().has("Cangas")
 }
 
@@ -25,7 +25,7 @@ test "larger mussels meet a smaller grade" {
 test "a misspelled zone is refused, in a closure or a raft" {
   var day = sample_day()
   day.check()
-  expect Day { ..day, closures: [closed("cangas")] }.check() fails :unknown_zone("cangas")
+  expect with_closed(day, "cangas").check() fails :unknown_zone("cangas")
 
   day.rafts["A1"] = raft("Ana", "Canjas")
   expect day.check() fails :unknown_zone("Canjas")

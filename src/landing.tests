@@ -1,5 +1,5 @@
 import ./standing { TooManyKilograms }
-import ./tests/samples { closed, order, raft, sample_day, weighed }
+import ./tests/samples { order, raft, sample_day, weighed, with_closed }
 
 const anas_loads: List<Load> = [
   Load { order: "first", owner: "Ana", raft: "A1", kg: 1000, turn: :catch_up },
@@ -47,7 +47,7 @@ test "an unknown order or raft is refused" {
 }
 
 test "a weighing from closed waters or below the grade is refused, even if nothing came" {
-  var day = Day { ..sample_day(), closures: [closed("Cangas")] }
+  var day = with_closed(sample_day(), "Cangas")
   day.rafts["B1"].grade = :small
   kg = each(0, 4000)
   expect tally(day, [], [weighed("A1", kg, :closure)]) fails BadWeighing.closed_waters("A1")

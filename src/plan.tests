@@ -1,6 +1,6 @@
 import ./day { Decline, Kg, Mistake, PositiveKg }
 import ./standing { Account, TooManyKilograms }
-import ./tests/samples { closed, date_of, order, raft, sample_day, standing_of }
+import ./tests/samples { date_of, order, raft, sample_day, standing_of, with_closed }
 
 // A star marks a catch-up load.
 fn Plan.summary(self) -> Text {
@@ -19,7 +19,7 @@ test "level owners take turns, and tomorrow starts where today stopped" {
 }
 
 test "the turn goes to whoever is furthest behind per raft, counting closed and empty rafts" {
-  var day = Day { ..sample_day(), closures: [closed("Cangas")] }
+  var day = with_closed(sample_day(), "Cangas")
   day.rafts["C2"] = raft("Carme", "Cangas")
   day.rafts["C3"] = raft("Carme", "Bueu", stock_kg: 0)
   expect plan_day(day, standing_of([0, 5000, 14_999])).summary() == "C1 4000"
@@ -27,8 +27,7 @@ test "the turn goes to whoever is furthest behind per raft, counting closed and 
 }
 
 test "closed waters supply nothing, even if the order goes unfilled" {
-  plan =
-    plan_day(Day { ..sample_day(), closures: [closed("Cangas"), closed("Bueu")] }, standing_of())
+  plan = plan_day(with_closed(with_closed(sample_day(), "Cangas"), "Bueu"), standing_of())
   expect plan.summary() == ""
   expect plan.list.unfilled_kg == Map.of_pairs([("first", Kg(4000))])
   expect plan.tomorrow.accounts == standing_of().accounts
@@ -109,25 +108,21 @@ test "an owner whose turn doesn't come has declined nothing" {
   expect plan_day(day, standing_of()) == plan_day(sample_day(), standing_of())
 }
 
-fn cangas_closed(ordered_kg: PositiveKg) -> Day {
-  Day { ..sample_day(ordered_kg), closures: [closed("Cangas")] }
-}
-
 test "a closed owner is owed each turn that goes past them" {
-  plan = plan_day(cangas_closed(16_000), standing_of())
+  plan = plan_day(with_closed(sample_day(16_000), "Cangas"), standing_of())
   expect plan.summary() == "B1 4000, C1 4000, B1 4000, C1 4000"
   expect plan.list.lost_kg == Map.of_pairs([("Ana", Kg(8000))])
   expect plan.tomorrow.accounts["Ana"] == Account { owed_kg: 8000 }
 }
 
 test "an owner with more rafts loses more, so that the closure opens no gap" {
-  var day = cangas_closed(24_000)
+  var day = with_closed(sample_day(24_000), "Cangas")
   for name in ["A2", "A3", "A4"] { day.rafts[name] = raft("Ana", "Cangas") }
   expect plan_day(day, standing_of()).tomorrow.accounts["Ana"].owed_kg == 48_000
 }
 
 test "no turn is lost that wouldn't have come, or couldn't have been taken" {
-  var day = cangas_closed(4000)
+  var day = with_closed(sample_day(4000), "Cangas")
   expect plan_day(day, standing_of([1, 0, 0])).list.lost_kg.is_empty()
 
   day.rafts["A1"] = each(raft("Ana", "Cangas", :small), raft("Ana", "Cangas", stock_kg: 999))
@@ -135,14 +130,14 @@ test "no turn is lost that wouldn't have come, or couldn't have been taken" {
 }
 
 test "an owner who takes the turn from another raft loses nothing" {
-  var day = cangas_closed(4000)
+  var day = with_closed(sample_day(4000), "Cangas")
   day.rafts["A2"] = raft("Ana", "Bueu", :large)
   plan = plan_day(day, standing_of())
   expect plan.summary() == "A2 4000" and plan.list.lost_kg.is_empty()
 }
 
 test "an owner loses no more in a day than they could have brought in" {
-  var day = cangas_closed(40_000)
+  var day = with_closed(sample_day(40_000), "Cangas")
   day.rafts["A1"].stock_kg = 9000
   expect plan_day(day, standing_of([0, 50_000, 50_000])).list.lost_kg["Ana"] == 9000
 
@@ -151,7 +146,7 @@ test "an owner loses no more in a day than they could have brought in" {
 }
 
 test "a lost turn doesn't use up a boat's day, but a load leaves less of it to lose" {
-  var day = cangas_closed(4000)
+  var day = with_closed(sample_day(4000), "Cangas")
   day.owners["Ana"].daily_kg = 4000
   day.orders["second"] = order(4000, :large)
   day.rafts["A1"].grade = :large
@@ -168,7 +163,8 @@ test "a lost turn doesn't use up a boat's day, but a load leaves less of it to l
 }
 
 test "an owner who was far behind is still first in line when their waters reopen" {
-  standing = plan_day(cangas_closed(16_000), standing_of([0, 50_000, 50_000])).tomorrow
+  standing =
+    plan_day(with_closed(sample_day(16_000), "Cangas"), standing_of([0, 50_000, 50_000])).tomorrow
   reopened = Day { ..sample_day(8000), date: date_of(3, 11) }
   expect plan_day(reopened, standing).summary() == "A1 2000*, A1 4000, A1 2000"
 }
@@ -204,7 +200,11 @@ test "catch-up and ties go first to whoever has most left of what they carried, 
 }
 
 test "what's owed waits while the waters are closed, or the agreed part is too small" {
-  day = each(cangas_closed(20_000), sample_day(3999), Day { ..sample_day(), catch_up_percent: 0 })
+  day = each(with_closed(sample_day(20_000), "Cangas"), sample_day(3999), Day {
+    ..sample_day(),
+    catch_up_percent: 0,
+  })
+
   plan = plan_day(day, level_but_owed(8000))
   expect plan.list.loads.all(load => load.turn is :ordinary)
   expect plan.tomorrow.accounts["Ana"].owed_kg == 8000 + (plan.list.lost_kg.get("Ana") else 0)
@@ -274,7 +274,7 @@ test "a load is trimmed so that the rest of the order is worth a trip" {
 }
 
 test "a load isn't trimmed if nobody could bring the rest" {
-  var day = Day { ..sample_day(4500), closures: [closed("Bueu")] }
+  var day = with_closed(sample_day(4500), "Bueu")
   expect plan_day(day, standing_of()).summary() == "A1 3500, A1 1000"
 
   if each(true, false) {
@@ -332,7 +332,7 @@ test "a neighbor's small boat doesn't stop an owner from catching up on small or
 
 test "the largest amounts are planned exactly, or refused" {
   most = (1 << 53) - 1
-  var day = cangas_closed(most)
+  var day = with_closed(sample_day(most), "Cangas")
   for name in day.owners.keys() { day.owners[name].boat_kg = most }
   for name in day.rafts.keys() { day.rafts[name].stock_kg = most }
   plan = plan_day(day, standing_of())

@@ -1,12 +1,11 @@
 import ./day { Decline }
 import ./plan { plan_day }
 import ./settle { settle_day }
-import ./tests/samples { closed, order, raft, sample_day, standing_of, weighed }
+import ./tests/samples { order, raft, sample_day, standing_of, weighed, with_closed }
 
 test "a report has the loads, what's declined, lost or unfilled, and the standing" {
-  var day = sample_day(7000), standing = standing_of([8000, 1000, 0])
+  var day = with_closed(sample_day(7000), "Cangas"), standing = standing_of([8000, 1000, 0])
   day.rafts["A2"] = raft("Ana", "Cangas")
-  day.closures.push(closed("Cangas"))
   day.orders["second"] = order(2000, :extra)
   day.declines.push(Decline { owner: "Brais" })
   standing.accounts["Xoán"] = Account { sold_kg: 7 }
@@ -59,13 +58,13 @@ test "a carried amount is shown even if it's paid off, and its owner has no raft
 }
 
 test "a day with no loads says so" {
-  day = Day { ..sample_day(), closures: [closed("Cangas"), closed("Bueu")] }
+  day = with_closed(with_closed(sample_day(), "Cangas"), "Bueu")
   expect report(day, plan_day(day, standing_of()))
     .starts_with("Harvest list for 2027-03-10\n(none)\n")
 }
 
 test "a report of landings has what's short and why, the remaining lost turns, and the standing" {
-  day = Day { ..sample_day(8000), closures: [closed("Cangas")] }
+  day = with_closed(sample_day(8000), "Cangas")
   settlement = settle_day(day, standing_of(), [weighed("C1", 3999), weighed("B1", 500, :closure)])
   expect landings_report(day, settlement) == """
     Landings for 2027-03-10

@@ -4,7 +4,9 @@ import random
 import ./day { Closure, Decline, Kg, Mistake, Owner }
 import ./plan { WrongStanding, plan_day }
 import ./tests/random_inputs { random_account, random_day }
-import ./tests/samples { closed, date_of, order, raft, sample_day, september_day, standing_of }
+import ./tests/samples {
+  date_of, day_for_owners, order, raft, sample_day, standing_of, with_closed,
+}
 
 const boat_kg = 4000
 const ordered_kg = 96_000
@@ -91,7 +93,7 @@ test "an owner with no rafts is still owed their turns, and carries them" {
 }
 
 test "turns lost last season are made up in the new one, on top of a fair share" {
-  var day = Day { ..sample_day(16_000), date: date_of(3, 1), closures: [closed("Cangas")] }
+  var day = with_closed(Day { ..sample_day(16_000), date: date_of(3, 1) }, "Cangas")
   var standing = standing_of([50_000, 50_000, 50_000]), listed_kg = Map<Text, Int>()
   standing = plan_day(day, standing).tomorrow
   expect standing.accounts["Ana"].owed_kg == 8000
@@ -125,24 +127,24 @@ fn listed_after(first: Day, last: Standing, later: Day, days: Int) -> Text {
 fn after_a_closure(kg: Kg) -> Standing { standing_of([0, kg, kg, kg], owed: [kg]) }
 
 test "an owner who parts with a raft shares by the one that's left" {
-  first = september_day(["Ana", "Brais", "Carme", "Brais"], 16_000)
-  later = september_day(["Ana", "Brais", "Carme", "Carme"], 16_000)
+  first = day_for_owners(["Ana", "Brais", "Carme", "Brais"], 16_000)
+  later = day_for_owners(["Ana", "Brais", "Carme", "Carme"], 16_000)
   expect listed_after(first, after_a_closure(160_000), later, 30)
     == "Ana 212000, Brais 92000, Carme 176000"
 }
 
 test "an owner or a newcomer whose raft comes a day late gets no head start" {
   late = each("Dora", "Eloy")
-  var first = september_day(["Ana", "Brais", "Carme"], 16_000)
+  var first = day_for_owners(["Ana", "Brais", "Carme"], 16_000)
   first.owners["Eloy"] = Owner { boat_kg }
-  later = september_day(["Ana", "Brais", "Carme", late], 16_000)
+  later = day_for_owners(["Ana", "Brais", "Carme", late], 16_000)
   expect listed_after(first, after_a_closure(160_000), later, 13)
     == "Ana 92000, Brais 40000, Carme 40000, {late} 36000"
 }
 
 test "an owed owner who misses the first day takes her turn with the rest" {
-  first = september_day(["Brais", "Carme"], 4000)
-  later = september_day(["Ana", "Brais", "Carme"], 4000)
+  first = day_for_owners(["Brais", "Carme"], 4000)
+  later = day_for_owners(["Ana", "Brais", "Carme"], 4000)
   expect listed_after(first, after_a_closure(24_000), later, 12)
     == "Ana 16000, Brais 16000, Carme 16000"
 }

@@ -1,31 +1,22 @@
 // The cases that came with the request for `season`, run through the real main.
 import json
 import server/scenarios { CommandResult, read_file, run_command, write_file }
-import ./day { Day, Decline, Owner, PositiveKg }
+import ./day { Day, Decline, Owner, PositiveKg, Raft }
 import ./main
 import ./standing { Account, Standing }
-import ./tests/samples { date_of, order, raft, september_day, standing_of }
+import ./tests/samples { date_of, day_for_owners, day_of, order, raft, standing_of }
 
 fn first_day(brais: Str = "Brais") -> Day {
-  Day {
-    date: date_of(9, 1),
-    min_load_kg: 1500,
-    catch_up_percent: 25,
-    zones: ["Bueu B", "Cangas F"],
-    closures: [],
-    owners: Map.of_pairs([
-      ("Carme", Owner { boat_kg: 4000 }),
-      ("Ana", Owner { boat_kg: 6000 }),
-      (Text(brais), Owner { boat_kg: 5000 }),
-    ]),
-    rafts: Map.of_pairs([
-      ("Rosa", raft("Ana", "Cangas F", stock_kg: 20_000)),
-      ("Lua", raft("Ana", "Cangas F", stock_kg: 20_000)),
-      ("Ons", raft(brais, "Bueu B", stock_kg: 20_000)),
-      ("Faro", raft("Carme", "Bueu B", stock_kg: 20_000)),
-    ]),
-    orders: Map.of_pairs([("501", order(13_000))]),
-  }
+  rafts: List<(Text, Raft)> = [
+    ("Faro", raft("Carme", "Bueu B", stock_kg: 20_000)),
+    ("Rosa", raft("Ana", "Cangas F", stock_kg: 20_000)),
+    ("Lua", raft("Ana", "Cangas F", stock_kg: 20_000)),
+    ("Ons", raft(brais, "Bueu B", stock_kg: 20_000)),
+  ]
+  var day = day_of(date_of(9, 1), rafts, [("501", order(13_000))])
+  day.owners["Ana"].boat_kg = 6000
+  day.owners[brais].boat_kg = 5000
+  day
 }
 
 fn counted_day() -> Day { Day { ..first_day(), date: date_of(8, 31) } }
@@ -135,11 +126,11 @@ test "a second spelling of an account is refused, and nothing is saved" with sce
 }
 
 fn second_day(raft_owners: List<Text>, ordered_kg: PositiveKg) -> Text {
-  json.encode(Day { ..september_day(raft_owners, ordered_kg), date: date_of(9, 2) })
+  json.encode(Day { ..day_for_owners(raft_owners, ordered_kg), date: date_of(9, 2) })
 }
 
 test "everyone is still level when rafts change hands or come late" with scenarios {
-  var day = Day { ..september_day(["Ana", "Brais", "Carme", "Brais"], 1), orders: Map() }
+  var day = Day { ..day_for_owners(["Ana", "Brais", "Carme", "Brais"], 1), orders: Map() }
   day.owners["Eloy"] = Owner { boat_kg: 4000 }
   last = standing_of([0, 320_000, 160_000, 160_000], owed: [160_000], last_day: date_of(8, 31))
   scenarios.run(main.main, autostart: false, () => {
@@ -190,7 +181,7 @@ test "everyone is still level when rafts change hands or come late" with scenari
 }
 
 test "an owed owner who misses the first day is first in line when she returns" with scenarios {
-  day = Day { ..september_day(["Brais", "Carme"], 1), orders: Map() }
+  day = Day { ..day_for_owners(["Brais", "Carme"], 1), orders: Map() }
   last = standing_of([0, 24_000, 24_000], owed: [24_000], last_day: date_of(8, 31))
   scenarios.run(main.main, autostart: false, () => {
     outcome = started(day, last)

@@ -3,7 +3,9 @@ import ./day { Decline }
 import ./landing { Why }
 import ./plan { WrongStanding }
 import ./standing { TooManyKilograms }
-import ./tests/samples { closed, date_of, order, raft, sample_day, standing_of, weighed }
+import ./tests/samples {
+  date_of, losers, order, raft, sample_day, standing_of, weighed, with_closed,
+}
 
 fn account(day: Day, morning: Standing, owner: Str, weighings: List<Weighing>) -> Account {
   settle_day(day, morning, weighings).tomorrow.accounts[owner]
@@ -13,7 +15,7 @@ fn account(day: Day, morning: Standing, owner: Str, weighings: List<Weighing>) -
 const ana_first: List<Kg> = [0, 50_000, 50_000]
 
 test "landing the list gives the plan's standing, and keeps an unlisted owner's account" {
-  day = Day { ..sample_day(8000), closures: [closed("Cangas")] }
+  day = with_closed(sample_day(8000), "Cangas")
   var morning = standing_of()
   morning.accounts["Xoán"] = Account { sold_kg: 7, owed_kg: 9 }
   settlement = settle_day(day, morning, [weighed("C1", 4000), weighed("B1", 4000)])
@@ -92,47 +94,44 @@ test "the largest total is settled exactly, and a larger one is refused" {
 }
 
 // Brais and Carme are listed 4,000 kg each, and Ana loses a turn of 4,000 kg.
-fn ana_closed() -> Day { Day { ..sample_day(8000), closures: [closed("Cangas")] } }
-
-fn losers(settlement: Settlement) -> Text {
-  settlement.lost_kg.map((owner, kg) => "{owner} {kg}").join(", ")
-}
+const day_with_a_lost_turn: Day = with_closed(sample_day(8000), "Cangas")
 
 test "a lost turn is cut to the least rise of those who gave something back" {
   (brais, carme) = each((1000, 3000), (3000, 1000), (9000, 1000))
-  settlement = settle_day(ana_closed(), standing_of(), [
+  settlement = settle_day(day_with_a_lost_turn, standing_of(), [
     weighed("B1", brais, :buyer),
     weighed("C1", carme, :closure),
   ])
-  expect losers(settlement) == "Ana 1000"
+  expect losers(settlement.lost_kg) == "Ana 1000"
   expect settlement.tomorrow.accounts["Ana"] == Account { owed_kg: 1000 }
 }
 
 test "one load that's given back whole strikes off the day's lost turns, and no older debt" {
   morning = standing_of([0, 700, 700], owed: [700])
-  settlement = settle_day(ana_closed(), morning, [weighed("B1", 4000), weighed("C1", 0, :buyer)])
-  expect losers(settlement) == ""
+  settlement =
+    settle_day(day_with_a_lost_turn, morning, [weighed("B1", 4000), weighed("C1", 0, :buyer)])
+  expect losers(settlement.lost_kg) == ""
   expect settlement.tomorrow.accounts["Ana"] == Account { owed_kg: 700 }
 }
 
 test "a declined shortfall doesn't move the line back, and extra kilograms don't move it on" {
   weighings = [weighed("B1", each(0, 9000)), weighed("C1", each(0, 9000))]
-  expect losers(settle_day(ana_closed(), standing_of(), weighings)) == "Ana 4000"
+  expect losers(settle_day(day_with_a_lost_turn, standing_of(), weighings).lost_kg) == "Ana 4000"
 }
 
 test "the limit is the exact rise per raft times the closed owner's rafts, rounded down once" {
-  var day = Day { ..ana_closed(), orders: sample_day().orders }
+  var day = with_closed(sample_day(), "Cangas")
   for name in ["B2", "B3"] { day.rafts[name] = raft("Brais", "Bueu") }
   weighings = [weighed("B1", 1000, :buyer)]
   day.rafts["A2"] = raft("Ana", "Cangas")
-  expect losers(settle_day(day, standing_of([0, 0, 9000]), weighings)) == "Ana 666"
+  expect losers(settle_day(day, standing_of([0, 0, 9000]), weighings).lost_kg) == "Ana 666"
   day.rafts["A3"] = raft("Ana", "Cangas")
-  expect losers(settle_day(day, standing_of([0, 0, 9000]), weighings)) == "Ana 1000"
+  expect losers(settle_day(day, standing_of([0, 0, 9000]), weighings).lost_kg) == "Ana 1000"
 }
 
 test "a debt stops at 0 if today's catch-up paid for a turn that's struck off" {
   // Ana loses 8,000 kg on the large order, and makes up 2,000 kg of it from her open raft.
-  var day = Day { ..sample_day(), closures: [closed("Cangas")] }
+  var day = with_closed(sample_day(), "Cangas")
   day.rafts["A1"].grade = :large
   day.rafts["A2"] = raft("Ana", "Bueu")
   day.rafts["B1"].grade = :large
@@ -143,12 +142,17 @@ test "a debt stops at 0 if today's catch-up paid for a turn that's struck off" {
     Weighing { order: "large", raft: "B1", kg: 500, why: :buyer },
     weighed("A2", 4000),
   ])
-  expect losers(settlement) == "Ana 1000"
+  expect losers(settlement.lost_kg) == "Ana 1000"
   expect settlement.tomorrow.accounts["Ana"] == Account { sold_kg: 4000 }
 }
 
 test "the next day has no orders or declines, each raft's stock less what it landed, and all else" {
-  var day = Day { ..ana_closed(), date: date_of(3, 31), declines: [Decline { owner: "Brais" }] }
+  var day = Day {
+    ..day_with_a_lost_turn,
+    date: date_of(3, 31),
+    declines: [Decline { owner: "Brais" }],
+  }
+
   day.owners["Carme"].daily_kg = 9000
   var next = Day { ..day, date: Date { year: 2027, month: 4, day: 1 }, orders: Map(), declines: [] }
   next.rafts["B1"].stock_kg = 0

@@ -1,4 +1,4 @@
-// A small cooperative for the tests to start from.
+// The days, standings and weighings that tests start from, and short ways to write their answers.
 import time { Date }
 import ../day { Closure, Day, Grade, Kg, Order, Owner, PositiveKg, Raft }
 import ../landing { Weighing, Why }
@@ -16,24 +16,46 @@ pub fn order(kg: PositiveKg, grade: Grade = :medium) -> Order {
   Order { buyer: "Cannery", grade, kg }
 }
 
-pub fn closed(zone: Str) -> Closure { Closure { zone, from: date_of(3, 1) } }
+// The day's zones and owners are those of its rafts.
+pub fn day_of(
+  date: Date,
+  rafts: List<(Text, Raft)>,
+  orders: List<(Text, Order)>,
+  boat_kg: PositiveKg = 4000,
+) -> Day {
+  Day {
+    date,
+    min_load_kg: 1500,
+    catch_up_percent: 25,
+    zones: Set.of(rafts.map(((_, each)) => copy each.zone)).keys(),
+    closures: [],
+    owners: Map.of(rafts, ((_, each)) => (copy each.owner, Owner { boat_kg })),
+    rafts: Map.of_pairs(rafts),
+    orders: Map.of_pairs(orders),
+  }
+}
 
 // Ana has a raft in Cangas, and Brais and Carme have one each in Bueu. One order is waiting.
 pub fn sample_day(ordered_kg: PositiveKg = 4000) -> Day {
-  Day {
-    date: date_of(3, 10),
-    min_load_kg: 1000,
-    catch_up_percent: 25,
-    zones: ["Cangas", "Bueu"],
-    closures: [],
-    owners: Map.of(["Ana", "Brais", "Carme"], name => (Text(name), Owner { boat_kg: 4000 })),
-    rafts: Map.of_pairs([
-      ("A1", raft("Ana", "Cangas")),
-      ("B1", raft("Brais", "Bueu")),
-      ("C1", raft("Carme", "Bueu")),
-    ]),
-    orders: Map.of_pairs([("first", order(ordered_kg))]),
-  }
+  rafts: List<(Text, Raft)> = [
+    ("A1", raft("Ana", "Cangas")),
+    ("B1", raft("Brais", "Bueu")),
+    ("C1", raft("Carme", "Bueu")),
+  ]
+  Day { ..day_of(date_of(3, 10), rafts, [("first", order(ordered_kg))]), min_load_kg: 1000 }
+}
+
+// Takes the owner of each raft, from R1 on. A raft's zone is its owner's initial.
+pub fn day_for_owners(raft_owners: List<Text>, ordered_kg: PositiveKg) -> Day {
+  var rafts = List<(Text, Raft)>()
+  for at, owner in raft_owners { rafts.push(("R{at + 1}", raft(owner, owner.first_bytes(1)))) }
+  day_of(date_of(9, 1), rafts, [("601", order(ordered_kg))])
+}
+
+// Closes the zone from March 1 until further notice.
+pub fn with_closed(take day: Day, zone: Str) -> Day {
+  day.closures.push(Closure { zone, from: date_of(3, 1) })
+  day
 }
 
 const names: List<Text> = ["Ana", "Brais", "Carme", "Dora", "Eloy", "Flora"]
@@ -60,25 +82,6 @@ pub fn weighed(raft: Str, kg: Kg, why: Why? = none) -> Weighing {
   Weighing { order: "first", raft, kg, why }
 }
 
-// Takes the owner of each raft, from R1 on. A raft's zone is its owner's initial.
-pub fn september_day(raft_owners: List<Text>, ordered_kg: PositiveKg) -> Day {
-  var day = Day {
-    date: date_of(9, 1),
-    min_load_kg: 1500,
-    catch_up_percent: 25,
-    zones: [],
-    closures: [],
-    owners: Map(),
-    rafts: Map(),
-    orders: Map.of_pairs([("601", order(ordered_kg))]),
-  }
-
-  for at, owner in raft_owners {
-    zone = owner.first_bytes(1)
-    day.zones.push_unique(zone)
-    day.owners[owner] = Owner { boat_kg: 4000 }
-    day.rafts["R{at + 1}"] = raft(owner, zone)
-  }
-
-  day
+pub fn losers(lost_kg: Map<Text, Kg>) -> Text {
+  lost_kg.map((owner, kg) => "{owner} {kg}").join(", ")
 }
