@@ -1,10 +1,8 @@
 // The cases that came with the request for `settle`, run through the real main.
-import json
 import server/scenarios { CommandResult, run_command, write_file }
 import ./day { Closure, Day, Kg, Order, Owner, Percent, PositiveKg, Raft }
-import ./main
-import ./standing { Account, Standing }
 import ./tests/samples { date_of, day_of, order, raft, standing_of, with_closed }
+import ./tests/tool { Files, output_of, refusal, with_tool }
 
 fn four_owners() -> Day {
   rafts: List<(Text, Raft)> = [
@@ -40,26 +38,21 @@ fn uneven_rafts() -> Day {
 
 fn market(kg: PositiveKg) -> Order { Order { ..order(kg), buyer: "Market" } }
 
-fn settled(day: Day, standing: Standing, weighings: List<Text>) -> CommandResult {
-  write_file("day", json.encode(day))
-  write_file("morning", json.encode(standing))
-  write_file("landed", "[" + weighings.join(", ") + "]")
-  run_command("settle day --standing morning --landed landed --save evening --next next")
-}
+const settling = "settle day --standing standing --landed landed"
+const settling_and_saving = "{settling} --save evening --next next"
 
 test "light, heavy and unlisted boats are settled, and tomorrow starts from that" with scenarios {
   day = four_owners()
   standing = standing_of([0, 1000, 2000, 9000], last_day: date_of(3, 30))
-  scenarios.run(main.main, autostart: false, () => {
-    outcome = settled(day, standing, [
-      `{"order": "101", "raft": "Ons", "kg": 3900}`,
-      `{"order": "101", "raft": "Rosa", "kg": 4100}`,
-      `{"order": "101", "raft": "Faro", "kg": 0}`,
-      `{"order": "101", "raft": "Rosa", "kg": 4050}`,
-      `{"order": "101", "raft": "Salvora", "kg": 1200}`,
-    ])
-    expect outcome.exit_code == 0
-    expect outcome.stdout == """
+  landed: List<Text> = [
+    `{"order": "101", "raft": "Ons", "kg": 3900}`,
+    `{"order": "101", "raft": "Rosa", "kg": 4100}`,
+    `{"order": "101", "raft": "Faro", "kg": 0}`,
+    `{"order": "101", "raft": "Rosa", "kg": 4050}`,
+    `{"order": "101", "raft": "Salvora", "kg": 1200}`,
+  ]
+  with_tool(Files { day, standing, landed }, () => {
+    expect output_of(settling_and_saving) == """
       Landings for 2027-03-31
       Order  Buyer    Owner  Short     Listed  Landed
       101    Cannery  Brais  declined    4000    3900
@@ -75,9 +68,7 @@ test "light, heavy and unlisted boats are settled, and tomorrow starts from that
       Dora       1  10200         0     0     10200
 
       """
-    tomorrow = run_command("plan next --standing evening")
-    expect tomorrow.exit_code == 0
-    expect tomorrow.stdout == """
+    expect output_of("plan next --standing evening") == """
       Harvest list for 2027-04-01
       (none)
 
@@ -95,15 +86,14 @@ test "light, heavy and unlisted boats are settled, and tomorrow starts from that
 test "catch-up is landed first, and what's declined of it is still paid" with scenarios {
   day = a_raft_each(45, [("102", order(20_000))])
   standing = standing_of([0, 1000, 2000], owed: [3000, 3000, 5000], last_day: date_of(3, 30))
-  scenarios.run(main.main, autostart: false, () => {
-    outcome = settled(day, standing, [
-      `{"order": "102", "raft": "Rosa", "kg": 2000}`,
-      `{"order": "102", "raft": "Rosa", "kg": 0, "why": "buyer"}`,
-      `{"order": "102", "raft": "Ons", "kg": 1000}`,
-      `{"order": "102", "raft": "Faro", "kg": 3400}`,
-    ])
-    expect outcome.exit_code == 0
-    expect outcome.stdout == """
+  landed: List<Text> = [
+    `{"order": "102", "raft": "Rosa", "kg": 2000}`,
+    `{"order": "102", "raft": "Rosa", "kg": 0, "why": "buyer"}`,
+    `{"order": "102", "raft": "Ons", "kg": 1000}`,
+    `{"order": "102", "raft": "Faro", "kg": 3400}`,
+  ]
+  with_tool(Files { day, standing, landed }, () => {
+    expect output_of(settling_and_saving) == """
       Landings for 2027-03-31
       Order  Buyer    Owner  Short     Listed  Landed
       102    Cannery  Ana    buyer       9000    2000
@@ -123,14 +113,13 @@ test "catch-up is landed first, and what's declined of it is still paid" with sc
 test "a rounded-up catch-up load pays what was landed, up to the debt" with scenarios {
   day = a_raft_each(50, [("103", market(9000))])
   standing = standing_of([4000, 5000, 0], owed: [500, 500], last_day: date_of(3, 30))
-  scenarios.run(main.main, autostart: false, () => {
-    outcome = settled(day, standing, [
-      `{"order": "103", "raft": "Rosa", "kg": 300, "why": "closure"}`,
-      `{"order": "103", "raft": "Ons", "kg": 800, "why": "closure"}`,
-      `{"order": "103", "raft": "Faro", "kg": 6000, "why": "buyer"}`,
-    ])
-    expect outcome.exit_code == 0
-    expect outcome.stdout == """
+  landed: List<Text> = [
+    `{"order": "103", "raft": "Rosa", "kg": 300, "why": "closure"}`,
+    `{"order": "103", "raft": "Ons", "kg": 800, "why": "closure"}`,
+    `{"order": "103", "raft": "Faro", "kg": 6000, "why": "buyer"}`,
+  ]
+  with_tool(Files { day, standing, landed }, () => {
+    expect output_of(settling_and_saving) == """
       Landings for 2027-03-31
       Order  Buyer   Owner  Short    Listed  Landed
       103    Market  Ana    closure    1500     300
@@ -150,11 +139,9 @@ test "a rounded-up catch-up load pays what was landed, up to the debt" with scen
 test "a canceled load cuts the turn that was lost to it" with scenarios {
   day = with_closed(uneven_rafts(), "Cangas F")
   standing = standing_of([0, 3000, 9000], last_day: date_of(3, 30))
-  scenarios.run(main.main, autostart: false, () => {
-    outcome =
-      settled(day, standing, [`{"order": "104", "raft": "Ons", "kg": 1000, "why": "buyer"}`])
-    expect outcome.exit_code == 0
-    expect outcome.stdout == """
+  landed: List<Text> = [`{"order": "104", "raft": "Ons", "kg": 1000, "why": "buyer"}`]
+  with_tool(Files { day, standing, landed }, () => {
+    expect output_of(settling_and_saving) == """
       Landings for 2027-03-31
       Order  Buyer    Owner  Short  Listed  Landed
       104    Cannery  Brais  buyer    6000    1000
@@ -176,13 +163,12 @@ test "a canceled load cuts the turn that was lost to it" with scenarios {
 test "catch-up that's given back doesn't move the line" with scenarios {
   day = with_closed(a_raft_each(25, [("105", market(2000)), ("106", order(6000))]), "Cangas F")
   standing = standing_of([0, 1000, 8000], owed: [0, 0, 2000], last_day: date_of(3, 30))
-  scenarios.run(main.main, autostart: false, () => {
-    outcome = settled(day, standing, [
-      `{"order": "105", "raft": "Faro", "kg": 0, "why": "buyer"}`,
-      `{"order": "106", "raft": "Ons", "kg": 2500}`,
-    ])
-    expect outcome.exit_code == 0
-    expect outcome.stdout == """
+  landed: List<Text> = [
+    `{"order": "105", "raft": "Faro", "kg": 0, "why": "buyer"}`,
+    `{"order": "106", "raft": "Ons", "kg": 2500}`,
+  ]
+  with_tool(Files { day, standing, landed }, () => {
+    expect output_of(settling_and_saving) == """
       Landings for 2027-03-31
       Order  Buyer    Owner  Short     Listed  Landed
       105    Market   Carme  buyer       2000       0
@@ -205,28 +191,25 @@ test "catch-up that's given back doesn't move the line" with scenarios {
 test "a listed owner with no weighing is refused" with scenarios {
   day = four_owners()
   standing = standing_of([0, 1000, 2000, 9000], last_day: date_of(3, 30))
-  scenarios.run(main.main, autostart: false, () => {
-    outcome = settled(day, standing, [
-      `{"order": "101", "raft": "Rosa", "kg": 4000}`,
-      `{"order": "101", "raft": "Lua", "kg": 4000}`,
-      `{"order": "101", "raft": "Ons", "kg": 4000}`,
-    ])
-    expect outcome == CommandResult {
-      exit_code: 2,
-      stderr: `turns: "Carme" has no weighing for order "101": enter one, even if 0` + "\n",
-    }
+  landed: List<Text> = [
+    `{"order": "101", "raft": "Rosa", "kg": 4000}`,
+    `{"order": "101", "raft": "Lua", "kg": 4000}`,
+    `{"order": "101", "raft": "Ons", "kg": 4000}`,
+  ]
+  with_tool(Files { day, standing, landed }, () => {
+    expect run_command(settling_and_saving)
+      == refusal(2, `"Carme" has no weighing for order "101": enter one, even if 0`)
   })
 }
 
 test "a weighing from closed waters is refused" with scenarios {
   day = with_closed(uneven_rafts(), "Cangas F")
   standing = standing_of([0, 3000, 9000], last_day: date_of(3, 30))
-  scenarios.run(main.main, autostart: false, () => {
-    outcome = settled(day, standing, [
-      `{"order": "104", "raft": "Ons", "kg": 4000}`,
-      `{"order": "104", "raft": "Lua", "kg": 2000}`,
-    ])
-    expect outcome
-      == CommandResult { exit_code: 2, stderr: `turns: "Lua" is in closed waters` + "\n" }
+  landed: List<Text> = [
+    `{"order": "104", "raft": "Ons", "kg": 4000}`,
+    `{"order": "104", "raft": "Lua", "kg": 2000}`,
+  ]
+  with_tool(Files { day, standing, landed }, () => {
+    expect run_command(settling_and_saving) == refusal(2, `"Lua" is in closed waters`)
   })
 }

@@ -1,19 +1,12 @@
 // Catch-up from rafts and boats that have little to spare.
-import json
 import server/scenarios { run_command, write_file }
 import ./day { Day, Owner }
-import ./main
 import ./plan { plan_day }
 import ./standing { Standing }
 import ./tests/samples { date_of, day_for_owners, standing_of }
+import ./tests/tool { Files, output_of, with_tool }
 
-fn printed(day: Day, standing: Standing) -> Text {
-  write_file("day.json", json.encode(day))
-  write_file("standing.json", json.encode(standing))
-  outcome = run_command("plan day.json --standing standing.json")
-  expect outcome.exit_code == 0
-  outcome.stdout
-}
+const planning = "plan day --standing standing"
 
 // The order takes all that the three boats can bring in a day.
 fn one_trip_each() -> Day {
@@ -25,8 +18,8 @@ fn one_trip_each() -> Day {
 fn six_days_closed() -> Standing { standing_of([0, 24_000, 24_000], owed: [24_000]) }
 
 test "a catch-up load is cut to leave a worthwhile load in the boat's day" with scenarios {
-  scenarios.run(main.main, autostart: false, () => {
-    expect printed(one_trip_each(), six_days_closed()) == """
+  with_tool(Files { day: one_trip_each(), standing: six_days_closed() }, () => {
+    expect output_of(planning) == """
       Harvest list for 2027-09-01
       Order  Buyer    Owner  Raft  Zone  Grade   Turn        kg
       601    Cannery  Ana    R1    A     medium  catch-up  2500
@@ -50,8 +43,8 @@ test "a catch-up load is cut to leave a worthwhile load on the raft" with scenar
   var day = day_for_owners(["Ana", "Brais", "Carme"], 12_000)
   for name in day.rafts.keys() { day.rafts[name].stock_kg = 4000 }
   standing = standing_of([0, 4000, 4000], owed: [4000])
-  scenarios.run(main.main, autostart: false, () => {
-    expect printed(day, standing) == """
+  with_tool(Files { day, standing }, () => {
+    expect output_of(planning) == """
       Harvest list for 2027-09-01
       Order  Buyer    Owner  Raft  Zone  Grade   Turn        kg
       601    Cannery  Ana    R1    A     medium  catch-up  2500
@@ -75,8 +68,8 @@ test "a load that can't be cut is offered whole, or waits and holds up nobody" w
   var day = day_for_owners(["Ana", "Brais", "Carme", "Dora"], 18_000)
   for name in ["Ana", "Brais"] { day.owners[name] = Owner { boat_kg: 2500, daily_kg: 2500 } }
   standing = standing_of([0, 1000, 2000, 8000], owed: [2000, 7000, 6000])
-  scenarios.run(main.main, autostart: false, () => {
-    expect printed(day, standing) == """
+  with_tool(Files { day, standing }, () => {
+    expect output_of(planning) == """
       Harvest list for 2027-09-01
       Order  Buyer    Owner  Raft  Zone  Grade   Turn        kg
       601    Cannery  Ana    R1    A     medium  catch-up  2500

@@ -4,30 +4,10 @@ import server/scenarios {
 }
 import ./plan { Plan }
 import ./tests/samples { sample_day, standing_of, weighed }
-
-fn with_tool(scene: fn()) {
-  scenarios.run(main, autostart: false, () => {
-    write_file("day", json.encode(sample_day()))
-    write_file("standing", json.encode(standing_of([1, 0, 0])))
-    write_file(
-      "sales",
-      `[{"owner": "Ana", "kg": 5}, {"owner": "Brais", "kg": 0}, {"owner": "Carme", "kg": 2}]`,
-    )
-    write_file("landed", `[{"order": "first", "raft": "B1", "kg": 2500, "why": "buyer"}]`)
-    scene()
-  })
-}
-
-fn saved(name: Str) -> Standing {
-  json.decode_strict<Standing>(read_file(name) else panic("nothing was saved"))
-}
-
-fn refusal(exit_code: u8, message: Str) -> CommandResult {
-  CommandResult { exit_code, stderr: "turns: {message}\n" }
-}
+import ./tests/tool { Files, refusal, replace_in_file, saved, with_tool }
 
 test "past sales start a standing or add to one, and never replace a file" with scenarios {
-  with_tool(() => {
+  with_tool(Files {}, () => {
     expect run_command("sales sales --save new") == CommandResult {}
     expect saved("new") == standing_of([5, 0, 2])
     expect run_command("sales sales --standing standing --save more") == CommandResult {}
@@ -39,7 +19,7 @@ test "past sales start a standing or add to one, and never replace a file" with 
 
 test "plan prints and saves what the library returns, however often it's run" with scenarios {
   plan = plan_day(sample_day(), standing_of([1, 0, 0]))
-  with_tool(() => {
+  with_tool(Files {}, () => {
     for _ in 0..2 {
       expect run_command("plan day --standing standing --save next")
         == CommandResult { stdout: report(sample_day(), plan) }
@@ -55,7 +35,7 @@ test "plan prints and saves what the library returns, however often it's run" wi
 const demo = embed "../demo/"
 
 test "the README's demo prints the catch-up load and what it took, and settles it" with scenarios {
-  with_tool(() => {
+  with_tool(Files {}, () => {
     for (name, contents) in demo { write_file(name, contents) }
     expect run_command("sales sales.json --save opening") == CommandResult {}
     expect run_command("plan monday.json --standing opening --save after-monday").exit_code == 0
@@ -83,7 +63,7 @@ test "the README's demo prints the catch-up load and what it took, and settles i
 }
 
 test "the README's demo starts a season while Ana is still owed" with scenarios {
-  with_tool(() => {
+  with_tool(Files {}, () => {
     for (name, contents) in demo { write_file(name, contents) }
     expect run_command("sales sales.json --save opening") == CommandResult {}
     expect run_command("plan monday.json --standing opening --save after-monday").exit_code == 0
@@ -101,20 +81,19 @@ test "the README's demo starts a season while Ana is still owed" with scenarios 
 }
 
 test "a slip in past sales is named, and nothing is saved" with scenarios {
-  (sales, message) = each(
-    (`[{"owner": "ANA", "kg": 1}]`, `"ANA" is listed twice`),
-    (`[{"owner": "Ana", "kg": 9007199254740991}]`, "a total is too large to keep exactly"),
-    (`[{"owner": "Ana", "kg": 1.5}]`, "sales: [0].kg: must be a whole number"),
+  (sale, message) = each(
+    (`{"owner": "ANA", "kg": 1}`, `"ANA" is listed twice`),
+    (`{"owner": "Ana", "kg": 9007199254740991}`, "a total is too large to keep exactly"),
+    (`{"owner": "Ana", "kg": 1.5}`, "sales: [0].kg: must be a whole number"),
   )
-  with_tool(() => {
-    write_file("sales", sales)
+  with_tool(Files { sales: [sale] }, () => {
     expect run_command("sales sales --standing standing --save next") == refusal(2, message)
     expect read_file("next") is none
   })
 }
 
 test "sales with no standing names a slip or a missing file plainly" with scenarios {
-  with_tool(() => {
+  with_tool(Files {}, () => {
     command = "sales s.json --save new.json"
     expect run_command(command) == refusal(2, `"s.json": no such file or folder`)
     write_file("s.json", `[{"owner": "Ana", "kg": 1.5}]`)
@@ -123,7 +102,7 @@ test "sales with no standing names a slip or a missing file plainly" with scenar
 }
 
 test "a misspelled debt in a standing isn't taken for none" with scenarios {
-  with_tool(() => {
+  with_tool(Files {}, () => {
     write_file("standing", `{"accounts": {"Ana": {"owed": 4000}, "Brais": {}, "Carme": {}}}`)
     expect run_command("plan day --standing standing --save next") == refusal(
       2,
@@ -135,14 +114,14 @@ test "a misspelled debt in a standing isn't taken for none" with scenarios {
 }
 
 test "a command line that's incomplete is a mistake in the input" with scenarios {
-  with_tool(() => {
+  with_tool(Files {}, () => {
     expect run_command("") == refusal(2, "a command is needed (see --help)")
   })
 }
 
 test "plan doesn't replace its inputs" with scenarios {
   input = each("day", "standing")
-  with_tool(() => {
+  with_tool(Files {}, () => {
     expect run_command("plan day --standing standing --save ./{input}")
       == refusal(2, "--save would replace {input}")
   })
@@ -168,21 +147,21 @@ test "a slip in the day's file is named, and nothing is saved" with scenarios {
     ),
     (`"Carme"`, `"Uxía"`, `"Uxía" isn't in the standing: enter their past sales, even if 0`),
   )
-  with_tool(() => {
-    write_file("day", json.encode(sample_day()).replace(right, wrong))
+  with_tool(Files {}, () => {
+    replace_in_file("day", right, wrong)
     expect run_command("plan day --standing standing --save next") == refusal(2, message)
     expect read_file("next") is none
   })
 }
 
 test "a missing standing isn't taken for an empty one" with scenarios {
-  with_tool(() => {
+  with_tool(Files {}, () => {
     expect run_command("plan day --standing x") == refusal(2, `"x": no such file or folder`)
   })
 }
 
 test "whatever fails, tomorrow's standing is saved whole or not at all" with scenarios {
-  with_tool(() => check_all_or_nothing("plan day --standing standing --save next"))
+  with_tool(Files {}, () => check_all_or_nothing("plan day --standing standing --save next"))
 }
 
 table Concurrent | arguments: Str {
@@ -198,7 +177,9 @@ test "two commands at once act as if one ran after the other" (
   second: Concurrent,
 ) with scenarios {
   // A run refuses to save a file that another run is in the middle of saving.
-  with_tool(() => check_concurrent(first.arguments, second.arguments, busy: ["it's busy"]))
+  with_tool(Files {}, () => check_concurrent(first.arguments, second.arguments, busy: [
+    "it's busy",
+  ]))
 }
 
 test "a damaged day is planned or refused, and never crashes the command" (
@@ -208,7 +189,7 @@ test "a damaged day is planned or refused, and never crashes the command" (
   var input = copy json.encode(sample_day()).bytes
   index = Int(position) % input.size
   if new_byte is some(byte) { input[index] = byte } else { input.truncate(index) }
-  with_tool(() => {
+  with_tool(Files {}, () => {
     write_file("day", input)
     result = run_command("plan day --standing standing")
     expect result.exit_code == if result.stdout.is_empty() { 2 } else { 0 }
@@ -219,7 +200,7 @@ const settling = "settle day --standing standing --landed landed"
 
 test "settle prints and saves what the library returns, in place of the plan's" with scenarios {
   settlement = settle_day(sample_day(), standing_of([1, 0, 0]), [weighed("B1", 2500, :buyer)])
-  with_tool(() => {
+  with_tool(Files {}, () => {
     expect run_command("plan day --standing standing --save evening").exit_code == 0
     for _ in 0..2 {
       expect run_command("{settling} --save evening")
@@ -233,7 +214,7 @@ test "settle prints and saves what the library returns, in place of the plan's" 
 }
 
 test "an option that's given twice uses only the last" with scenarios {
-  with_tool(() => {
+  with_tool(Files {}, () => {
     expect run_command("settle day --standing x --landed x --standing standing --landed landed")
       == run_command(settling)
   })
@@ -260,8 +241,8 @@ test "a slip in the weighings is named, and nothing is saved" with scenarios {
       "a total is too large to keep exactly",
     ),
   )
-  with_tool(() => {
-    write_file("landed", (read_file("landed") else panic("it's there")).replace(right, wrong))
+  with_tool(Files {}, () => {
+    replace_in_file("landed", right, wrong)
     expect run_command("{settling} --save evening --next next") == refusal(2, message)
     expect read_file("evening") is none and read_file("next") is none
   })
@@ -270,15 +251,14 @@ test "a slip in the weighings is named, and nothing is saved" with scenarios {
 test "a weighing below the order's grade is refused by its raft's name" with scenarios {
   var day = sample_day()
   day.rafts["B1"].grade = :small
-  with_tool(() => {
-    write_file("day", json.encode(day))
+  with_tool(Files { day }, () => {
     expect run_command(settling) == refusal(2, `"B1" is below the grade of order "first"`)
   })
 }
 
 test "settle doesn't replace its inputs" with scenarios {
   input = each("day", "standing", "landed")
-  with_tool(() => {
+  with_tool(Files {}, () => {
     for (option, other) in [("--save", "--next"), ("--next", "--save")] {
       expect run_command("{settling} {option} ./{input} {other} new")
         == refusal(2, "{option} would replace {input}")
@@ -289,7 +269,7 @@ test "settle doesn't replace its inputs" with scenarios {
 
 test "settle's outputs don't replace each other, whether or not the file exists" with scenarios {
   output = each("new", "sales")
-  with_tool(() => {
+  with_tool(Files {}, () => {
     before = read_file(output)
     expect run_command("{settling} --save {output} --next ./{output}")
       == refusal(2, "--next would replace {output}")
@@ -298,7 +278,7 @@ test "settle's outputs don't replace each other, whether or not the file exists"
 }
 
 test "--next saves a day that plan takes with the settled standing" with scenarios {
-  with_tool(() => {
+  with_tool(Files {}, () => {
     expect run_command("{settling} --save evening --next next").exit_code == 0
     expect json.decode_strict<Day>(read_file("next") else panic("nothing was saved"))
       == next_day(sample_day(), [weighed("B1", 2500)])
@@ -307,8 +287,8 @@ test "--next saves a day that plan takes with the settled standing" with scenari
 }
 
 test "the calendar's last date can be settled, but with --next nothing is saved" with scenarios {
-  with_tool(() => {
-    write_file("day", json.encode(sample_day()).replace("2027-03-10", "9999-12-31"))
+  with_tool(Files {}, () => {
+    replace_in_file("day", "2027-03-10", "9999-12-31")
     expect run_command("{settling} --save evening --next next")
       == refusal(2, "the calendar has no next date")
     expect read_file("evening") is none
@@ -318,7 +298,7 @@ test "the calendar's last date can be settled, but with --next nothing is saved"
 
 test "an output that can't be saved exits with 3 and prints no report" with scenarios {
   option = each("--save", "--next")
-  with_tool(() => {
+  with_tool(Files {}, () => {
     expect run_command("{settling} {option} missing/new")
       == refusal(3, `"missing/new": no such file or folder`)
   })
@@ -326,15 +306,14 @@ test "an output that can't be saved exits with 3 and prints no report" with scen
 
 test "whatever fails, each of settle's outputs is saved whole or not at all" with scenarios {
   option = each("--save", "--next")
-  with_tool(() => check_all_or_nothing("{settling} {option} new"))
+  with_tool(Files {}, () => check_all_or_nothing("{settling} {option} new"))
 }
 
 const starting = "season day --standing standing"
 
 test "season saves and prints a level standing, in which lost turns are still owed" with scenarios {
   last = standing_of([9000, 500, 70], owed: [0, 0, 4000])
-  with_tool(() => {
-    write_file("standing", json.encode(last))
+  with_tool(Files { standing: last }, () => {
     printed = """
       New season from 2027-03-10
 
@@ -351,9 +330,8 @@ test "season saves and prints a level standing, in which lost turns are still ow
 }
 
 test "settle and sales take a new season's standing" with scenarios {
-  with_tool(() => {
+  with_tool(Files { landed: [`{"order": "first", "raft": "A1", "kg": 4000}`] }, () => {
     expect run_command("{starting} --save new").exit_code == 0
-    write_file("landed", `[{"order": "first", "raft": "A1", "kg": 4000}]`)
     expect run_command("settle day --standing new --landed landed --save evening").exit_code == 0
     expect saved("evening").accounts == standing_of([4000, 0, 0]).accounts
     expect run_command("sales sales --standing new --save more") == CommandResult {}
@@ -375,7 +353,7 @@ test "every command complains in the same plain words of any input it can't read
     ("missing", `"missing": no such file or folder`),
     ("empty", "empty: line 1: must be JSON, but is empty"),
   )
-  with_tool(() => {
+  with_tool(Files {}, () => {
     write_file("empty", "")
     for at, word in words {
       if at == 0 or word.starts_with("--") or word == "new" { continue }
@@ -399,10 +377,9 @@ fn write_carried(kg: Int) {
 
 test "sales, plan and settle keep a carried amount, and an older account has none" with scenarios {
   command = commands[each(0..3)]
-  with_tool(() => {
+  landed: List<Text> = [`{"order": "first", "raft": "A1", "kg": 0, "why": "buyer"}`]
+  with_tool(Files { day: sample_day(1000), landed }, () => {
     write_carried(321)
-    write_file("landed", `[{"order": "first", "raft": "A1", "kg": 0, "why": "buyer"}]`)
-    write_file("day", json.encode(sample_day(1000)))
     expect run_command(command).exit_code == 0
     expect saved("new").accounts.map((_, account) => account.carried_kg) == [321, 0, 0]
   })
@@ -410,7 +387,7 @@ test "sales, plan and settle keep a carried amount, and an older account has non
 
 test "an account that carries more than its other amounts together is refused" with scenarios {
   command = each(commands)
-  with_tool(() => {
+  with_tool(Files {}, () => {
     write_carried(322)
     expect run_command(command) == refusal(
       2,
@@ -422,7 +399,7 @@ test "an account that carries more than its other amounts together is refused" w
 
 test "season never replaces a file" with scenarios {
   output = each("day", "standing", "sales")
-  with_tool(() => {
+  with_tool(Files {}, () => {
     before = read_file(output)
     expect run_command("{starting} --save {output}")
       == refusal(3, "\"{output}\": it already exists")
@@ -439,8 +416,8 @@ test "season names a slip in either file as plan does, and saves nothing" with s
     ("standing", `"owed_kg"`, `"owed"`),
     ("standing", `"Carme"`, `"ANA"`),
   )
-  with_tool(() => {
-    write_file(file, (read_file(file) else panic("it's there")).replace(right, wrong))
+  with_tool(Files {}, () => {
+    replace_in_file(file, right, wrong)
     refused = run_command("plan day --standing standing")
     expect refused.exit_code == 2
     expect run_command("{starting} --save new") == refused
@@ -449,5 +426,5 @@ test "season names a slip in either file as plan does, and saves nothing" with s
 }
 
 test "whatever fails, a new season's standing is saved whole or not at all" with scenarios {
-  with_tool(() => check_all_or_nothing("{starting} --save new"))
+  with_tool(Files {}, () => check_all_or_nothing("{starting} --save new"))
 }

@@ -2,9 +2,9 @@
 import json
 import server/scenarios { CommandResult, read_file, run_command, write_file }
 import ./day { Day, Decline, Owner, PositiveKg, Raft }
-import ./main
 import ./standing { Account, Standing }
 import ./tests/samples { date_of, day_for_owners, day_of, order, raft, standing_of }
+import ./tests/tool { Files, output_of, refusal, with_tool }
 
 fn first_day(brais: Str = "Brais") -> Day {
   rafts: List<(Text, Raft)> = [
@@ -32,17 +32,13 @@ fn last_season() -> Standing {
   }
 }
 
-fn started(day: Day, standing: Standing) -> CommandResult {
-  write_file("day.json", json.encode(day))
-  write_file("old.json", json.encode(standing))
-  run_command("season day.json --standing old.json --save new.json")
-}
+const starting = "season day --standing standing --save new"
 
-const already_counted = "turns: the standing already counts the harvest of 2027-08-31\n"
+const already_counted = "the standing already counts the harvest of 2027-08-31"
 
 test "a season starts level, is planned from that, and can be started again" with scenarios {
-  scenarios.run(main.main, autostart: false, () => {
-    outcome = started(first_day(), last_season())
+  with_tool(Files { day: first_day(), standing: last_season() }, () => {
+    outcome = run_command(starting)
     expect outcome.exit_code == 0
     expect outcome.stdout == """
       New season from 2027-09-01
@@ -54,9 +50,7 @@ test "a season starts level, is planned from that, and can be started again" wit
       Carme      1     0         0     0         0
 
       """
-    planned = run_command("plan day.json --standing new.json")
-    expect planned.exit_code == 0
-    expect planned.stdout == """
+    expect output_of("plan day --standing new") == """
       Harvest list for 2027-09-01
       Order  Buyer    Owner  Raft  Zone      Grade   Turn        kg
       501    Cannery  Ana    Lua   Cangas F  medium  ordinary  6000
@@ -70,15 +64,14 @@ test "a season starts level, is planned from that, and can be started again" wit
       Brais      1  5000         0     0      5000
 
       """
-    write_file("counted.json", json.encode(counted_day()))
-    expect run_command("plan counted.json --standing new.json")
-      == CommandResult { exit_code: 2, stderr: already_counted }
+    write_file("counted", json.encode(counted_day()))
+    expect run_command("plan counted --standing new") == refusal(2, already_counted)
 
-    expect run_command("season day.json --standing new.json --save again.json") == outcome
-    expect read_file("again.json") == read_file("new.json")
+    expect run_command("season day --standing new --save again") == outcome
+    expect read_file("again") == read_file("new")
 
-    expect run_command("season day.json --standing old.json --save old.json")
-      == CommandResult { exit_code: 3, stderr: `turns: "old.json": it already exists` + "\n" }
+    expect run_command("season day --standing standing --save standing")
+      == refusal(3, `"standing": it already exists`)
   })
 }
 
@@ -91,10 +84,8 @@ test "a new owner gets an account, and one who has left keeps theirs" with scena
 
   day.declines.push(Decline { owner: "Ana" })
   standing.accounts["Bento"] = Account { sold_kg: 40_000, declined_kg: 1500 }
-  scenarios.run(main.main, autostart: false, () => {
-    outcome = started(day, standing)
-    expect outcome.exit_code == 0
-    expect outcome.stdout == """
+  with_tool(Files { day, standing }, () => {
+    expect output_of(starting) == """
       New season from 2027-09-01
 
       Standing for tomorrow, next in line first
@@ -110,18 +101,16 @@ test "a new owner gets an account, and one who has left keeps theirs" with scena
 }
 
 test "a day that's already counted is refused, and nothing is saved" with scenarios {
-  scenarios.run(main.main, autostart: false, () => {
-    expect started(counted_day(), last_season())
-      == CommandResult { exit_code: 2, stderr: already_counted }
-    expect read_file("new.json") is none
+  with_tool(Files { day: counted_day(), standing: last_season() }, () => {
+    expect run_command(starting) == refusal(2, already_counted)
+    expect read_file("new") is none
   })
 }
 
 test "a second spelling of an account is refused, and nothing is saved" with scenarios {
-  scenarios.run(main.main, autostart: false, () => {
-    expect started(first_day(brais: "brais"), last_season())
-      == CommandResult { exit_code: 2, stderr: `turns: "brais" is listed twice` + "\n" }
-    expect read_file("new.json") is none
+  with_tool(Files { day: first_day(brais: "brais"), standing: last_season() }, () => {
+    expect run_command(starting) == refusal(2, `"brais" is listed twice`)
+    expect read_file("new") is none
   })
 }
 
@@ -132,11 +121,9 @@ fn second_day(raft_owners: List<Text>, ordered_kg: PositiveKg) -> Text {
 test "everyone is still level when rafts change hands or come late" with scenarios {
   var day = Day { ..day_for_owners(["Ana", "Brais", "Carme", "Brais"], 1), orders: Map() }
   day.owners["Eloy"] = Owner { boat_kg: 4000 }
-  last = standing_of([0, 320_000, 160_000, 160_000], owed: [160_000], last_day: date_of(8, 31))
-  scenarios.run(main.main, autostart: false, () => {
-    outcome = started(day, last)
-    expect outcome.exit_code == 0
-    expect outcome.stdout == """
+  standing = standing_of([0, 320_000, 160_000, 160_000], owed: [160_000], last_day: date_of(8, 31))
+  with_tool(Files { day, standing }, () => {
+    expect output_of(starting) == """
       New season from 2027-09-01
 
       Standing for tomorrow, next in line first
@@ -148,13 +135,8 @@ test "everyone is still level when rafts change hands or come late" with scenari
       Eloy       0     0         0       0        0         -
 
       """
-    write_file(
-      "second.json",
-      second_day(["Ana", "Brais", "Carme", "Carme", "Dora", "Eloy"], 32_000),
-    )
-    planned = run_command("plan second.json --standing new.json")
-    expect planned.exit_code == 0
-    expect planned.stdout == """
+    write_file("second", second_day(["Ana", "Brais", "Carme", "Carme", "Dora", "Eloy"], 32_000))
+    expect output_of("plan second --standing new") == """
       Harvest list for 2027-09-02
       Order  Buyer    Owner  Raft  Zone  Grade   Turn        kg
       601    Cannery  Ana    R1    A     medium  catch-up  4000
@@ -182,11 +164,10 @@ test "everyone is still level when rafts change hands or come late" with scenari
 
 test "an owed owner who misses the first day is first in line when she returns" with scenarios {
   day = Day { ..day_for_owners(["Brais", "Carme"], 1), orders: Map() }
-  last = standing_of([0, 24_000, 24_000], owed: [24_000], last_day: date_of(8, 31))
-  scenarios.run(main.main, autostart: false, () => {
-    outcome = started(day, last)
-    expect outcome.exit_code == 0
-    expect outcome.stdout == """
+  standing = standing_of([0, 24_000, 24_000], owed: [24_000], last_day: date_of(8, 31))
+  landed: List<Text> = [`{"order": "601", "raft": "R1", "kg": 3900}`]
+  with_tool(Files { day, standing, landed }, () => {
+    expect output_of(starting) == """
       New season from 2027-09-01
 
       Standing for tomorrow, next in line first
@@ -196,11 +177,8 @@ test "an owed owner who misses the first day is first in line when she returns" 
       Ana        0     0         0  24000    24000         -
 
       """
-    write_file("second.json", second_day(["Ana", "Brais", "Carme"], 4000))
-    write_file("landed.json", `[{"order": "601", "raft": "R1", "kg": 3900}]`)
-    settled = run_command("settle second.json --standing new.json --landed landed.json")
-    expect settled.exit_code == 0
-    expect settled.stdout == """
+    write_file("second", second_day(["Ana", "Brais", "Carme"], 4000))
+    expect output_of("settle second --standing new --landed landed") == """
       Landings for 2027-09-02
       Order  Buyer    Owner  Short     Listed  Landed
       601    Cannery  Ana    declined    4000    3900
