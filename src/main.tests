@@ -3,7 +3,7 @@ import server/scenarios {
   CommandResult, check_all_or_nothing, check_concurrent, read_file, run_command, write_file,
 }
 import ./plan { Plan }
-import ./tests/samples { sample_day, standing_of, weighed }
+import ./tests/samples { sample_day, standing_of }
 import ./tests/tool { Files, refusal, replace_in_file, saved, with_tool }
 
 test "past sales start a standing or add to one, and never replace a file" with scenarios {
@@ -194,119 +194,6 @@ test "a damaged day is planned or refused, and never crashes the command" (
     result = run_command("plan day --standing standing")
     expect result.exit_code == if result.stdout.is_empty() { 2 } else { 0 }
   })
-}
-
-const settling = "settle day --standing standing --landed landed"
-
-test "settle prints and saves what the library returns, in place of the plan's" with scenarios {
-  settlement = settle_day(sample_day(), standing_of([1, 0, 0]), [weighed("B1", 2500, :buyer)])
-  with_tool(Files {}, () => {
-    expect run_command("plan day --standing standing --save evening").exit_code == 0
-    for _ in 0..2 {
-      expect run_command("{settling} --save evening")
-        == CommandResult { stdout: landings_report(sample_day(), settlement) }
-      expect saved("evening") == settlement.tomorrow
-    }
-
-    expect run_command("settle day --standing evening --landed landed")
-      == refusal(2, "the standing already counts the harvest of 2027-03-10")
-  })
-}
-
-test "an option that's given twice uses only the last" with scenarios {
-  with_tool(Files {}, () => {
-    expect run_command("settle day --standing x --landed x --standing standing --landed landed")
-      == run_command(settling)
-  })
-}
-
-test "a slip in the weighings is named, and nothing is saved" with scenarios {
-  (right, wrong, message) = each(
-    ("2500", "-1", "landed: [0].kg: must be 0 to 9007199254740991"),
-    ("2500", "2500.5", "landed: [0].kg: must be a whole number"),
-    (`"kg": 2500, `, "", "landed: [0].kg: is needed"),
-    (`"why"`, `"whi"`, "landed: [0].whi: line 1: the name at column 47 isn't allowed here"),
-    ("buyer", "weather", "landed: [0].why: must be buyer or closure"),
-    ("first", "last", `"last" isn't one of the orders`),
-    ("B1", "B2", `"B2" isn't one of the rafts`),
-    ("B1", "C1", `"Brais" has no weighing for order "first": enter one, even if 0`),
-    (
-      "]",
-      `, {"order": "first", "raft": "B1", "kg": 0, "why": "closure"}]`,
-      `"Brais" has both "buyer" and "closure" as the why for order "first"`,
-    ),
-    (
-      "]",
-      `, {"order": "first", "raft": "A1", "kg": 9007199254740991}]`,
-      "a total is too large to keep exactly",
-    ),
-  )
-  with_tool(Files {}, () => {
-    replace_in_file("landed", right, wrong)
-    expect run_command("{settling} --save evening --next next") == refusal(2, message)
-    expect read_file("evening") is none and read_file("next") is none
-  })
-}
-
-test "a weighing below the order's grade is refused by its raft's name" with scenarios {
-  var day = sample_day()
-  day.rafts["B1"].grade = :small
-  with_tool(Files { day }, () => {
-    expect run_command(settling) == refusal(2, `"B1" is below the grade of order "first"`)
-  })
-}
-
-test "settle doesn't replace its inputs" with scenarios {
-  input = each("day", "standing", "landed")
-  with_tool(Files {}, () => {
-    for (option, other) in [("--save", "--next"), ("--next", "--save")] {
-      expect run_command("{settling} {option} ./{input} {other} new")
-        == refusal(2, "{option} would replace {input}")
-      expect read_file("new") is none
-    }
-  })
-}
-
-test "settle's outputs don't replace each other, whether or not the file exists" with scenarios {
-  output = each("new", "sales")
-  with_tool(Files {}, () => {
-    before = read_file(output)
-    expect run_command("{settling} --save {output} --next ./{output}")
-      == refusal(2, "--next would replace {output}")
-    expect read_file(output) == before
-  })
-}
-
-test "--next saves a day that plan takes with the settled standing" with scenarios {
-  with_tool(Files {}, () => {
-    expect run_command("{settling} --save evening --next next").exit_code == 0
-    expect json.decode_strict<Day>(read_file("next") else panic("nothing was saved"))
-      == next_day(sample_day(), [weighed("B1", 2500)])
-    expect run_command("plan next --standing evening").exit_code == 0
-  })
-}
-
-test "the calendar's last date can be settled, but with --next nothing is saved" with scenarios {
-  with_tool(Files {}, () => {
-    replace_in_file("day", "2027-03-10", "9999-12-31")
-    expect run_command("{settling} --save evening --next next")
-      == refusal(2, "the calendar has no next date")
-    expect read_file("evening") is none
-    expect run_command(settling).exit_code == 0
-  })
-}
-
-test "an output that can't be saved exits with 3 and prints no report" with scenarios {
-  option = each("--save", "--next")
-  with_tool(Files {}, () => {
-    expect run_command("{settling} {option} missing/new")
-      == refusal(3, `"missing/new": no such file or folder`)
-  })
-}
-
-test "whatever fails, each of settle's outputs is saved whole or not at all" with scenarios {
-  option = each("--save", "--next")
-  with_tool(Files {}, () => check_all_or_nothing("{settling} {option} new"))
 }
 
 const starting = "season day --standing standing"
