@@ -196,36 +196,6 @@ test "a damaged day is planned or refused, and never crashes the command" (
   })
 }
 
-const starting = "season day --standing standing"
-
-test "season saves and prints a level standing, in which lost turns are still owed" with scenarios {
-  last = standing_of([9000, 500, 70], owed: [0, 0, 4000])
-  with_tool(Files { standing: last }, () => {
-    printed = """
-      New season from 2027-03-10
-
-      Standing for tomorrow, next in line first
-      Owner  Rafts  Sold  Declined  Owed  Carried  Per raft
-      Carme      1     0         0  4000     4000         0
-      Ana        1     0         0     0        0         0
-      Brais      1     0         0     0        0         0
-
-      """
-    expect run_command("{starting} --save new") == CommandResult { stdout: printed }
-    expect saved("new") == start_season(sample_day(), last)
-  })
-}
-
-test "settle and sales take a new season's standing" with scenarios {
-  with_tool(Files { landed: [`{"order": "first", "raft": "A1", "kg": 4000}`] }, () => {
-    expect run_command("{starting} --save new").exit_code == 0
-    expect run_command("settle day --standing new --landed landed --save evening").exit_code == 0
-    expect saved("evening").accounts == standing_of([4000, 0, 0]).accounts
-    expect run_command("sales sales --standing new --save more") == CommandResult {}
-    expect saved("more") == standing_of([5, 0, 2])
-  })
-}
-
 // Each of these takes the file named "standing", and saves one named "new".
 const commands: List<Text> = [
   "sales sales --standing standing --save new",
@@ -282,36 +252,4 @@ test "an account that carries more than its other amounts together is refused" w
     )
     expect read_file("new") is none
   })
-}
-
-test "season never replaces a file" with scenarios {
-  output = each("day", "standing", "sales")
-  with_tool(Files {}, () => {
-    before = read_file(output)
-    expect run_command("{starting} --save {output}")
-      == refusal(3, "\"{output}\": it already exists")
-    expect read_file(output) == before
-  })
-}
-
-test "season names a slip in either file as plan does, and saves nothing" with scenarios {
-  (file, right, wrong) = each(
-    ("day", `"kg":4000`, `"kg":0`),
-    ("day", `"boat_kg"`, `"boat"`),
-    ("day", `"zone":"Cangas"`, `"zone":"Canjas"`),
-    ("day", `"declines":[]`, `"declines":[{"owner":"Dora"}]`),
-    ("standing", `"owed_kg"`, `"owed"`),
-    ("standing", `"Carme"`, `"ANA"`),
-  )
-  with_tool(Files {}, () => {
-    replace_in_file(file, right, wrong)
-    refused = run_command("plan day --standing standing")
-    expect refused.exit_code == 2
-    expect run_command("{starting} --save new") == refused
-    expect read_file("new") is none
-  })
-}
-
-test "whatever fails, a new season's standing is saved whole or not at all" with scenarios {
-  with_tool(Files {}, () => check_all_or_nothing("{starting} --save new"))
 }

@@ -1,10 +1,41 @@
-// The cases that came with the request for `season`, run through the real main.
+// Runs `season` through the real main.
 import json
-import server/scenarios { CommandResult, read_file, run_command, write_file }
-import ./day { Day, Decline, Owner, PositiveKg, Raft }
-import ./standing { Account, Standing }
-import ./tests/samples { date_of, day_for_owners, day_of, order, raft, standing_of }
-import ./tests/tool { Files, output_of, refusal, with_tool }
+import server/scenarios { CommandResult, check_all_or_nothing, read_file, run_command, write_file }
+import ../day { Day, Decline, Owner, PositiveKg, Raft }
+import ../season { start_season }
+import ../standing { Account, Standing }
+import ./samples { date_of, day_for_owners, day_of, order, raft, sample_day, standing_of }
+import ./tool { Files, output_of, refusal, replace_in_file, saved, with_tool }
+
+const starting = "season day --standing standing"
+
+test "season saves and prints a level standing, in which lost turns are still owed" with scenarios {
+  last = standing_of([9000, 500, 70], owed: [0, 0, 4000])
+  with_tool(Files { standing: last }, () => {
+    printed = """
+      New season from 2027-03-10
+
+      Standing for tomorrow, next in line first
+      Owner  Rafts  Sold  Declined  Owed  Carried  Per raft
+      Carme      1     0         0  4000     4000         0
+      Ana        1     0         0     0        0         0
+      Brais      1     0         0     0        0         0
+
+      """
+    expect run_command("{starting} --save new") == CommandResult { stdout: printed }
+    expect saved("new") == start_season(sample_day(), last)
+  })
+}
+
+test "settle and sales take a new season's standing" with scenarios {
+  with_tool(Files { landed: [`{"order": "first", "raft": "A1", "kg": 4000}`] }, () => {
+    expect run_command("{starting} --save new").exit_code == 0
+    expect run_command("settle day --standing new --landed landed --save evening").exit_code == 0
+    expect saved("evening").accounts == standing_of([4000, 0, 0]).accounts
+    expect run_command("sales sales --standing new --save more") == CommandResult {}
+    expect saved("more") == standing_of([5, 0, 2])
+  })
+}
 
 fn first_day(brais: Str = "Brais") -> Day {
   rafts: List<(Text, Raft)> = [
@@ -32,13 +63,11 @@ fn last_season() -> Standing {
   }
 }
 
-const starting = "season day --standing standing --save new"
-
 const already_counted = "the standing already counts the harvest of 2027-08-31"
 
 test "a season starts level, is planned from that, and can be started again" with scenarios {
   with_tool(Files { day: first_day(), standing: last_season() }, () => {
-    outcome = run_command(starting)
+    outcome = run_command("{starting} --save new")
     expect outcome.exit_code == 0
     expect outcome.stdout == """
       New season from 2027-09-01
@@ -70,8 +99,7 @@ test "a season starts level, is planned from that, and can be started again" wit
     expect run_command("season day --standing new --save again") == outcome
     expect read_file("again") == read_file("new")
 
-    expect run_command("season day --standing standing --save standing")
-      == refusal(3, `"standing": it already exists`)
+    expect run_command("{starting} --save standing") == refusal(3, `"standing": it already exists`)
   })
 }
 
@@ -85,7 +113,7 @@ test "a new owner gets an account, and one who has left keeps theirs" with scena
   day.declines.push(Decline { owner: "Ana" })
   standing.accounts["Bento"] = Account { sold_kg: 40_000, declined_kg: 1500 }
   with_tool(Files { day, standing }, () => {
-    expect output_of(starting) == """
+    expect output_of("{starting} --save new") == """
       New season from 2027-09-01
 
       Standing for tomorrow, next in line first
@@ -100,20 +128,6 @@ test "a new owner gets an account, and one who has left keeps theirs" with scena
   })
 }
 
-test "a day that's already counted is refused, and nothing is saved" with scenarios {
-  with_tool(Files { day: counted_day(), standing: last_season() }, () => {
-    expect run_command(starting) == refusal(2, already_counted)
-    expect read_file("new") is none
-  })
-}
-
-test "a second spelling of an account is refused, and nothing is saved" with scenarios {
-  with_tool(Files { day: first_day(brais: "brais"), standing: last_season() }, () => {
-    expect run_command(starting) == refusal(2, `"brais" is listed twice`)
-    expect read_file("new") is none
-  })
-}
-
 fn second_day(raft_owners: List<Text>, ordered_kg: PositiveKg) -> Text {
   json.encode(Day { ..day_for_owners(raft_owners, ordered_kg), date: date_of(9, 2) })
 }
@@ -123,7 +137,7 @@ test "everyone is still level when rafts change hands or come late" with scenari
   day.owners["Eloy"] = Owner { boat_kg: 4000 }
   standing = standing_of([0, 320_000, 160_000, 160_000], owed: [160_000], last_day: date_of(8, 31))
   with_tool(Files { day, standing }, () => {
-    expect output_of(starting) == """
+    expect output_of("{starting} --save new") == """
       New season from 2027-09-01
 
       Standing for tomorrow, next in line first
@@ -167,7 +181,7 @@ test "an owed owner who misses the first day is first in line when she returns" 
   standing = standing_of([0, 24_000, 24_000], owed: [24_000], last_day: date_of(8, 31))
   landed: List<Text> = [`{"order": "601", "raft": "R1", "kg": 3900}`]
   with_tool(Files { day, standing, landed }, () => {
-    expect output_of(starting) == """
+    expect output_of("{starting} --save new") == """
       New season from 2027-09-01
 
       Standing for tomorrow, next in line first
@@ -191,4 +205,50 @@ test "an owed owner who misses the first day is first in line when she returns" 
 
       """
   })
+}
+
+test "a day that's already counted is refused, and nothing is saved" with scenarios {
+  with_tool(Files { day: counted_day(), standing: last_season() }, () => {
+    expect run_command("{starting} --save new") == refusal(2, already_counted)
+    expect read_file("new") is none
+  })
+}
+
+test "a second spelling of an account is refused, and nothing is saved" with scenarios {
+  with_tool(Files { day: first_day(brais: "brais"), standing: last_season() }, () => {
+    expect run_command("{starting} --save new") == refusal(2, `"brais" is listed twice`)
+    expect read_file("new") is none
+  })
+}
+
+test "season names a slip in either file as plan does, and saves nothing" with scenarios {
+  (file, right, wrong) = each(
+    ("day", `"kg":4000`, `"kg":0`),
+    ("day", `"boat_kg"`, `"boat"`),
+    ("day", `"zone":"Cangas"`, `"zone":"Canjas"`),
+    ("day", `"declines":[]`, `"declines":[{"owner":"Dora"}]`),
+    ("standing", `"owed_kg"`, `"owed"`),
+    ("standing", `"Carme"`, `"ANA"`),
+  )
+  with_tool(Files {}, () => {
+    replace_in_file(file, right, wrong)
+    refused = run_command("plan day --standing standing")
+    expect refused.exit_code == 2
+    expect run_command("{starting} --save new") == refused
+    expect read_file("new") is none
+  })
+}
+
+test "season never replaces a file" with scenarios {
+  output = each("day", "standing", "sales")
+  with_tool(Files {}, () => {
+    before = read_file(output)
+    expect run_command("{starting} --save {output}")
+      == refusal(3, "\"{output}\": it already exists")
+    expect read_file(output) == before
+  })
+}
+
+test "whatever fails, a new season's standing is saved whole or not at all" with scenarios {
+  with_tool(Files {}, () => check_all_or_nothing("{starting} --save new"))
 }
