@@ -1,36 +1,7 @@
-// These tests run the real main on a simulated machine.
-import server/scenarios {
-  CommandResult, check_all_or_nothing, check_concurrent, read_file, run_command, write_file,
-}
-import ./plan { Plan }
-import ./tests/samples { sample_day, standing_of }
-import ./tests/tool { Files, refusal, replace_in_file, saved, with_tool }
-
-test "past sales start a standing or add to one, and never replace a file" with scenarios {
-  with_tool(Files {}, () => {
-    expect run_command("sales sales --save new") == CommandResult {}
-    expect saved("new") == standing_of([5, 0, 2])
-    expect run_command("sales sales --standing standing --save more") == CommandResult {}
-    expect saved("more") == standing_of([6, 0, 2])
-    expect run_command("sales sales --save standing") == refusal(3, `"standing": it already exists`)
-    expect saved("standing") == standing_of([1, 0, 0])
-  })
-}
-
-test "plan prints and saves what the library returns, however often it's run" with scenarios {
-  plan = plan_day(sample_day(), standing_of([1, 0, 0]))
-  with_tool(Files {}, () => {
-    for _ in 0..2 {
-      expect run_command("plan day --standing standing --save next")
-        == CommandResult { stdout: report(sample_day(), plan) }
-      expect saved("next") == plan.tomorrow
-    }
-
-    expect json.decode<Plan>(run_command("plan day --standing standing --json").stdout) == plan
-    expect run_command("plan day --standing next")
-      == refusal(2, "the standing already counts the harvest of 2027-03-10")
-  })
-}
+// What holds across commands. Each command's own tests are in src/tests.
+import server/scenarios { CommandResult, check_concurrent, read_file, run_command, write_file }
+import ./tests/samples { sample_day }
+import ./tests/tool { Files, refusal, saved, with_tool }
 
 const demo = embed "../demo/"
 
@@ -80,88 +51,10 @@ test "the README's demo starts a season while Ana is still owed" with scenarios 
   })
 }
 
-test "a slip in past sales is named, and nothing is saved" with scenarios {
-  (sale, message) = each(
-    (`{"owner": "ANA", "kg": 1}`, `"ANA" is listed twice`),
-    (`{"owner": "Ana", "kg": 9007199254740991}`, "a total is too large to keep exactly"),
-    (`{"owner": "Ana", "kg": 1.5}`, "sales: [0].kg: must be a whole number"),
-  )
-  with_tool(Files { sales: [sale] }, () => {
-    expect run_command("sales sales --standing standing --save next") == refusal(2, message)
-    expect read_file("next") is none
-  })
-}
-
-test "sales with no standing names a slip or a missing file plainly" with scenarios {
-  with_tool(Files {}, () => {
-    command = "sales s.json --save new.json"
-    expect run_command(command) == refusal(2, `"s.json": no such file or folder`)
-    write_file("s.json", `[{"owner": "Ana", "kg": 1.5}]`)
-    expect run_command(command) == refusal(2, "s.json: [0].kg: must be a whole number")
-  })
-}
-
-test "a misspelled debt in a standing isn't taken for none" with scenarios {
-  with_tool(Files {}, () => {
-    write_file("standing", `{"accounts": {"Ana": {"owed": 4000}, "Brais": {}, "Carme": {}}}`)
-    expect run_command("plan day --standing standing --save next") == refusal(
-      2,
-      "standing: accounts.Ana.owed: line 1: "
-        + "the name at column 23 isn't allowed here. Did you mean owed_kg?",
-    )
-    expect read_file("next") is none
-  })
-}
-
 test "a command line that's incomplete is a mistake in the input" with scenarios {
   with_tool(Files {}, () => {
     expect run_command("") == refusal(2, "a command is needed (see --help)")
   })
-}
-
-test "plan doesn't replace its inputs" with scenarios {
-  input = each("day", "standing")
-  with_tool(Files {}, () => {
-    expect run_command("plan day --standing standing --save ./{input}")
-      == refusal(2, "--save would replace {input}")
-  })
-}
-
-test "a slip in the day's file is named, and nothing is saved" with scenarios {
-  (right, wrong, message) = each(
-    (`"kg":4000`, `"kg":4000.5`, `day: orders.first.kg: must be a whole number`),
-    (`"stock_kg":100000`, `"stock_kg":-1`, `day: rafts.A1.stock_kg: must be 0 to 9007199254740991`),
-    (
-      `"boat_kg":4000`,
-      `"boat_kg":4000,"daly_kg":1`,
-      `day: owners.Ana.daly_kg: line 1: daly_kg isn't allowed here. Did you mean daily_kg?`,
-    ),
-    (`"closures":[],`, "", `day: closures: is needed`),
-    (`"B1"`, `"A1"`, `day: rafts.A1: appears twice`),
-    (`[]}`, "[]\n\n", `day: line 3: must be JSON, but ends too soon`),
-    (`"zone":"Cangas"`, `"zone":"Canjas"`, `"Canjas" isn't one of the zones`),
-    (
-      `"closures":[]`,
-      `"closures":[{"zone":"Bueu","from":"2027-03-12","through":"2027-03-09"}]`,
-      `a closure of "Bueu" ends before it begins`,
-    ),
-    (`"Carme"`, `"Uxía"`, `"Uxía" isn't in the standing: enter their past sales, even if 0`),
-  )
-  with_tool(Files {}, () => {
-    replace_in_file("day", right, wrong)
-    expect run_command("plan day --standing standing --save next") == refusal(2, message)
-    expect read_file("next") is none
-  })
-}
-
-test "a missing standing isn't taken for an empty one" with scenarios {
-  with_tool(Files {}, () => {
-    expect run_command("plan day --standing x") == refusal(2, `"x": no such file or folder`)
-  })
-}
-
-test "whatever fails, tomorrow's standing is saved whole or not at all" with scenarios {
-  with_tool(Files {}, () => check_all_or_nothing("plan day --standing standing --save next"))
 }
 
 table Concurrent | arguments: Str {
@@ -180,20 +73,6 @@ test "two commands at once act as if one ran after the other" (
   with_tool(Files {}, () => check_concurrent(first.arguments, second.arguments, busy: [
     "it's busy",
   ]))
-}
-
-test "a damaged day is planned or refused, and never crashes the command" (
-  position: u16,
-  new_byte: u8?,
-) with scenarios {
-  var input = copy json.encode(sample_day()).bytes
-  index = Int(position) % input.size
-  if new_byte is some(byte) { input[index] = byte } else { input.truncate(index) }
-  with_tool(Files {}, () => {
-    write_file("day", input)
-    result = run_command("plan day --standing standing")
-    expect result.exit_code == if result.stdout.is_empty() { 2 } else { 0 }
-  })
 }
 
 // Each of these takes the file named "standing", and saves one named "new".

@@ -1,6 +1,8 @@
 import ./day { Decline, Kg, Mistake, PositiveKg }
-import ./standing { Account, TooManyKilograms }
-import ./tests/samples { date_of, order, raft, sample_day, standing_of, with_closed }
+import ./standing { Account }
+import ./tests/samples {
+  date_of, day_for_owners, order, raft, sample_day, standing_of, with_closed,
+}
 
 // A star marks a catch-up load.
 fn Plan.summary(self) -> Text {
@@ -228,6 +230,19 @@ test "a small catch-up load doesn't cost an owner the rest of their boat's day" 
   var day = sample_day()
   day.owners["Ana"].daily_kg = 4000
   expect plan_day(day, level_but_owed(8000)).summary() == "A1 1000*, A1 3000"
+}
+
+test "day after day, catching up costs neither the owner nor the buyer" {
+  // The order takes all that the three boats can bring in a day.
+  var day = day_for_owners(["Ana", "Brais", "Carme"], 12_000)
+  for name in day.owners.keys() { day.owners[name].daily_kg = 4000 }
+  var standing = standing_of([0, 24_000, 24_000], owed: [24_000])
+  for date in 1..=8 {
+    plan = plan_day(Day { ..day, date: date_of(9, date) }, standing)
+    standing = plan.tomorrow
+    expect plan.list.unfilled_kg.is_empty()
+    expect standing.accounts["Ana"].sold_kg == 4000 * date
+  }
 }
 
 // Ana can bring `room_kg` today, either because that's on her raft or because it's her daily limit.
