@@ -1,68 +1,13 @@
-// Follows a cooperative through a long closure, to see that the rules add up to a fair season,
-// and then starts new ones.
 import random
-import ./day { Closure, Decline, Kg, Mistake, Owner }
-import ./plan { WrongStanding, plan_day }
+import ./day { Decline, Kg, Mistake, Owner }
+import ./plan { WrongStanding }
 import ./tests/random_inputs { random_account, random_day }
-import ./tests/samples {
-  date_of, day_for_owners, order, raft, sample_day, standing_of, with_closed,
-}
-
-const boat_kg = 4000
-const ordered_kg = 96_000
-
-// Cangas and Bueu each have six owners and twelve rafts. Cangas is closed for the first 20 days.
-fn cooperative() -> Day {
-  closure = Closure { zone: "Cangas", from: date_of(3, 1), through: date_of(3, 20) }
-  var day = Day { ..sample_day(), closures: [closure], owners: Map(), rafts: Map() }
-  day.orders["first"] = order(ordered_kg)
-  for zone in day.zones {
-    for number in 0..6 {
-      owner = "{zone} {number}"
-      day.owners[owner] = Owner { boat_kg }
-      for index in 0..=number % 3 { day.rafts["{owner}.{index}"] = raft(owner, zone) }
-    }
-  }
-
-  day
-}
-
-test "reopened growers catch up in full, and never shut the others out" {
-  var day = cooperative()
-  var standing = Standing { accounts: Map.of(day.owners.keys(), name => (copy name, Account {})) }
-  var bueu_kg = List<Int>()
-  for elapsed in 0..120 {
-    day.date = date_of(3, 1).plus_days(elapsed) else panic("that's a date")
-    plan = plan_day(day, standing)
-    standing = plan.tomorrow
-    expect plan.list.unfilled_kg.is_empty()
-    bueu_kg.push(
-      plan.list.loads.filter(load => load.owner.starts_with("Bueu")).sum(load => load.kg)
-    )
-  }
-
-  expect bueu_kg[..20].all(kg => kg == ordered_kg)
-
-  // Cangas reopens a little ahead in line, so it takes the first ordinary loads.
-  expect bueu_kg[20] == 6 * boat_kg
-
-  // It lost nearly 20 days of orders, and makes them up at a quarter a day. Meanwhile Bueu keeps
-  // exactly half of the rest. A day ends partway through a round, but four days are three rounds.
-  for first in 21..=95 { expect bueu_kg[first..first + 4].sum() == 3 * ordered_kg / 2 }
-  expect bueu_kg[99] == 47_159  // The debt runs out early on this day.
-  expect bueu_kg.all(kg => kg > 0)
-
-  // Everyone ends within one boatload per raft of everyone else.
-  expect standing.accounts.all((_, account) => account.owed_kg == 0)
-  per_raft =
-    day.raft_counts().map((owner, rafts) => standing.accounts[owner].sold_kg / rafts).sorted()
-  expect per_raft[11] - per_raft[0] <= boat_kg
-}
+import ./tests/samples { date_of, day_for_owners, raft, sample_day, standing_of, with_closed }
 
 test "a new season wipes what was sold and declined, and keeps every account and the last day" {
   var day = sample_day(), last = standing_of([9000, 500, 70], last_day: date_of(3, 9))
   day.declines.push(Decline { owner: "Ana" })
-  day.owners["Dora"] = Owner { boat_kg }
+  day.owners["Dora"] = Owner { boat_kg: 4000 }
   last.accounts["Ana"].declined_kg = 6000
   last.accounts["Xoán"] = Account { sold_kg: 7, declined_kg: 8 }
   accounts = Map.of(["Ana", "Brais", "Carme", "Dora", "Xoán"], name => (Text(name), Account {}))
@@ -72,7 +17,7 @@ test "a new season wipes what was sold and declined, and keeps every account and
 test "lost turns are still owed, and replace what was carried before" {
   var day = sample_day(), last = standing_of([90_000, 500, 70], owed: [8001, 1000])
   day.rafts["A2"] = raft("Ana", "Cangas")
-  day.owners["Dora"] = Owner { boat_kg }
+  day.owners["Dora"] = Owner { boat_kg: 4000 }
   for name in ["D1", "D2", "D3"] { day.rafts[name] = raft("Dora", "Bueu") }
   last.accounts["Ana"].carried_kg = 20_000
   last.accounts["Carme"].carried_kg = 70
@@ -86,7 +31,7 @@ test "lost turns are still owed, and replace what was carried before" {
 
 test "an owner with no rafts is still owed their turns, and carries them" {
   var day = sample_day(), last = standing_of([1, 2, 3]), expected = standing_of()
-  if each(false, true) { day.owners["Xoán"] = Owner { boat_kg } }
+  if each(false, true) { day.owners["Xoán"] = Owner { boat_kg: 4000 } }
   last.accounts["Xoán"] = Account { sold_kg: 7, declined_kg: 8, owed_kg: 9000 }
   expected.accounts["Xoán"] = Account { owed_kg: 9000, carried_kg: 9000 }
   expect start_season(day, last) == expected
@@ -136,7 +81,7 @@ test "an owner who parts with a raft shares by the one that's left" {
 test "an owner or a newcomer whose raft comes a day late gets no head start" {
   late = each("Dora", "Eloy")
   var first = day_for_owners(["Ana", "Brais", "Carme"], 16_000)
-  first.owners["Eloy"] = Owner { boat_kg }
+  first.owners["Eloy"] = Owner { boat_kg: 4000 }
   later = day_for_owners(["Ana", "Brais", "Carme", late], 16_000)
   expect listed_after(first, after_a_closure(160_000), later, 13)
     == "Ana 92000, Brais 40000, Carme 40000, {late} 36000"

@@ -1,9 +1,73 @@
-// What a closure does to an owner's lead over the front of the line.
+// What a closure does to an owner: the turns that they lose, and their lead over the front of the
+// line.
 import random
-import ../day { Day, Decline, Kg, Owner, PositiveKg, Raft }
+import ../day { Closure, Day, Decline, Kg, Owner, PositiveKg, Raft }
 import ../plan { Plan, plan_day }
 import ../standing { Account, Standing }
-import ./samples { date_of, day_of, losers, order, raft, standing_of, with_closed }
+import ./samples {
+  date_of, day_of, losers, order, raft, sample_day, standing_of, summary, with_closed,
+}
+
+test "a closed owner is owed each turn that goes past them" {
+  plan = plan_day(with_closed(sample_day(16_000), "Cangas"), standing_of())
+  expect summary(plan) == "B1 4000, C1 4000, B1 4000, C1 4000"
+  expect plan.list.lost_kg == Map.of_pairs([("Ana", Kg(8000))])
+  expect plan.tomorrow.accounts["Ana"] == Account { owed_kg: 8000 }
+}
+
+test "an owner with more rafts loses more, so that the closure opens no gap" {
+  var day = with_closed(sample_day(24_000), "Cangas")
+  for name in ["A2", "A3", "A4"] { day.rafts[name] = raft("Ana", "Cangas") }
+  expect plan_day(day, standing_of()).tomorrow.accounts["Ana"].owed_kg == 48_000
+}
+
+test "no turn is lost that wouldn't have come, or couldn't have been taken" {
+  var day = with_closed(sample_day(4000), "Cangas")
+  expect plan_day(day, standing_of([1, 0, 0])).list.lost_kg.is_empty()
+
+  day.rafts["A1"] = each(raft("Ana", "Cangas", :small), raft("Ana", "Cangas", stock_kg: 999))
+  expect plan_day(day, standing_of()).list.lost_kg.is_empty()
+}
+
+test "an owner who takes the turn from another raft loses nothing" {
+  var day = with_closed(sample_day(4000), "Cangas")
+  day.rafts["A2"] = raft("Ana", "Bueu", :large)
+  plan = plan_day(day, standing_of())
+  expect summary(plan) == "A2 4000" and plan.list.lost_kg.is_empty()
+}
+
+test "an owner loses no more in a day than they could have brought in" {
+  var day = with_closed(sample_day(40_000), "Cangas")
+  day.rafts["A1"].stock_kg = 9000
+  expect plan_day(day, standing_of([0, 50_000, 50_000])).list.lost_kg["Ana"] == 9000
+
+  day.owners["Ana"].daily_kg = 4000
+  expect plan_day(day, standing_of([0, 50_000, 50_000])).list.lost_kg["Ana"] == 4000
+}
+
+test "a lost turn doesn't use up a boat's day, but a load leaves less of it to lose" {
+  var day = with_closed(sample_day(4000), "Cangas")
+  day.owners["Ana"].daily_kg = 4000
+  day.orders["second"] = order(4000, :large)
+  day.rafts["A1"].grade = :large
+  day.rafts["A2"] = raft("Ana", "Bueu")
+  day.rafts["B1"].grade = :large
+  day.catch_up_percent = 0
+  standing = standing_of([0, 50_000, 50_000])
+  expect plan_day(day, standing).tomorrow.accounts["Ana"]
+    == Account { sold_kg: 4000, owed_kg: 4000 }
+
+  // Now her open raft supplies the order that's filled first.
+  day.rafts["A2"] = raft("Ana", "Bueu", :large)
+  expect plan_day(day, standing).tomorrow.accounts["Ana"] == Account { sold_kg: 4000 }
+}
+
+test "an owner who was far behind is still first in line when their waters reopen" {
+  standing =
+    plan_day(with_closed(sample_day(16_000), "Cangas"), standing_of([0, 50_000, 50_000])).tomorrow
+  reopened = Day { ..sample_day(8000), date: date_of(3, 11) }
+  expect summary(plan_day(reopened, standing)) == "A1 2000*, A1 4000, A1 2000"
+}
 
 // Each owner has one raft. Ana's is in Cangas, which is closed, and the others are in Bueu.
 fn a_raft_each(standing: Standing, ordered_kg: PositiveKg) -> Day {
@@ -121,4 +185,59 @@ test "however long a closure lasts, a lead stays as it was but for rounding" (se
     expect 0 <= gained < 12 * plan.list.loads.size
     standing = plan.tomorrow
   }
+}
+
+const boat_kg = 4000
+const daily_order_kg = 96_000
+
+// Cangas and Bueu each have six owners and twelve rafts. Cangas is closed for the first 20 days.
+fn cooperative() -> Day {
+  closure = Closure { zone: "Cangas", from: date_of(3, 1), through: date_of(3, 20) }
+  var day = Day { ..sample_day(), closures: [closure], owners: Map(), rafts: Map() }
+  day.orders["first"] = order(daily_order_kg)
+  for zone in day.zones {
+    for number in 0..6 {
+      owner = "{zone} {number}"
+      day.owners[owner] = Owner { boat_kg }
+      for index in 0..=number % 3 { day.rafts["{owner}.{index}"] = raft(owner, zone) }
+    }
+  }
+
+  day
+}
+
+// Follows a long closure, to see that the rules add up to a fair season.
+test "reopened growers catch up in full, and never shut the others out" {
+  var day = cooperative()
+  var standing = Standing { accounts: Map.of(day.owners.keys(), name => (copy name, Account {})) }
+  var bueu_kg = List<Int>()
+  for elapsed in 0..120 {
+    day.date = date_of(3, 1).plus_days(elapsed) else panic("that's a date")
+    plan = plan_day(day, standing)
+    standing = plan.tomorrow
+    expect plan.list.unfilled_kg.is_empty()
+    bueu_kg.push(
+      plan.list.loads.filter(load => load.owner.starts_with("Bueu")).sum(load => load.kg)
+    )
+  }
+
+  expect bueu_kg[..20].all(kg => kg == daily_order_kg)
+
+  // Cangas reopens a little ahead in line, so it takes the first ordinary loads.
+  expect bueu_kg[20] == 6 * boat_kg
+
+  // It lost nearly 20 days of orders, and makes them up at a quarter a day. Meanwhile Bueu keeps
+  // exactly half of the rest. A day ends partway through a round, but four days are three rounds.
+  for first in 21..=95 {
+    expect bueu_kg[first..first + 4].sum() == 3 * daily_order_kg / 2
+  }
+
+  expect bueu_kg[99] == 47_159  // The debt runs out early on this day.
+  expect bueu_kg.all(kg => kg > 0)
+
+  // Everyone ends within one boatload per raft of everyone else.
+  expect standing.accounts.all((_, account) => account.owed_kg == 0)
+  per_raft =
+    day.raft_counts().map((owner, rafts) => standing.accounts[owner].sold_kg / rafts).sorted()
+  expect per_raft[11] - per_raft[0] <= boat_kg
 }

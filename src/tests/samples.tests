@@ -2,6 +2,7 @@
 import time { Date }
 import ../day { Closure, Day, Grade, Kg, Order, Owner, PositiveKg, Raft }
 import ../landing { Weighing, Why }
+import ../plan { Plan }
 import ../standing { Account, Standing }
 
 pub fn date_of(month: Int, day: Int) -> Date {
@@ -84,4 +85,11 @@ pub fn weighed(raft: Str, kg: Kg, why: Why? = none) -> Weighing {
 
 pub fn losers(lost_kg: Map<Text, Kg>) -> Text {
   lost_kg.map((owner, kg) => "{owner} {kg}").join(", ")
+}
+
+// A star marks a catch-up load.
+pub fn summary(plan: Plan) -> Text {
+  plan.list.loads
+    .map(load => "{load.raft} {load.kg}{if load.turn is :catch_up { "*" } else { "" }}")
+    .join(", ")
 }
