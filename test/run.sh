@@ -1,5 +1,6 @@
 #!/bin/sh
-# Takes the built program, $PROGRAM, from past sales through two days. It runs in an empty folder.
+# Takes the built program, $PROGRAM, from past sales through two days to a new season. It runs in an
+# empty folder.
 set -eu
 
 write_day() {
@@ -15,6 +16,14 @@ write_day() {
   "orders": {"17": {"buyer": "Cannery", "grade": "medium", "kg": 8000}}
 }
 END
+}
+
+# Takes the exit code that's expected, and then the program's arguments. Complaints go to err.
+expect_exit() {
+  wanted=$1 code=0
+  shift
+  "$PROGRAM" "$@" 2> err || code=$?
+  [ "$code" = "$wanted" ] || { echo "$* exited with $code" >&2; cat err >&2; exit 1; }
 }
 
 expect_loads() {
@@ -33,54 +42,42 @@ write_day 2027-03-09 '[]'
 "$PROGRAM" plan day.json --standing tuesday.json --save wednesday.json > out
 expect_loads 'Ana catch-up 2000 Ana ordinary 4000 Brais ordinary 2000'
 
-code=0
-"$PROGRAM" plan day.json --standing wednesday.json 2> err || code=$?
-[ "$code" = 2 ]
+expect_exit 2 plan day.json --standing wednesday.json
 grep -q 'already counts the harvest of 2027-03-09' err
 
 # Tuesday's boats came in light.
 echo '[{"order": "17", "raft": "A1", "kg": 500, "why": "buyer"}, {"order": "17", "raft": "B1", "kg": 0}]' \
   > landed.json
-
-settle_exits() {
-  wanted=$1 code=0
-  shift
-  "$PROGRAM" settle day.json --standing tuesday.json --landed landed.json "$@" 2> err || code=$?
-  [ "$code" = "$wanted" ] || { echo "settle $* exited with $code" >&2; cat err >&2; exit 1; }
-}
+settling='settle day.json --standing tuesday.json --landed landed.json'
 
 # One output may be a link to where the other is about to be saved.
 ln -s evening.json link
-settle_exits 2 --save evening.json --next link
-settle_exits 2 --save link --next evening.json
+expect_exit 2 $settling --save evening.json --next link
+expect_exit 2 $settling --save link --next evening.json
 [ ! -e evening.json ]
 
-if [ -e /dev/full ]; then settle_exits 3 > /dev/full; fi
+if [ -e /dev/full ]; then expect_exit 3 $settling > /dev/full; fi
 
-settle_exits 0 --save link --next next.json > out
+expect_exit 0 $settling --save link --next next.json > out
 grep -q '^17  *Cannery  Ana  *buyer  *6000  *500$' out
 grep -q '"stock_kg": 19500' next.json
 "$PROGRAM" plan next.json --standing evening.json | grep -q 'Harvest list for 2027-03-10'
 
-season_exits() {
-  wanted=$1 code=0
-  "$PROGRAM" season next.json --standing evening.json --save "$2" 2> err || code=$?
-  [ "$code" = "$wanted" ] || { echo "season --save $2 exited with $code" >&2; cat err >&2; exit 1; }
-}
+starting='season next.json --standing evening.json'
 
 # A new season doesn't replace the old one's record through a link.
 cp evening.json record.json
-season_exits 3 link
+expect_exit 3 $starting --save link
 cmp evening.json record.json
 
-season_exits 3 missing/season.json > out
+expect_exit 3 $starting --save missing/season.json > out
 [ ! -s out ]
 
-season_exits 0 season.json > out
+expect_exit 0 $starting --save season.json > out
 grep -q '^New season from 2027-03-10$' out
 
 # The standing is saved before it's printed.
 if [ -e /dev/full ]; then
-  season_exits 3 unprinted.json > /dev/full
+  expect_exit 3 $starting --save unprinted.json > /dev/full
   cmp season.json unprinted.json
 fi
