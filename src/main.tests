@@ -1,7 +1,7 @@
 // What holds across commands. Each command's own tests are in src/tests.
 import server/scenarios { CommandResult, check_concurrent, read_file, run_command, write_file }
 import ./tests/samples { sample_day }
-import ./tests/tool { Files, refusal, saved, with_tool }
+import ./tests/tool { Files, closure_and_decline, refusal, replace_in_file, saved, with_tool }
 
 const demo = embed "../demo/"
 
@@ -130,5 +130,15 @@ test "an account that carries more than its other amounts together is refused" w
       "standing: accounts.Ana: can't carry more than its sold, declined and owed together",
     )
     expect read_file("new") is none
+  })
+}
+
+test "the account that carries too much is the one that's named" with scenarios {
+  with_tool(closure_and_decline(), () => {
+    replace_in_file("standing", `"owed_kg":400,"carried_kg":0`, `"owed_kg":400,"carried_kg":2401`)
+    expect run_command("plan day --standing standing") == refusal(
+      2,
+      "standing: accounts.Carme: can't carry more than its sold, declined and owed together",
+    )
   })
 }

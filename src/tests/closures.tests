@@ -70,7 +70,7 @@ test "an owner who was far behind is still first in line when their waters reope
 }
 
 // Each owner has one raft. Ana's is in Cangas, which is closed, and the others are in Bueu.
-fn a_raft_each(standing: Standing, ordered_kg: PositiveKg) -> Day {
+fn ana_shut_in(standing: Standing, ordered_kg: PositiveKg) -> Day {
   rafts: List<(Text, Raft)> = standing.accounts.map(
     (owner, _) => ("{owner} 1", raft(owner, if owner == "Ana" { "Cangas" } else { "Bueu" }))
   )
@@ -83,7 +83,7 @@ fn takers(plan: Plan) -> Text { plan.list.loads.map(load => load.owner).join(", 
 
 test "a one-day closure doesn't cost an owner her place in line" {
   standing = standing_of([0, 1000, 2000])
-  day = a_raft_each(standing, 4000)
+  day = ana_shut_in(standing, 4000)
   monday = plan_day(day, standing)
   tuesday = plan_day(reopened(day), monday.tomorrow)
   expect takers(monday) == "Brais"
@@ -94,7 +94,7 @@ test "a one-day closure doesn't cost an owner her place in line" {
 
 test "no turn is lost while the front of the line stays where it was" {
   standing = standing_of([8000, 20_000, 20_000, 20_000, 20_000])
-  day = a_raft_each(standing, 12_000)
+  day = ana_shut_in(standing, 12_000)
   plan = plan_day(day, standing)
   expect takers(plan) == "Brais, Carme, Dora"
   expect losers(plan.list.lost_kg) == ""
@@ -104,14 +104,14 @@ test "no turn is lost while the front of the line stays where it was" {
 
 test "a whole round of loads is one lost turn" {
   standing = standing_of([8000, 20_000, 20_000, 20_000, 20_000])
-  plan = plan_day(a_raft_each(standing, 20_000), standing)
+  plan = plan_day(ana_shut_in(standing, 20_000), standing)
   expect takers(plan) == "Brais, Carme, Dora, Eloy, Brais"
   expect losers(plan.list.lost_kg) == "Ana 4000"
 }
 
 test "the line is those who could have supplied the load, and haven't declined" {
   standing = standing_of([0, 4500, 4600, 4700, 7500, 1000])
-  var day = Day { ..a_raft_each(standing, 4000), declines: [Decline { owner: "Flora" }] }
+  var day = Day { ..ana_shut_in(standing, 4000), declines: [Decline { owner: "Flora" }] }
   day.rafts["Carme 1"].grade = :small
   day.rafts["Dora 1"].stock_kg = 1499
   plan = plan_day(day, standing)
@@ -125,7 +125,7 @@ test "the line is those who could have supplied the load, and haven't declined" 
 
 test "a lost turn counts each of the closed owner's rafts, and is rounded down once" {
   standing = standing_of([1000, 3000, 9000])
-  var day = a_raft_each(standing, 4000)
+  var day = ana_shut_in(standing, 4000)
   day.rafts["Ana 2"] = raft("Ana", "Cangas")
   for name in ["Brais 2", "Brais 3"] { day.rafts[name] = raft("Brais", "Bueu") }
   expect losers(plan_day(day, standing).list.lost_kg) == "Ana 2666"
@@ -137,7 +137,7 @@ test "a lost turn counts each of the closed owner's rafts, and is rounded down o
 
 test "a taker who is alone in line moves it by the whole load, up to each owner's daily limit" {
   standing = standing_of([3000, 1000, 0])
-  var day = a_raft_each(standing, 4000)
+  var day = ana_shut_in(standing, 4000)
   day.owners["Carme"].daily_kg = 8000
   for owner in ["Ana", "Carme"] {
     for number in 1..=3 { day.rafts["{owner} {number}"] = raft(owner, "Cangas") }
@@ -148,7 +148,7 @@ test "a taker who is alone in line moves it by the whole load, up to each owner'
 
 test "an owner who was level with the front stays level, and a tie goes to whoever has had less" {
   standing = standing_of([1000, 1000, 0], owed: [0, 0, 2000])
-  day = a_raft_each(standing, 4000)
+  day = ana_shut_in(standing, 4000)
   monday = plan_day(day, standing)
   expect losers(monday.list.lost_kg) == "Ana 1000"
   expect takers(plan_day(reopened(day), monday.tomorrow)) == "Carme"
@@ -168,7 +168,7 @@ fn lead_of_ana(day: Day, standing: Standing) -> Int {
 test "however long a closure lasts, a lead stays as it was but for rounding" (seed: u64) {
   var rng = random.new(seed)
   var standing = standing_of([0] + List.filled_by(1 + rng.below(5), _ => Kg(1 + rng.below(20_000))))
-  var day = a_raft_each(standing, 4000)
+  var day = ana_shut_in(standing, 4000)
   for owner, _ in standing.accounts {
     day.owners[owner].boat_kg = 1500 + rng.below(5000)
     day.rafts["{owner} 1"].stock_kg = 1_000_000

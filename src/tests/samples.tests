@@ -13,8 +13,8 @@ pub fn raft(owner: Str, zone: Str, grade: Grade = :medium, stock_kg: Kg = 100_00
   Raft { owner, zone, grade, stock_kg }
 }
 
-pub fn order(kg: PositiveKg, grade: Grade = :medium) -> Order {
-  Order { buyer: "Cannery", grade, kg }
+pub fn order(kg: PositiveKg, grade: Grade = :medium, buyer: Str = "Cannery") -> Order {
+  Order { buyer, grade, kg }
 }
 
 // The day's zones and owners are those of its rafts.
@@ -44,6 +44,17 @@ pub fn sample_day(ordered_kg: PositiveKg = 4000) -> Day {
     ("C1", raft("Carme", "Bueu")),
   ]
   Day { ..day_of(date_of(3, 10), rafts, [("first", order(ordered_kg))]), min_load_kg: 1000 }
+}
+
+// Has the first few of these owners.
+pub fn one_raft_each(owner_count: Size, orders: List<(Text, Order)>) -> Day {
+  rafts: List<(Text, Raft)> = [
+    ("Rosa", raft("Ana", "Cangas F", stock_kg: 20_000)),
+    ("Ons", raft("Brais", "Bueu B", stock_kg: 20_000)),
+    ("Faro", raft("Carme", "Bueu B", stock_kg: 20_000)),
+    ("Udra", raft("Dora", "Bueu B", stock_kg: 20_000)),
+  ]
+  day_of(date_of(10, 4), copy rafts[..owner_count], orders)
 }
 
 // Takes the owner of each raft, from R1 on. A raft's zone is its owner's initial.

@@ -1,11 +1,11 @@
 // Runs `settle` through the real main.
 import json
 import server/scenarios { CommandResult, check_all_or_nothing, read_file, run_command }
-import ../day { Day, Order, Percent, PositiveKg, Raft }
+import ../day { Day, Order, Percent, Raft }
 import ../report { landings_report }
 import ../settle { next_day, settle_day }
 import ./samples { date_of, day_of, order, raft, sample_day, standing_of, weighed, with_closed }
-import ./tool { Files, output_of, refusal, replace_in_file, saved, with_tool }
+import ./tool { Files, closure_and_decline, output_of, refusal, replace_in_file, saved, with_tool }
 
 const settling = "settle day --standing standing --landed landed"
 const settling_and_saving = "{settling} --save evening --next next"
@@ -36,7 +36,7 @@ fn four_owners() -> Day {
   day_of(date_of(3, 31), rafts, [("101", order(16_000))])
 }
 
-fn a_raft_each(catch_up_percent: Percent, orders: List<(Text, Order)>) -> Day {
+fn large_boats(catch_up_percent: Percent, orders: List<(Text, Order)>) -> Day {
   rafts: List<(Text, Raft)> = [
     ("Rosa", raft("Ana", "Cangas F", stock_kg: 30_000)),
     ("Ons", raft("Brais", "Bueu B", stock_kg: 30_000)),
@@ -56,8 +56,6 @@ fn uneven_rafts() -> Day {
   ]
   day_of(date_of(3, 31), rafts, [("104", order(6000))], boat_kg: 6000)
 }
-
-fn market(kg: PositiveKg) -> Order { Order { ..order(kg), buyer: "Market" } }
 
 test "light, heavy and unlisted boats are settled, and tomorrow starts from that" with scenarios {
   day = four_owners()
@@ -102,7 +100,7 @@ test "light, heavy and unlisted boats are settled, and tomorrow starts from that
 }
 
 test "catch-up is landed first, and what's declined of it is still paid" with scenarios {
-  day = a_raft_each(45, [("102", order(20_000))])
+  day = large_boats(45, [("102", order(20_000))])
   standing = standing_of([0, 1000, 2000], owed: [3000, 3000, 5000], last_day: date_of(3, 30))
   landed: List<Text> = [
     `{"order": "102", "raft": "Rosa", "kg": 2000}`,
@@ -129,7 +127,7 @@ test "catch-up is landed first, and what's declined of it is still paid" with sc
 }
 
 test "a rounded-up catch-up load pays what was landed, up to the debt" with scenarios {
-  day = a_raft_each(50, [("103", market(9000))])
+  day = large_boats(50, [("103", order(9000, buyer: "Market"))])
   standing = standing_of([4000, 5000, 0], owed: [500, 500], last_day: date_of(3, 30))
   landed: List<Text> = [
     `{"order": "103", "raft": "Rosa", "kg": 300, "why": "closure"}`,
@@ -179,7 +177,10 @@ test "a canceled load cuts the turn that was lost to it" with scenarios {
 }
 
 test "catch-up that's given back doesn't move the line" with scenarios {
-  day = with_closed(a_raft_each(25, [("105", market(2000)), ("106", order(6000))]), "Cangas F")
+  day = with_closed(
+    large_boats(25, [("105", order(2000, buyer: "Market")), ("106", order(6000))]),
+    "Cangas F",
+  )
   standing = standing_of([0, 1000, 8000], owed: [0, 0, 2000], last_day: date_of(3, 30))
   landed: List<Text> = [
     `{"order": "105", "raft": "Faro", "kg": 0, "why": "buyer"}`,
@@ -201,6 +202,29 @@ test "catch-up that's given back doesn't move the line" with scenarios {
       Ana        1     0         0  6000      6000
       Brais      1  3500      3500     0      7000
       Carme      1  8000         0  2000     10000
+
+      """
+  })
+}
+
+test "the plan's declined catch-up stands, while a light load cuts a lost turn" with scenarios {
+  with_tool(closure_and_decline(), () => {
+    expect output_of(settling) == """
+      Landings for 2027-10-04
+      Order  Buyer    Owner  Short     Listed  Landed
+      708    Cannery  Dora   buyer       4000    2500
+      708    Cannery  Carme  declined    5500    5200
+
+      Turns lost to closures
+      Owner    kg
+      Ana    2500
+
+      Standing for tomorrow, next in line first
+      Owner  Rafts  Sold  Declined  Owed  Per raft
+      Ana        1     0         0  2500      2500
+      Dora       1  5500         0     0      5500
+      Brais      1  1000      3000  2000      6000
+      Carme      1  7200       300     0      7500
 
       """
   })
@@ -288,7 +312,7 @@ test "settle doesn't replace its inputs" with scenarios {
 
 test "settle's outputs don't replace each other, whether or not the file exists" with scenarios {
   output = each("new", "sales")
-  with_tool(Files {}, () => {
+  with_tool(each(Files {}, closure_and_decline()), () => {
     before = read_file(output)
     expect run_command("{settling} --save {output} --next ./{output}")
       == refusal(2, "--next would replace {output}")
@@ -310,6 +334,9 @@ test "the calendar's last date can be settled, but with --next nothing is saved"
     replace_in_file("day", "2027-03-10", "9999-12-31")
     expect run_command(settling_and_saving) == refusal(2, "the calendar has no next date")
     expect read_file("evening") is none
+
+    // A wrong output is named first.
+    expect run_command("{settling} --next day") == refusal(2, "--next would replace day")
     expect run_command(settling).exit_code == 0
   })
 }

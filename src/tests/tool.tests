@@ -1,10 +1,10 @@
 // Runs the real command on a simulated machine.
 import json
 import server/scenarios { CommandResult, read_file, run_command, write_file }
-import ../day { Day }
+import ../day { Closure, Day, Decline }
 import ../main
 import ../standing { Standing }
-import ./samples { sample_day, standing_of }
+import ./samples { date_of, one_raft_each, order, sample_day, standing_of }
 
 // The files that a test starts with, each of which has its field's name.
 pub data Files {
@@ -16,6 +16,21 @@ pub data Files {
     `{"owner": "Carme", "kg": 2}`,
   ],
   landed: List<Text> = [`{"order": "first", "raft": "B1", "kg": 2500, "why": "buyer"}`],
+}
+
+// Ana's waters are closed, Brais declines his catch-up, and Carme's is rounded up.
+pub fn closure_and_decline() -> Files {
+  var day = one_raft_each(4, [("708", order(9500)), ("709", order(2500, :extra, "Export"))])
+  day.closures.push(Closure { zone: "Cangas F", from: date_of(10, 1), through: date_of(10, 4) })
+  day.declines.push(Decline { owner: "Brais" })
+  Files {
+    day,
+    standing: standing_of([0, 1000, 2000, 3000], owed: [0, 5000, 400]),
+    landed: [
+      `{"order": "708", "raft": "Udra", "kg": 2500, "why": "buyer"}`,
+      `{"order": "708", "raft": "Faro", "kg": 5200}`,
+    ],
+  }
 }
 
 pub fn with_tool(files: Files, scene: fn()) {
