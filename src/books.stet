@@ -62,13 +62,14 @@ pub spec fn Books.full_load_kg(self, order: Str, raft: Str, turn: Turn) -> Int {
 }
 
 // Where the agreed part or the debt makes a catch-up load smaller than the ordinary one, it's cut
-// to leave a worthwhile load of `room_kg`, which is what's on the raft and within the daily limit.
-// If the cut load isn't worthwhile, it's the whole ordinary load, or nothing if that doesn't fit.
-spec fn Books.as_catch_up_kg(self, ordinary_kg: Int, owed_kg: Int, room_kg: Int) -> Int {
+// to leave a worthwhile load of `available_kg`, which is what's on the raft and within the daily
+// limit. If the cut load isn't worthwhile, it's the whole ordinary load, or nothing if that doesn't
+// fit.
+spec fn Books.as_catch_up_kg(self, ordinary_kg: Int, owed_kg: Int, available_kg: Int) -> Int {
   min_kg = @day.min_load_kg
   due_kg = min(min(ordinary_kg, max(owed_kg, min_kg)), @catch_up_left_kg())
-  if due_kg == ordinary_kg or room_kg - due_kg >= min_kg { return due_kg }
-  if room_kg - min_kg >= min_kg { return room_kg - min_kg }
+  if due_kg == ordinary_kg or available_kg - due_kg >= min_kg { return due_kg }
+  if available_kg - min_kg >= min_kg { return available_kg - min_kg }
   if ordinary_kg <= @catch_up_left_kg() { ordinary_kg } else { 0 }
 }
 

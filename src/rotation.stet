@@ -2,6 +2,7 @@
 part proofs/history, proofs/lead, proofs/line, proofs/lost, proofs/supply
 
 import ./books { Books, Ratio, opening, raft_count }
+import ./catch_up { CatchUp, pay_off_debt }
 import ./day { Day, Grade, Kg }
 import ./fairness {
   History, Step, is_full, is_in_turn, is_the_lost_turn, is_within_the_move, leads_fairly, may_lose,
@@ -177,7 +178,7 @@ fn Rotation.fill(edit self, order: Str, turn: Turn) {
 
 // Puts the load on the list, and remembers the turns that closed owners lose to it.
 fn Rotation.accept(edit self, offer: Load) {
-  proved require @has_room_for(offer) and is_in_turn(@books(), offer)
+  proved require @may_list(offer) and is_in_turn(@books(), offer)
   proved require not is_entered(@day, @loads, offer.owner)
 
   spec before = old @books()
@@ -200,7 +201,7 @@ fn Rotation.accept(edit self, offer: Load) {
 // Returns the load for whoever is first in line for the order, or none if nobody can supply one.
 fn Rotation.next_offer(self, order: Str, turn: Turn) -> Load? {
   claim if result is some(load) {
-    @has_room_for(load) and load.order == order and load.turn == turn
+    @may_list(load) and load.order == order and load.turn == turn
   }
 
   claim if result is some(load) { is_in_turn(@books(), load) and is_full(@books(), load) }
@@ -210,19 +211,19 @@ fn Rotation.next_offer(self, order: Str, turn: Turn) -> Load? {
   candidates = @candidates(order, turn).filter(candidate => candidate.is_open)
   first = try first_in_line(candidates)
   proof is_first_of_all(@books(), order, turn, candidates, first)
-  var kg = first.load_kg
-
-  // A full load may leave the order short by less than anyone would sail for.
-  wanted_kg = @wanted_kg(order)
-  if 0 < wanted_kg - kg < @day.min_load_kg {
-    if wanted_kg >= 2 * @day.min_load_kg and @can_finish_after(order, first) {
-      kg = wanted_kg - @day.min_load_kg
-    } else if turn is :catch_up {
-      return none  // This holds up nobody else, since any other supplier could finish the order.
-    }
-  }
-
+  kg = @trimmed_kg(order, first)
+  if turn is :catch_up and @catch_up(@wanted_kg(order)).has_to_wait(kg) { return none }
   Load { order, owner: first.rank.owner, raft: first.raft, kg, turn }
+}
+
+// A full load may leave the order short by less than anyone would sail for. It's then trimmed, if
+// that lets a last worthwhile load finish the order.
+fn Rotation.trimmed_kg(self, order: Str, first: Candidate) -> Kg {
+  wanted_kg = @wanted_kg(order)
+  is_trimmed = 0 < wanted_kg - first.load_kg < @day.min_load_kg
+    and wanted_kg >= 2 * @day.min_load_kg
+    and @can_finish_after(order, first)
+  if is_trimmed { wanted_kg - @day.min_load_kg } else { first.load_kg }
 }
 
 // Returns true if someone could bring the order's last worthwhile load, once `first` has brought
@@ -237,7 +238,8 @@ fn Rotation.can_finish_after(self, order: Str, first: Candidate) -> Bool {
   )
 }
 
-spec fn Rotation.has_room_for(self, load: Load) -> Bool {
+// Returns true if the load could join the list without breaking any of its limits.
+spec fn Rotation.may_list(self, load: Load) -> Bool {
   is_allowed(@day, load)
     and not @has_declined.has(load.owner)
     and (@harvested_kg.get(load.raft) else 0) + load.kg <= @day.rafts[load.raft].stock_kg
@@ -249,7 +251,7 @@ spec fn Rotation.has_room_for(self, load: Load) -> Bool {
 spec fn Rotation.is_sound(self, candidate: Candidate, order: Str, turn: Turn) -> Bool {
   describes(@books(), candidate, order, turn)
     and if candidate.is_open {
-      @has_room_for(Load {
+      @may_list(Load {
         order,
         owner: candidate.rank.owner,
         raft: candidate.raft,
@@ -298,16 +300,12 @@ fn Rotation.candidate(self, order: Str, name: Str, turn: Turn) -> Candidate? {
   raft = @day.rafts[name]
   if not raft.grade.meets(@day.orders[order].grade) or @has_declined.has(raft.owner) { return none }
   stock_kg = raft.stock_kg - (@harvested_kg.get(name) else 0)
-  trip_kg = min(min(stock_kg, @wanted_kg(order)), @day.owners[raft.owner].boat_kg)
-  var load_kg = @within_reach(raft.owner, trip_kg)
+  available_kg = @within_reach(raft.owner, stock_kg)
+  wanted_kg = @wanted_kg(order)
+  var load_kg = min(available_kg, min(wanted_kg, @day.owners[raft.owner].boat_kg))
   account = @accounts[raft.owner]
   if turn is :catch_up {
-    if account.owed_kg == 0 { return none }
-    room_kg = @within_reach(raft.owner, stock_kg)
-    load_kg = try @catch_up_load_kg(account.owed_kg, load_kg, room_kg)
-
-    // The rest of so small an order wouldn't be worth a trip, and another raft may fill all of it.
-    if load_kg < @wanted_kg(order) < 2 * @day.min_load_kg { return none }
+    load_kg = try @catch_up(wanted_kg).load_kg(account.owed_kg, load_kg, available_kg)
   }
 
   if load_kg < @day.min_load_kg { return none }
@@ -322,16 +320,8 @@ fn Rotation.candidate(self, order: Str, name: Str, turn: Turn) -> Candidate? {
   }
 }
 
-// Returns the catch-up that a raft brings in place of its ordinary load, or none if it has to wait.
-// `room_kg` is the most that the raft's stock and the boat's daily limit both allow.
-fn Rotation.catch_up_load_kg(self, owed_kg: Kg, ordinary_kg: i128, room_kg: i128) -> i128? {
-  // The last of a debt is rounded up to a worthwhile load, or it could never be paid.
-  due_kg = min(max(owed_kg, @day.min_load_kg), @catch_up_left_kg)
-
-  // Part of a load has to leave enough for another trip, or the owner would lose that sale.
-  part_kg = min(due_kg, room_kg - @day.min_load_kg)
-  if due_kg < ordinary_kg and part_kg >= @day.min_load_kg { return part_kg }
-  if ordinary_kg <= @catch_up_left_kg { ordinary_kg } else { none }
+fn Rotation.catch_up(self, wanted_kg: Kg) -> CatchUp {
+  CatchUp { min_load_kg: @day.min_load_kg, wanted_kg, agreed_left_kg: @catch_up_left_kg }
 }
 
 fn Rotation.wanted_kg(self, order: Str) -> Kg {
@@ -352,14 +342,12 @@ fn Rotation.will_decline(self, owner: Str) -> Bool {
 }
 
 fn Rotation.assign(edit self, take load: Load) {
-  proved require @has_room_for(load)
+  proved require @may_list(load)
 
   edit account = @accounts[load.owner]
   account.sold_kg = checked_kg(account.sold_kg + load.kg)
-  if load.turn is :catch_up {
-    account.owed_kg -= min(account.owed_kg, load.kg)
-    @catch_up_left_kg -= load.kg
-  }
+  pay_off_debt(edit account, load)
+  if load.turn is :catch_up { @catch_up_left_kg -= load.kg }
 
   @harvested_kg.get_or_insert(load.raft, 0) += load.kg
   @delivered_kg.get_or_insert(load.order, 0) += load.kg
@@ -377,7 +365,7 @@ fn Rotation.decline(edit self, take offer: Load) {
 
   edit account = @accounts[offer.owner]
   account.declined_kg = checked_kg(account.declined_kg + offer.kg)
-  if offer.turn is :catch_up { account.owed_kg -= min(account.owed_kg, offer.kg) }
+  pay_off_debt(edit account, offer)
   @has_declined.add(offer.owner)
   @declined.push(offer)
 }

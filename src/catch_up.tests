@@ -1,8 +1,8 @@
 // How lost turns are made up, as `plan_day` lists them.
-import ../day { Day, Decline, Kg, PositiveKg }
-import ../plan { plan_day }
-import ../standing { Account, Standing }
-import ./samples {
+import ./day { Day, Decline }
+import ./plan { plan_day }
+import ./standing { Standing }
+import ./tests/samples {
   date_of, day_for_owners, order, raft, sample_day, standing_of, summary, with_closed,
 }
 
@@ -80,20 +80,20 @@ test "day after day, catching up costs neither the owner nor the buyer" {
   }
 }
 
-// Ana can bring `room_kg` today, either because that's on her raft or because it's her daily limit.
-fn with_room(room_kg: PositiveKg, ordered_kg: PositiveKg, is_on_the_raft: Bool) -> Day {
+// Ana can bring `available_kg` today, because that's on her raft or because it's her daily limit.
+fn with_available(available_kg: PositiveKg, ordered_kg: PositiveKg, is_on_the_raft: Bool) -> Day {
   var day = sample_day(ordered_kg)
   if is_on_the_raft {
-    day.rafts["A1"].stock_kg = room_kg
+    day.rafts["A1"].stock_kg = available_kg
   } else {
-    day.owners["Ana"].daily_kg = room_kg
+    day.owners["Ana"].daily_kg = available_kg
   }
 
   day
 }
 
 test "a catch-up load is cut just enough to leave another trip, or goes whole, or waits" {
-  (room_kg, owed_kg, agreed_kg, first_loads) = each(
+  (available_kg, owed_kg, agreed_kg, first_loads) = each(
     (4000, 9000, 3000, "A1 3000*, A1 1000"),
     (3999, 9000, 3000, "A1 2999*, A1 1000"),
     (3999, 3000, 3500, "A1 2999*, A1 1000"),
@@ -103,19 +103,19 @@ test "a catch-up load is cut just enough to leave another trip, or goes whole, o
     (1999, 1, 1999, "A1 1999*, B1 4000"),
     (1999, 1, 1998, "A1 1999, B1 4000"),
   )
-  day = with_room(room_kg, 4 * agreed_kg, is_on_the_raft: each(true, false))
+  day = with_available(available_kg, 4 * agreed_kg, is_on_the_raft: each(true, false))
   expect summary(plan_day(day, level_but_owed(owed_kg))).starts_with("{first_loads},")
 }
 
 test "a raft whose catch-up waits doesn't hold up its owner's other raft" {
-  var day = with_room(1999, 6000, is_on_the_raft: true)
+  var day = with_available(1999, 6000, is_on_the_raft: true)
   day.rafts["A2"] = raft("Ana", "Cangas", :large)
   expect summary(plan_day(day, level_but_owed(9000))) == "A2 1500*, A1 1999, A2 2501"
 }
 
 test "a whole load of catch-up is trimmed, or waits, if it would leave the order short" {
   (ordered_kg, loads) = each((1800, "A1 1800*"), (1999, "A1 1800"), (2500, "A1 1500*, B1 1000"))
-  day = with_room(1800, ordered_kg, is_on_the_raft: each(true, false))
+  day = with_available(1800, ordered_kg, is_on_the_raft: each(true, false))
   expect summary(plan_day(Day { ..day, catch_up_percent: 100 }, level_but_owed(1))) == loads
 }
 
