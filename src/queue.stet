@@ -4,30 +4,32 @@ import ./day { Grade, Kg }
 import ./harvest { Turn }
 import ./standing { Account, PerRaft }
 
-// Where an owner stands in the queue.
+// Where an owner stands, by `Account.place` and `Account.had`.
 pub data Rank { owner: Str, place: PerRaft, had: PerRaft }
 
-// Catch-up has a queue of its own, which goes by what each owner has really had.
-pub fn Rank.of(owner: Str, account: Account, rafts: Size, turn: Turn) -> Rank {
-  had = account.had(rafts)
-  Rank { owner, place: if turn is :catch_up { had } else { account.place(rafts) }, had }
+pub fn Rank.of(owner: Str, account: Account, rafts: Size) -> Rank {
+  Rank { owner, place: account.place(rafts), had: account.had(rafts) }
 }
 
-// A tie goes to whoever has really had less, and then by name, so that the order of the office's
-// lists doesn't matter.
-pub fn Rank.goes_before(self, other: Rank) -> Bool {
-  claim result == @precedes(other)
+// An ordinary turn goes by place. Catch-up, and a tie, go to whoever has really had less, and then
+// by name, so that the order of the office's lists doesn't matter.
+pub fn Rank.goes_before(self, other: Rank, turn: Turn) -> Bool {
+  claim result == @precedes(other, turn)
 
-  if @place.is_behind(other.place) { return true }
-  if other.place.is_behind(@place) { return false }
+  if turn is :ordinary {
+    if @place.is_behind(other.place) { return true }
+    if other.place.is_behind(@place) { return false }
+  }
+
   if @had.is_behind(other.had) { return true }
   if other.had.is_behind(@had) { return false }
   @owner < other.owner
 }
 
-pub spec fn Rank.precedes(self, other: Rank) -> Bool {
-  (@place.kg * other.place.rafts, @had.kg * other.had.rafts, @owner)
-    < (other.place.kg * @place.rafts, other.had.kg * @had.rafts, other.owner)
+pub spec fn Rank.precedes(self, other: Rank, turn: Turn) -> Bool {
+  (own, others) = if turn is :ordinary { (@place, other.place) } else { (@had, other.had) }
+  (own.kg * others.rafts, @had.kg * other.had.rafts, @owner)
+    < (others.kg * own.rafts, other.had.kg * @had.rafts, other.owner)
 }
 
 spec fn Rank.has_rafts(self) -> Bool { @place.rafts > 0 and @had.rafts > 0 }
@@ -42,19 +44,20 @@ pub data Candidate {
   load_kg: Kg,   // the most that it could supply in one trip
 }
 
-pub fn first_in_line(candidates: [Candidate]) -> read Candidate? {
+pub fn first_in_line(candidates: [Candidate], turn: Turn) -> read Candidate? {
   require every candidate in candidates { candidate.rank.place.rafts > 0 }
   proved require every candidate in candidates { candidate.rank.has_rafts() }
 
   claim (result is none) == candidates.is_empty()
   claim if result is some(first) {
-    candidates.has(first) and every other in candidates { not other.rank.precedes(first.rank) }
+    candidates.has(first)
+      and every other in candidates { not other.rank.precedes(first.rank, turn) }
   }
 
   if candidates.is_empty() { return none }
   var first = 0
   for at, candidate in candidates {
-    if candidate.goes_before(candidates[first]) { first = at }
+    if candidate.goes_before(candidates[first], turn) { first = at }
   }
 
   candidates[first]
@@ -62,11 +65,15 @@ pub fn first_in_line(candidates: [Candidate]) -> read Candidate? {
 
 // Among one owner's rafts, this saves larger mussels for the buyers who need them, and then prefers
 // the fullest raft.
-fn Candidate.goes_before(self, other: Candidate) -> Bool {
-  claim if result { not other.rank.precedes(@rank) } else { not @rank.precedes(other.rank) }
+fn Candidate.goes_before(self, other: Candidate, turn: Turn) -> Bool {
+  claim if result {
+    not other.rank.precedes(@rank, turn)
+  } else {
+    not @rank.precedes(other.rank, turn)
+  }
 
-  if @rank.goes_before(other.rank) { return true }
-  if other.rank.goes_before(@rank) { return false }
+  if @rank.goes_before(other.rank, turn) { return true }
+  if other.rank.goes_before(@rank, turn) { return false }
   (Int(@grade), -@stock_kg, @raft) < (Int(other.grade), -other.stock_kg, other.raft)
 }
 
@@ -77,7 +84,9 @@ pub fn closed_stock_ahead(candidates: [Candidate], taker: Rank) -> Map<Text, i12
   }
 
   claim every owner, _ in result {
-    any each in candidates { each.rank.owner == owner and each.rank.precedes(taker) }
+    any each in candidates {
+      each.rank.owner == owner and each.rank.precedes(taker, :ordinary)
+    }
   }
 
   var stock_kg = Map<Text, i128>()
@@ -87,7 +96,7 @@ pub fn closed_stock_ahead(candidates: [Candidate], taker: Rank) -> Map<Text, i12
         == candidates[..at].sum(each => each.passed_over_kg(taker, owner))
     }
 
-    if not candidate.is_open and candidate.rank.goes_before(taker) {
+    if not candidate.is_open and candidate.rank.goes_before(taker, :ordinary) {
       stock_kg.get_or_insert(candidate.rank.owner, 0) += candidate.stock_kg
     }
   }
@@ -100,7 +109,7 @@ pub spec fn Candidate.closed_kg(self, owner: Str) -> Int {
 }
 
 pub spec fn Candidate.passed_over_kg(self, taker: Rank, owner: Str) -> Int {
-  if @rank.precedes(taker) { @closed_kg(owner) } else { 0 }
+  if @rank.precedes(taker, :ordinary) { @closed_kg(owner) } else { 0 }
 }
 
 pub spec fn closed_kg_among(candidates: [Candidate], owner: Str) -> Int {

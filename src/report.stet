@@ -3,8 +3,8 @@ import unicode { Align }
 import ./day { Day, Kg }
 import ./harvest { Load }
 import ./landing { Landing }
-import ./queue { Rank }
 import ./plan { Plan }
+import ./queue { Rank }
 import ./settle { Settlement }
 import ./standing { Account, Standing }
 
@@ -111,10 +111,10 @@ fn Member.is_listed_before(self, other: Member) -> Bool {
     return (@rafts == 0, @name) < (other.rafts == 0, other.name)
   }
 
-  @rank().goes_before(other.rank())
+  @rank().goes_before(other.rank(), :ordinary)
 }
 
-fn Member.rank(self) -> Rank { Rank.of(@name, @account, @rafts, :ordinary) }
+fn Member.rank(self) -> Rank { Rank.of(@name, @account, @rafts) }
 
 fn Member.row(self, shows_carried: Bool) -> List<Text> {
   var cells: List<Text> = [

@@ -209,7 +209,7 @@ fn Rotation.next_offer(self, order: Str, turn: Turn) -> Load? {
   claim if result is none and turn is :ordinary { @books().is_done_with(order) }
 
   candidates = @candidates(order, turn).filter(candidate => candidate.is_open)
-  first = try first_in_line(candidates)
+  first = try first_in_line(candidates, turn)
   proof is_first_of_all(@books(), order, turn, candidates, first)
   kg = @trimmed_kg(order, first)
   if turn is :catch_up and @catch_up(@wanted_kg(order)).has_to_wait(kg) { return none }
@@ -311,7 +311,7 @@ fn Rotation.candidate(self, order: Str, name: Str, turn: Turn) -> Candidate? {
   if load_kg < @day.min_load_kg { return none }
 
   Candidate {
-    rank: Rank.of(raft.owner, account, @raft_counts[raft.owner], turn),
+    rank: Rank.of(raft.owner, account, @raft_counts[raft.owner]),
     raft: name,
     is_open: not @closed_zones.has(raft.zone),
     grade: raft.grade,

@@ -23,7 +23,7 @@ proof fn front_of_the_candidates(
   front: PerRaft,
 ) {
   require lists(books, candidates, load.order, :ordinary)
-  require ranks(books, taker, :ordinary), taker.owner == load.owner
+  require ranks(books, taker), taker.owner == load.owner
   require exact(front).is_at_most(books.place_after(load, load.owner))
   require every other in candidates {
     if other.is_open and other.rank.owner != taker.owner { not other.rank.place.is_behind(front) }

@@ -1,17 +1,16 @@
 // Why the first of the candidates is the first in line by the books.
 part of rotation
 
-spec fn ranks(books: Books, rank: Rank, turn: Turn) -> Bool {
+spec fn ranks(books: Books, rank: Rank) -> Bool {
   rank.had.rafts > 0
     and exact(rank.had) == books.had(rank.owner)
-    and exact(rank.place)
-      == if turn is :ordinary { books.place(rank.owner) } else { books.had(rank.owner) }
+    and exact(rank.place) == books.place(rank.owner)
 }
 
 spec fn describes(books: Books, candidate: Candidate, order: Str, turn: Turn) -> Bool {
   books.day.rafts.get(candidate.raft) is some(raft)
     and candidate.rank.owner == raft.owner
-    and ranks(books, candidate.rank, turn)
+    and ranks(books, candidate.rank)
     and candidate.is_open == is_open(books.day, raft)
     and candidate.stock_kg == books.stock_kg(candidate.raft)
     and candidate.load_kg
@@ -38,7 +37,7 @@ proof fn is_first_of_all(
 ) {
   require describes(books, first, order, turn), first.is_open
   require every other in open {
-    ranks(books, other.rank, turn) and not other.rank.precedes(first.rank)
+    ranks(books, other.rank) and not other.rank.precedes(first.rank, turn)
   }
 
   require every name, raft in books.day.rafts {

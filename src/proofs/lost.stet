@@ -8,8 +8,8 @@ proof fn finds_those_passed_over(
   taker: Rank,
   found: Map<Text, i128>,
 ) {
-  require every each in candidates { ranks(books, each.rank, :ordinary) }
-  require ranks(books, taker, :ordinary), taker.owner == load.owner
+  require every each in candidates { ranks(books, each.rank) }
+  require ranks(books, taker), taker.owner == load.owner
   require every owner: Text {
     closed_kg_among(candidates, owner) == books.closed_stock_kg(load.order, owner)
   }
@@ -19,7 +19,9 @@ proof fn finds_those_passed_over(
   }
 
   require every owner, _ in found {
-    any each in candidates { each.rank.owner == owner and each.rank.precedes(taker) }
+    any each in candidates {
+      each.rank.owner == owner and each.rank.precedes(taker, :ordinary)
+    }
   }
 
   claim every owner, _ in found {
