@@ -140,7 +140,7 @@ pub fn first_morning(day: Day, sales: [Sale]) -> Standing {
 ```
 
 In src/settle.stet, `settle_day(day, morning, weighings)` returns the landings, the remaining lost
-turns and the settled standing, and `next_day(day, weighings)` returns the next date's `Day`.
+turns and the settled standing. In src/next_day.stet, `next_day(day, weighings)` returns the next date's `Day`.
 In src/season.stet, `start_season(day, last_season)` returns the new season's standing.
 
 ## What's proved and what's tested

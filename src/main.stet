@@ -6,10 +6,11 @@ import json { Json }
 import system
 import ./day { Day }
 import ./landing { Weighing }
-import ./report { landings_report, report, season_report }
+import ./next_day { next_day }
 import ./plan { plan_day }
+import ./report { landings_report, report, season_report }
 import ./season { start_season }
-import ./settle { next_day, settle_day }
+import ./settle { settle_day }
 import ./standing { Sale, Standing }
 
 // Shares buyers' orders among a mussel cooperative's rafts.

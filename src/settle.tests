@@ -1,8 +1,6 @@
-import time { Date }
 import ./day { Decline }
 import ./landing { Why }
 import ./plan { WrongStanding }
-import ./standing { TooManyKilograms }
 import ./tests/samples {
   date_of, losers, order, raft, sample_day, standing_of, weighed, with_closed,
 }
@@ -144,25 +142,4 @@ test "a debt stops at 0 if today's catch-up paid for a turn that's struck off" {
   ])
   expect losers(settlement.lost_kg) == "Ana 1000"
   expect settlement.tomorrow.accounts["Ana"] == Account { sold_kg: 4000 }
-}
-
-test "the next day has no orders or declines, each raft's stock less what it landed, and all else" {
-  var day = Day {
-    ..day_with_a_lost_turn,
-    date: date_of(3, 31),
-    declines: [Decline { owner: "Brais" }],
-  }
-
-  day.owners["Carme"].daily_kg = 9000
-  var next = Day { ..day, date: Date { year: 2027, month: 4, day: 1 }, orders: Map(), declines: [] }
-  next.rafts["B1"].stock_kg = 0
-  next.rafts["C1"].stock_kg = 95_500
-  weighings = [weighed("C1", 4000), weighed("B1", 100_001), weighed("C1", 500, :closure)]
-  expect next_day(day, weighings) == next
-}
-
-test "there's no next day for an unknown raft, or after the calendar's last date" {
-  expect next_day(sample_day(), [weighed("Z1", 1)]) fails BadWeighing.unknown_raft("Z1")
-  last = Day { ..sample_day(), date: Date { year: 9999, month: 12, day: 31 } }
-  expect next_day(last, []) fails NoNextDate {}
 }

@@ -2,8 +2,9 @@
 import json
 import server/scenarios { CommandResult, check_all_or_nothing, read_file, run_command }
 import ../day { Day, Order, Percent, Raft }
+import ../next_day { next_day }
 import ../report { landings_report }
-import ../settle { next_day, settle_day }
+import ../settle { settle_day }
 import ./samples { date_of, day_of, order, raft, sample_day, standing_of, weighed, with_closed }
 import ./tool { Files, closure_and_decline, output_of, refusal, replace_in_file, saved, with_tool }
 
