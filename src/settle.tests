@@ -1,6 +1,7 @@
 import ./day { Decline }
 import ./landing { Why }
 import ./plan { WrongStanding }
+import ./standing { Account }
 import ./tests/samples {
   date_of, losers, order, raft, sample_day, standing_of, weighed, with_closed,
 }

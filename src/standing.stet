@@ -73,9 +73,9 @@ pub fn Account.had(self, rafts: Size) -> PerRaft {
 // Returns the owner's place in the queue for ordinary loads, where less goes first. Lost turns
 // count here because they come back as catch-up. Otherwise reopened rafts would take every order.
 // Those that were carried don't, or their owner would sit out an ordinary load for each of them.
-pub fn Account.place(self, rafts: Size) -> PerRaft {
-  PerRaft { kg: @sold_kg + @declined_kg + @owed_kg - @carried_kg, rafts }
-}
+pub fn Account.place(self, rafts: Size) -> PerRaft { PerRaft { kg: @place_kg(), rafts } }
+
+pub fn Account.place_kg(self) -> Int { @sold_kg + @declined_kg + @owed_kg - @carried_kg }
 
 // Kilograms per raft, kept as a fraction so that rounding never decides whose turn it is.
 pub data PerRaft { kg: Int, rafts: Size }

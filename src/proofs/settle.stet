@@ -1,39 +1,36 @@
 // Why one least rise, and one division for each owner, give the lost turns that the rules do.
 part of settle
 
-spec fn rise_of(charges: Map<Text, Charge>, owner: Str) -> Int {
-  charge = charges.get(owner) else return 0
-  charge.sold_kg + charge.declined_kg - charge.paid_kg
+spec fn rise_of(charge: Charge) -> Int {
+  charge.sold_kg + charge.declined_kg - min(charge.catch_up_kg, charge.planned_paid_kg)
 }
 
-spec fn is_lower(morning: Standing, plan: Plan, charges: Map<Text, Charge>, owner: Str) -> Bool {
-  total_kg(morning.accounts.get(owner) else Account {})
-      + (plan.list.lost_kg.get(owner) else 0)
-      + rise_of(charges, owner)
-    < total_kg(plan.tomorrow.accounts.get(owner) else Account {})
-}
+spec fn is_lower(charge: Charge) -> Bool { rise_of(charge) < charge.planned_rise_kg }
 
-spec fn is_the_least(
-  morning: Standing,
-  plan: Plan,
+spec fn are_the_lowered_rises(
   charges: Map<Text, Charge>,
   raft_counts: Map<Text, Int>,
-  least: PerRaft?,
+  rises: [PerRaft],
 ) -> Bool {
   (every owner, rafts in raft_counts {
-    charges.has(owner)
-      and if is_lower(morning, plan, charges, owner) {
-        least is some(found)
-          and exact(found).is_at_most(Ratio { kg: rise_of(charges, owner), rafts })
+    charges.get(owner) is some(charge)
+      and if is_lower(charge) {
+        any rise in rises { rise.kg == rise_of(charge) and rise.rafts == rafts }
       }
   })
-    and if least is some(found) {
-      found.kg >= 0 and any owner, rafts in raft_counts {
-        is_lower(morning, plan, charges, owner)
-          and found.kg == rise_of(charges, owner)
-          and found.rafts == rafts
+    and every rise in rises {
+      rise.kg >= 0 and any owner, rafts in raft_counts {
+        charges.get(owner) is some(charge)
+          and is_lower(charge)
+          and rise.kg == rise_of(charge)
+          and rise.rafts == rafts
       }
     }
+}
+
+spec fn is_the_least(rises: [PerRaft], least: PerRaft?) -> Bool {
+  found = least else return rises.is_empty()
+  rises.has(found) and every rise in rises { exact(found).is_at_most(exact(rise)) }
 }
 
 spec fn is_limited(
@@ -74,11 +71,14 @@ proof fn finds_the_least_rise(
   reckoning: Reckoning,
   charges: Map<Text, Charge>,
   raft_counts: Map<Text, Int>,
+  rises: [PerRaft],
   least: PerRaft?,
 ) {
+  spec plan = reckoning.plan
+
   require counts_rafts(reckoning.day, raft_counts), every _, rafts in raft_counts { rafts > 0 }
-  require every owner, charge in charges { charge.is_right(reckoning, owner) }
-  require is_the_least(reckoning.morning, reckoning.plan, charges, raft_counts, least)
+  require are_the_charges(charges, reckoning.morning, plan, plan.list.declined, reckoning.landings)
+  require are_the_lowered_rises(charges, raft_counts, rises), is_the_least(rises, least)
 
   claim is_the_least_rise(reckoning, least)
 }
