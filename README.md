@@ -167,7 +167,7 @@ They don't cover the command, and don't rule out a panic.
   limit. So an owner whose waters are all open loses nothing.
 
 It's also **proved** that some series of offers leads from the morning's standing to exactly the plan's loads,
-declines and accounts, and that each offer keeps these rules from [src/fairness.stet](src/fairness.stet):
+declines and accounts, and that each offer keeps these rules from [src/proofs/planning/rules.stet](src/proofs/planning/rules.stet):
 - An ordinary offer goes to whoever is furthest behind per raft among those who could supply it, with
   ties broken as in NOTES.md.
 - A catch-up offer goes to whoever has the least sold and declined, less carried, per raft, among those who
@@ -186,7 +186,7 @@ declines and accounts, and that each offer keeps these rules from [src/fairness.
 **Proved** of every settlement that `settle_day` returns:
 - Each owner's sales rise by exactly what their rafts landed, and no carried amount changes.
 - If exactly the list is landed, by order and owner, the standing is exactly the plan's.
-- The accounts and lost turns are exactly what the rules in [src/reckoning.stet](src/reckoning.stet) give
+- The accounts and lost turns are exactly what the rules in [src/proofs/settling/rules.stet](src/proofs/settling/rules.stet) give
   for the rows of landings, and each row has the right totals for its order and owner.
 - An owner who has a `why` for every shortfall has declined only what they declined in the plan. Their debt
   falls by no more than what they landed, plus the catch-up that they declined in the plan.

@@ -1,13 +1,13 @@
 // What a settled day counts against each owner.
-part proofs/charge
+part proofs/settling/lemmas/charges
 
 import ./day { Kg }
 import ./harvest { Load, catch_up_kg_of_owner, kg_of_owner }
 import ./landing { Landing }
 import ./plan { Plan }
-import ./reckoning { counted_catch_up_kg, taken_off_kg, total_kg, unexplained_kg }
-import ./scales { landed_kg }
 import ./standing { Account, Standing, checked_kg }
+import ./proofs/settling/rules { counted_catch_up_kg, taken_off_kg, total_kg, unexplained_kg }
+import ./proofs/settling/weighings { landed_kg }
 
 pub data Charge {
   // From the plan's standing.

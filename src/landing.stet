@@ -2,11 +2,11 @@
 import json { Json }
 import ./day { Day, Kg }
 import ./harvest { Load, catch_up_kg_of_owner, is_open, kg_of_owner }
-import ./scales {
+import ./standing { TooManyKilograms, checked_kg }
+import ./proofs/settling/weighings {
   are_the_totals, go_with_the_list, has_its_loads, has_its_weighings, is_weighed, kg_landed_by,
   landed_kg, listed_catch_up_kg, listed_kg, may_land,
 }
-import ./standing { TooManyKilograms, checked_kg }
 
 // Why a shortfall isn't the owner's doing.
 pub type Why = buyer | closure

@@ -1,7 +1,7 @@
 // Carries a day's file on to the next date, once its loads have been weighed.
 import ./day { Day, Raft }
 import ./landing { BadWeighing, Weighing }
-import ./scales { kg_landed_from }
+import ./proofs/settling/weighings { kg_landed_from }
 
 pub data NoNextDate {}
 

@@ -1,19 +1,19 @@
 // The library's main call, `plan_day`, and what it promises.
 import json { Json }
 import time { Date }
-import ./books { Books, opening }
 import ./day { Day, are_distinct, check_distinct }
-import ./fairness { leads_fairly }
-import ./harm {
-  fairness_does_no_harm, is_not_overtaken, is_paid_once, loses_only_what_was_closed,
-  strands_nothing,
-}
 import ./harvest {
   HarvestList, catch_up_kg, catch_up_kg_of_owner, fits_the_day, is_allowed, is_entered, is_shut_in,
   kg_for_order, kg_from_raft, kg_of_owner, shut_in_owners_have_none,
 }
 import ./rotation { Rotation }
 import ./standing { Standing, TooManyKilograms }
+import ./proofs/planning/books { Books, opening }
+import ./proofs/planning/harm {
+  fairness_does_no_harm, is_not_overtaken, is_paid_once, loses_only_what_was_closed,
+  strands_nothing,
+}
+import ./proofs/planning/rules { leads_fairly }
 
 pub data Plan { list: HarvestList, tomorrow: Standing }
 
@@ -113,7 +113,7 @@ pub fn plan_day(day: Day, standing: Standing) -> Plan {
   }
 
   // The lists and tomorrow's accounts come from this morning's by a series of offers, each of which
-  // keeps every rule in src/fairness.stet.
+  // keeps every rule in src/proofs/planning/rules.stet.
   claim if succeeds { leads_fairly(opening(day, standing), closing(day, result)) }
 
   // Over the whole day, nobody loses more than was closed, and a debt is paid once.

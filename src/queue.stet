@@ -1,8 +1,8 @@
 // The order in which owners and their rafts are offered a load.
-import ./books { Ratio }
 import ./day { Grade, Kg }
 import ./harvest { Turn }
 import ./standing { Account, PerRaft }
+import ./proofs/planning/books { Ratio }
 
 // Where an owner stands, by `Account.place` and `Account.had`.
 pub data Rank { owner: Str, place: PerRaft, had: PerRaft }

@@ -1,12 +1,12 @@
 // Offers a day's loads one at a time, and keeps the accounts as it goes.
-part proofs/history, proofs/lead, proofs/line, proofs/lost, proofs/supply
+part proofs/planning/lemmas/history
+part proofs/planning/lemmas/lead
+part proofs/planning/lemmas/line
+part proofs/planning/lemmas/lost
+part proofs/planning/lemmas/supply
 
-import ./books { Books, Ratio, opening, raft_count }
 import ./catch_up { CatchUp, pay_off_debt }
 import ./day { Day, Grade, Kg }
-import ./fairness {
-  History, Step, is_full, is_in_turn, is_the_lost_turn, is_within_the_move, leads_fairly, may_lose,
-}
 import ./harvest {
   HarvestList, Load, Turn, catch_up_kg, catch_up_kg_of_owner, fits_the_day, is_allowed, is_entered,
   is_open, kg_for_order, kg_from_raft, kg_of_owner,
@@ -16,6 +16,10 @@ import ./queue {
   is_rounded_move, lost_turn_kg,
 }
 import ./standing { Account, PerRaft, Standing, checked_kg }
+import ./proofs/planning/books { Books, Ratio, opening, raft_count }
+import ./proofs/planning/rules {
+  History, Step, is_full, is_in_turn, is_the_lost_turn, is_within_the_move, leads_fairly, may_lose,
+}
 
 // A day, part of the way through its offers.
 pub type Rotation {

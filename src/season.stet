@@ -1,8 +1,8 @@
 // Starts the rotation afresh for a new season.
-import ./books { opening }
 import ./day { Day, are_distinct }
 import ./plan { check_standing, goes_with, plan_day }
 import ./standing { Account, Standing }
+import ./proofs/planning/books { opening }
 
 // Returns the standing from which to plan `day`, the season's first.
 pub fn start_season(day: Day, last_season: Standing) -> Standing {

@@ -1,18 +1,18 @@
 // The library's evening call, `settle_day`, which counts a day by what was really landed.
-part proofs/settle
+part proofs/settling/lemmas/least_rise
 
-import ./books { Ratio, raft_count }
 import ./charge { Charge, are_the_charges, charges_for }
 import ./day { Day, Kg }
 import ./landing { Landing, Weighing, tally }
 import ./plan { Plan, plan_day }
 import ./queue { exact }
-import ./reckoning { Reckoning }
-import ./safeguards {
+import ./standing { PerRaft, Standing, TooManyKilograms }
+import ./proofs/planning/books { Ratio, raft_count }
+import ./proofs/settling/harm {
   charges_no_more_than_it_should, is_as_listed, keeps_a_lead, settling_does_no_harm,
 }
-import ./scales { are_the_totals, go_with_the_list, kg_landed_by }
-import ./standing { PerRaft, Standing, TooManyKilograms }
+import ./proofs/settling/rules { Reckoning }
+import ./proofs/settling/weighings { are_the_totals, go_with_the_list, kg_landed_by }
 
 pub data Settlement {
   landings: List<Landing>,  // in the order of their first weighing
@@ -61,7 +61,7 @@ pub fn settle_day(day: Day, morning: Standing, weighings: [Weighing]) -> Settlem
       and are_the_totals(day, loads, weighings, result.landings)
   }
 
-  // The accounts and the lost turns are exactly those that the rules in src/reckoning.stet give.
+  // The accounts and the lost turns are exactly those that src/proofs/settling/rules.stet gives.
   claim if succeeds {
     Reckoning { day, morning, plan: plan_day(day, morning), landings: result.landings }.gives(
       result.tomorrow, result.lost_kg,

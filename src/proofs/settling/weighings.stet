@@ -1,8 +1,8 @@
-// What the weighings say, and when they go with a day's list. This is for proofs, and calls none of
-// the code that it judges.
-import ./day { Day }
-import ./harvest { Load, catch_up_kg_of_owner, is_open, kg_of_owner }
-import ./landing { Landing, Weighing, Why }
+// What the weighings say, and when they go with a day's list. This calls none of the code that it
+// judges.
+import ../../day { Day }
+import ../../harvest { Load, catch_up_kg_of_owner, is_open, kg_of_owner }
+import ../../landing { Landing, Weighing, Why }
 
 pub spec fn is_by(day: Day, weighing: Weighing, owner: Str) -> Bool {
   day.rafts.get(weighing.raft) is some(raft) and raft.owner == owner

@@ -1,15 +1,12 @@
-// The rules for settling a day, which `settle_day` promises. This is for proofs, and calls none of
-// the code that it judges.
-import ./books { Ratio, raft_count }
-import ./day { Day, Kg }
-import ./harvest { catch_up_kg_of_owner, is_shut_in, kg_of_owner }
-import ./landing { Landing, Weighing }
-import ./plan { Plan }
-import ./scales {
-  are_the_totals, kg_landed_by, kg_landed_for, kg_listed_for, landed_kg, listed_catch_up_kg,
-  listed_kg, may_land,
-}
-import ./standing { Account, Standing }
+// The rules for settling a day, which `settle_day` promises. They call none of the code that they
+// judge.
+import ../../day { Day, Kg }
+import ../../harvest { catch_up_kg_of_owner, kg_of_owner }
+import ../../landing { Landing }
+import ../../plan { Plan }
+import ../../standing { Account, Standing }
+import ../planning/books { Ratio, raft_count }
+import ./weighings { landed_kg }
 
 // All that settling starts from.
 pub spec data Reckoning { day: Day, morning: Standing, plan: Plan, landings: List<Landing> }

@@ -1,19 +1,21 @@
-// What would hurt a grower, and never happens when a day is settled. This is for proofs. These are
-// worded without the rules in src/reckoning.stet, so that a mistake in those can't hide here too.
-part proofs/safeguards
+// What would hurt a grower, and never happens when a day is settled. These are worded without the
+// rules in rules.stet, so that a mistake in those can't hide here too.
+part lemmas/harm
 
-import ./books { Ratio, opening, raft_count }
-import ./day { Day }
-import ./harvest { catch_up_kg_of_owner, is_shut_in, kg_of_owner }
-import ./landing { Landing, Weighing }
-import ./plan { Plan }
-import ./reckoning { Reckoning, counted_catch_up_kg, taken_off_kg, total_kg, unexplained_kg }
-import ./scales {
+import ../../day { Day }
+import ../../harvest { catch_up_kg_of_owner, is_shut_in, kg_of_owner }
+import ../../landing { Landing, Weighing }
+import ../../plan { Plan }
+import ../../settle { Settlement }
+import ../../standing { Account, Standing }
+import ../../proofs/planning/books { Ratio, opening, raft_count }
+import ../../proofs/settling/rules {
+  Reckoning, counted_catch_up_kg, taken_off_kg, total_kg, unexplained_kg,
+}
+import ../../proofs/settling/weighings {
   are_the_totals, has_why, kg_landed_by, kg_landed_for, kg_listed_for, landed_kg,
   listed_catch_up_kg, listed_kg, may_land,
 }
-import ./settle { Settlement }
-import ./standing { Account, Standing }
 
 // Each owner landed what they were listed for each order, from whichever of their rafts.
 pub spec fn is_as_listed(day: Day, plan: Plan, weighings: [Weighing]) -> Bool {

@@ -1,5 +1,5 @@
 // Why the rules for settling do no harm.
-part of safeguards
+part of harm
 
 pub proof fn settling_does_no_harm(
   day: Day,

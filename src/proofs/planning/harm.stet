@@ -1,12 +1,12 @@
-// What would hurt a grower, and never happens over a whole day. This is for proofs. These are
-// worded without the rules for one offer, so that a mistake in those can't hide here too.
-part proofs/harm
+// What would hurt a grower, and never happens over a whole day. These are worded without the rules
+// in rules.stet, so that a mistake in those can't hide here too.
+part lemmas/harm
 
-import ./books { Books, Ratio, opening, raft_count }
-import ./day { Day }
-import ./fairness { History, Step, is_in_turn, leads_fairly }
-import ./harvest { Load, catch_up_kg_of_owner, fits_the_day, is_open, is_shut_in, kg_of_owner }
-import ./standing { Standing }
+import ../../day { Day }
+import ../../harvest { Load, catch_up_kg_of_owner, fits_the_day, is_open, is_shut_in, kg_of_owner }
+import ../../standing { Standing }
+import ../../proofs/planning/books { Books, Ratio, opening, raft_count }
+import ../../proofs/planning/rules { History, Step, is_in_turn, leads_fairly }
 
 // The owner loses no more than their closed rafts hold, or than their boat can bring in a day. So
 // they lose nothing if their waters are all open.

@@ -1,8 +1,8 @@
-// The state of a day between two offers, in the words of README.md and NOTES.md. This is for
-// proofs. It works everything out from the lists, and calls none of the code that it judges.
-import ./day { Day, Kg }
-import ./harvest { Load, Turn, catch_up_kg, is_open, kg_for_order, kg_from_raft, kg_of_owner }
-import ./standing { Account, Standing }
+// The state of a day between two offers, in the words of README.md and NOTES.md. It works
+// everything out from the lists, and calls none of the code that it judges.
+import ../../day { Day, Kg }
+import ../../harvest { Load, Turn, catch_up_kg, is_open, kg_for_order, kg_from_raft, kg_of_owner }
+import ../../standing { Account, Standing }
 
 pub spec data Books {
   day: Day,
