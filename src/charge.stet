@@ -2,10 +2,11 @@
 part proofs/settling/lemmas/charges
 
 import ./day { Kg }
-import ./harvest { Load, catch_up_kg_of_owner, kg_of_owner }
+import ./harvest { Load }
 import ./landing { Landing }
 import ./plan { Plan }
 import ./standing { Account, Standing, checked_kg }
+import ./proofs/planning/list { catch_up_kg_of_owner, kg_of_owner }
 import ./proofs/settling/rules { counted_catch_up_kg, taken_off_kg, total_kg, unexplained_kg }
 import ./proofs/settling/weighings { landed_kg }
 

@@ -1,8 +1,9 @@
 // What came over the scales, set beside what was listed.
 import json { Json }
 import ./day { Day, Kg }
-import ./harvest { Load, catch_up_kg_of_owner, is_open, kg_of_owner }
+import ./harvest { Load }
 import ./standing { TooManyKilograms, checked_kg }
+import ./proofs/planning/list { catch_up_kg_of_owner, is_open, kg_of_owner }
 import ./proofs/settling/weighings {
   are_the_totals, go_with_the_list, has_its_loads, has_its_weighings, is_weighed, kg_landed_by,
   landed_kg, listed_catch_up_kg, listed_kg, may_land,

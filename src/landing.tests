@@ -1,4 +1,3 @@
-import ./standing { TooManyKilograms }
 import ./tests/samples { order, raft, sample_day, weighed, with_closed }
 
 const anas_loads: List<Load> = [

@@ -2,16 +2,17 @@
 import json { Json }
 import time { Date }
 import ./day { Day, are_distinct, check_distinct }
-import ./harvest {
-  HarvestList, catch_up_kg, catch_up_kg_of_owner, fits_the_day, is_allowed, is_entered, is_shut_in,
-  kg_for_order, kg_from_raft, kg_of_owner, shut_in_owners_have_none,
-}
+import ./harvest { HarvestList }
 import ./rotation { Rotation }
 import ./standing { Standing, TooManyKilograms }
 import ./proofs/planning/books { Books, opening }
 import ./proofs/planning/harm {
   fairness_does_no_harm, is_not_overtaken, is_paid_once, loses_only_what_was_closed,
   strands_nothing,
+}
+import ./proofs/planning/list {
+  catch_up_kg, catch_up_kg_of_owner, fits_the_day, is_allowed, is_entered, is_shut_in, kg_for_order,
+  kg_from_raft, kg_of_owner, shut_in_owners_have_none,
 }
 import ./proofs/planning/rules { leads_fairly }
 

@@ -7,16 +7,17 @@ part proofs/planning/lemmas/supply
 
 import ./catch_up { CatchUp, pay_off_debt }
 import ./day { Day, Grade, Kg }
-import ./harvest {
-  HarvestList, Load, Turn, catch_up_kg, catch_up_kg_of_owner, fits_the_day, is_allowed, is_entered,
-  is_open, kg_for_order, kg_from_raft, kg_of_owner,
-}
+import ./harvest { HarvestList, Load, Turn }
 import ./queue {
   Candidate, Rank, closed_kg_among, closed_stock_ahead, exact, first_in_line, front_after,
   is_rounded_move, lost_turn_kg,
 }
 import ./standing { Account, PerRaft, Standing, checked_kg }
 import ./proofs/planning/books { Books, Ratio, opening, raft_count }
+import ./proofs/planning/list {
+  catch_up_kg, catch_up_kg_of_owner, fits_the_day, is_allowed, is_entered, is_open, kg_for_order,
+  kg_from_raft, kg_of_owner,
+}
 import ./proofs/planning/rules {
   History, Step, is_full, is_in_turn, is_the_lost_turn, is_within_the_move, leads_fairly, may_lose,
 }
@@ -250,19 +251,6 @@ spec fn Rotation.may_list(self, load: Load) -> Bool {
     and (@delivered_kg.get(load.order) else 0) + load.kg <= @day.orders[load.order].kg
     and fits_the_day(@day.owners[load.owner], (@brought_kg.get(load.owner) else 0) + load.kg)
     and (load.turn is :ordinary or load.kg <= @catch_up_left_kg)
-}
-
-spec fn Rotation.is_sound(self, candidate: Candidate, order: Str, turn: Turn) -> Bool {
-  describes(@books(), candidate, order, turn)
-    and if candidate.is_open {
-      @may_list(Load {
-        order,
-        owner: candidate.rank.owner,
-        raft: candidate.raft,
-        kg: candidate.load_kg,
-        turn,
-      })
-    }
 }
 
 fn Rotation.candidates(self, order: Str, turn: Turn) -> List<Candidate> {

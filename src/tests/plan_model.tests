@@ -2,7 +2,7 @@
 // the real code. It works out everything afresh from the lists, and compares owners in twelfths,
 // which is exact for up to four rafts each.
 import random
-import ../day { Closure, Day, Decline, Grade, Order, Owner, Raft }
+import ../day { Day, Decline }
 import ../harvest { HarvestList, Load, Turn }
 import ../plan { plan_day }
 import ../standing { Account, Standing }

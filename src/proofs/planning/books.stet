@@ -1,8 +1,9 @@
 // The state of a day between two offers, in the words of README.md and NOTES.md. It works
 // everything out from the lists, and calls none of the code that it judges.
 import ../../day { Day, Kg }
-import ../../harvest { Load, Turn, catch_up_kg, is_open, kg_for_order, kg_from_raft, kg_of_owner }
+import ../../harvest { Load, Turn }
 import ../../standing { Account, Standing }
+import ./list { catch_up_kg, is_open, kg_for_order, kg_from_raft, kg_of_owner }
 
 pub spec data Books {
   day: Day,

@@ -3,10 +3,11 @@
 part lemmas/harm
 
 import ../../day { Day }
-import ../../harvest { Load, catch_up_kg_of_owner, fits_the_day, is_open, is_shut_in, kg_of_owner }
+import ../../harvest { Load }
 import ../../standing { Standing }
-import ../../proofs/planning/books { Books, Ratio, opening, raft_count }
-import ../../proofs/planning/rules { History, Step, is_in_turn, leads_fairly }
+import ./books { Books, Ratio, opening, raft_count }
+import ./list { catch_up_kg_of_owner, fits_the_day, is_open, is_shut_in, kg_of_owner }
+import ./rules { History, Step, is_in_turn, leads_fairly }
 
 // The owner loses no more than their closed rafts hold, or than their boat can bring in a day. So
 // they lose nothing if their waters are all open.

@@ -1,6 +1,7 @@
 // The rules that each offer has to keep, which `plan_day` promises of its plan.
-import ../../harvest { Load, is_entered }
-import ../../proofs/planning/books { Books, Ratio, raft_count }
+import ../../harvest { Load }
+import ./books { Books, Ratio, raft_count }
+import ./list { is_entered }
 
 // One offer, with the books just before and after it.
 pub spec data Step { before: Books, offer: Load, after: Books }

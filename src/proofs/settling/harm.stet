@@ -3,16 +3,14 @@
 part lemmas/harm
 
 import ../../day { Day }
-import ../../harvest { catch_up_kg_of_owner, is_shut_in, kg_of_owner }
 import ../../landing { Landing, Weighing }
 import ../../plan { Plan }
 import ../../settle { Settlement }
-import ../../standing { Account, Standing }
-import ../../proofs/planning/books { Ratio, opening, raft_count }
-import ../../proofs/settling/rules {
-  Reckoning, counted_catch_up_kg, taken_off_kg, total_kg, unexplained_kg,
-}
-import ../../proofs/settling/weighings {
+import ../../standing { Standing }
+import ../planning/books { Ratio, opening, raft_count }
+import ../planning/list { catch_up_kg_of_owner, is_shut_in, kg_of_owner }
+import ./rules { Reckoning, counted_catch_up_kg, taken_off_kg, total_kg, unexplained_kg }
+import ./weighings {
   are_the_totals, has_why, kg_landed_by, kg_landed_for, kg_listed_for, landed_kg,
   listed_catch_up_kg, listed_kg, may_land,
 }

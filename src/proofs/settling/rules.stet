@@ -1,11 +1,11 @@
 // The rules for settling a day, which `settle_day` promises. They call none of the code that they
 // judge.
 import ../../day { Day, Kg }
-import ../../harvest { catch_up_kg_of_owner, kg_of_owner }
 import ../../landing { Landing }
 import ../../plan { Plan }
 import ../../standing { Account, Standing }
 import ../planning/books { Ratio, raft_count }
+import ../planning/list { catch_up_kg_of_owner, kg_of_owner }
 import ./weighings { landed_kg }
 
 // All that settling starts from.

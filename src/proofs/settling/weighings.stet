@@ -1,8 +1,9 @@
 // What the weighings say, and when they go with a day's list. This calls none of the code that it
 // judges.
 import ../../day { Day }
-import ../../harvest { Load, catch_up_kg_of_owner, is_open, kg_of_owner }
+import ../../harvest { Load }
 import ../../landing { Landing, Weighing, Why }
+import ../planning/list { catch_up_kg_of_owner, is_open, kg_of_owner }
 
 pub spec fn is_by(day: Day, weighing: Weighing, owner: Str) -> Bool {
   day.rafts.get(weighing.raft) is some(raft) and raft.owner == owner

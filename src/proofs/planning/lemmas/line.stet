@@ -18,6 +18,19 @@ spec fn describes(books: Books, candidate: Candidate, order: Str, turn: Turn) ->
       >= books.day.min_load_kg
 }
 
+spec fn Rotation.is_sound(self, candidate: Candidate, order: Str, turn: Turn) -> Bool {
+  describes(@books(), candidate, order, turn)
+    and if candidate.is_open {
+      @may_list(Load {
+        order,
+        owner: candidate.rank.owner,
+        raft: candidate.raft,
+        kg: candidate.load_kg,
+        turn,
+      })
+    }
+}
+
 // Returns true if these are the rafts that have a worthwhile load for the order, open or closed.
 spec fn lists(books: Books, candidates: [Candidate], order: Str, turn: Turn) -> Bool {
   every candidate in candidates { describes(books, candidate, order, turn) }
