@@ -39,16 +39,13 @@ pub fn plan_day(day: Day, standing: Standing) -> Plan {
     every load in result.list.loads { is_allowed(day, load) }
   }
 
-  // No raft gives more than its stock, and no buyer gets more than they ordered.
+  // No raft gives more than its stock.
   claim if succeeds {
     every name, raft in day.rafts { kg_from_raft(result.list.loads, name) <= raft.stock_kg }
   }
 
-  claim if succeeds {
-    every name, order in day.orders { kg_for_order(result.list.loads, name) <= order.kg }
-  }
-
-  // Each order's loads and unfilled kilograms add up to it, and only short orders are listed.
+  // Each order's loads and unfilled kilograms add up to it, so no buyer gets more than they
+  // ordered. Only short orders are listed as unfilled.
   claim if succeeds {
     every name, order in day.orders {
       kg_for_order(result.list.loads, name) + (result.list.unfilled_kg.get(name) else 0) == order.kg
