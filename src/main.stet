@@ -55,7 +55,12 @@ SettleOptions is cli.Cli {
   next as "--next FILE"
 }
 
+// A file can't be read, or mustn't be replaced.
 data BadInput { message: Text }
+
+BadInput is Shown {
+  fn text(self) -> Text { @message }
+}
 
 // A misspelled field is an error, since skipping it could drop the end of a closure or a limit.
 fn read_json<T: Json + Owned>(file: cli.File) -> T {
@@ -83,7 +88,7 @@ fn enter_sales(file: cli.File, options: SalesOptions) {
   }
 
   sales = read_json<List<Sale>>(file)
-  after = before.with_sales(sales) catch e { fail BadInput { message: "{e}" } }
+  after = before.with_sales(sales)
 
   // Replacing a file here could wipe out every owner's priority.
   io.save_new(options.save.path(), to_json(after))
@@ -107,7 +112,7 @@ fn is_one_output(first: Path, second: Path) -> Bool {
 fn print_plan(file: cli.File, options: PlanOptions) {
   day = read_json<Day>(file)
   standing = read_json<Standing>(options.standing)
-  plan = plan_day(day, standing) catch e { fail BadInput { message: "{e}" } }
+  plan = plan_day(day, standing)
 
   if options.save is some(output) {
     check_output("--save", output, [file, options.standing])
@@ -121,7 +126,7 @@ fn print_settlement(file: cli.File, options: SettleOptions) {
   day = read_json<Day>(file)
   morning = read_json<Standing>(options.standing)
   weighings = read_json<List<Weighing>>(options.landed)
-  settlement = settle_day(day, morning, weighings) catch e { fail BadInput { message: "{e}" } }
+  settlement = settle_day(day, morning, weighings)
 
   // Every refusal comes before the first save.
   inputs = [file, options.standing, options.landed]
@@ -134,7 +139,7 @@ fn print_settlement(file: cli.File, options: SettleOptions) {
       fail BadInput { message: "--next would replace {other}" }
     }
 
-    next = next_day(day, weighings) catch e { fail BadInput { message: "{e}" } }
+    next = next_day(day, weighings)
   }
 
   if options.save is some(output) { io.save(output.path(), to_json(settlement.tomorrow)) }
@@ -148,7 +153,7 @@ fn print_settlement(file: cli.File, options: SettleOptions) {
 fn print_season(file: cli.File, options: SeasonOptions) {
   day = read_json<Day>(file)
   last_season = read_json<Standing>(options.standing)
-  standing = start_season(day, last_season) catch e { fail BadInput { message: "{e}" } }
+  standing = start_season(day, last_season)
 
   // Replacing a file here could wipe out last season's record.
   io.save_new(options.save.path(), to_json(standing))
@@ -165,9 +170,11 @@ fn main() -> u8 {
       :season(file, options) => print_season(file, options)
     }
   } catch e {
+    // An `io.Error` is about an output, since `read_json` lets none through. Every other failure
+    // is a mistake in the input, whether it's found here or by the library.
     return match e {
-      BadInput(bad) => io.report(2, "turns: {system.unquoted_line(bad.message)}")
       io.Error(reason) => io.report(3, "turns: {reason}")
+      else => io.report(2, "turns: {system.unquoted_line("{e}")}")
     }
   }
 
