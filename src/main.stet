@@ -55,6 +55,75 @@ SettleOptions is cli.Cli {
   next as "--next FILE"
 }
 
+fn main() -> u8 {
+  command = cli.read<Command>("turns") catch e { return cli.report(e) }
+  {
+    match command {
+      :sales(file, options) => run_sales(file, options)
+      :plan(file, options) => run_plan(file, options)
+      :settle(file, options) => run_settle(file, options)
+      :season(file, options) => run_season(file, options)
+    }
+  } catch e {
+    // An `io.Error` is about an output, since `read_json` lets none through. Every other failure
+    // is a mistake in the input, whether it's found here or by the library.
+    return match e {
+      io.Error(reason) => io.report(3, "turns: {reason}")
+      else => io.report(2, "turns: {system.unquoted_line("{e}")}")
+    }
+  }
+
+  0
+}
+
+fn run_sales(file: cli.File, options: SalesOptions) {
+  before = if options.standing is some(named) {
+    read_json<Standing>(named)
+  } else {
+    Standing.empty()
+  }
+
+  sales = read_json<List<Sale>>(file)
+  after = before.with_sales(sales)
+
+  // Replacing a file here could wipe out every owner's priority.
+  io.save_new(options.save.path(), to_json(after))
+}
+
+fn run_plan(file: cli.File, options: PlanOptions) {
+  day = read_json<Day>(file)
+  standing = read_json<Standing>(options.standing)
+  plan = plan_day(day, standing)
+
+  var outputs = Outputs { inputs: [file, options.standing] }
+  outputs.add("--save", options.save, () => to_json(plan.tomorrow))
+  outputs.save()
+  io.write_stdout(if options.json { to_json(plan) } else { report(day, plan) })
+}
+
+fn run_settle(file: cli.File, options: SettleOptions) {
+  day = read_json<Day>(file)
+  morning = read_json<Standing>(options.standing)
+  weighings = read_json<List<Weighing>>(options.landed)
+  settlement = settle_day(day, morning, weighings)
+
+  var outputs = Outputs { inputs: [file, options.standing, options.landed] }
+  outputs.add("--save", options.save, () => to_json(settlement.tomorrow))
+  outputs.add("--next", options.next, () => to_json(next_day(day, weighings)))
+  outputs.save()
+  io.write_stdout(landings_report(day, settlement))
+}
+
+fn run_season(file: cli.File, options: SeasonOptions) {
+  day = read_json<Day>(file)
+  last_season = read_json<Standing>(options.standing)
+  standing = start_season(day, last_season)
+
+  // Replacing a file here could wipe out last season's record.
+  io.save_new(options.save.path(), to_json(standing))
+  io.write_stdout(season_report(day, standing))
+}
+
 // A file can't be read, or mustn't be replaced.
 data BadInput { message: Text }
 
@@ -80,103 +149,38 @@ fn read_json<T: Json + Owned>(file: cli.File) -> T {
 
 fn to_json<T: Json>(value: T) -> Text { json.pretty(json.encode(value)) + "\n" }
 
-fn enter_sales(file: cli.File, options: SalesOptions) {
-  before = if options.standing is some(named) {
-    read_json<Standing>(named)
-  } else {
-    Standing.empty()
-  }
-
-  sales = read_json<List<Sale>>(file)
-  after = before.with_sales(sales)
-
-  // Replacing a file here could wipe out every owner's priority.
-  io.save_new(options.save.path(), to_json(after))
+// Holds a command's outputs until all of them are checked, so that a refusal saves nothing.
+type Outputs {
+  inputs: List<cli.File>,  // which the office needs in order to run the day again
+  waiting: List<(cli.File, Text)> = [],
 }
 
-// The office needs its inputs to run the day again.
-fn check_output(option: Str, output: cli.File, inputs: [cli.File]) {
-  for input in inputs {
+// Does nothing if the option wasn't given. Refuses to replace an input or an earlier output.
+fn Outputs.add<E>(edit self, option: Str, file: cli.File?, contents: fn() -> Text fails E) {
+  output = file else return
+  for input in @inputs {
     if io.is_same_file(input.path(), output.path()) {
       fail BadInput { message: "{option} would replace {input}" }
     }
   }
+
+  for (earlier, _) in @waiting {
+    if is_one_output(output.path(), earlier.path()) {
+      fail BadInput { message: "{option} would replace {earlier}" }
+    }
+  }
+
+  @waiting.push((output, contents()))
 }
 
-// Unlike an input, neither has to exist yet, and one may be a link to where the other will be.
+fn Outputs.save(self) {
+  for (file, contents) in @waiting { io.save(file.path(), contents) }
+}
+
+// Unlike an input, neither output has to exist yet, and one may be a link to where the other will
+// be. `is_same_file` is false for a missing file, but `is_within` compares full paths whether or
+// not they exist, and two paths are each within the other only if they're the same.
 fn is_one_output(first: Path, second: Path) -> Bool {
   (a, b) = (file_details.resolve_link(first), file_details.resolve_link(second))
   io.is_same_file(first, second) or (io.is_within(a, b) and io.is_within(b, a))
-}
-
-fn print_plan(file: cli.File, options: PlanOptions) {
-  day = read_json<Day>(file)
-  standing = read_json<Standing>(options.standing)
-  plan = plan_day(day, standing)
-
-  if options.save is some(output) {
-    check_output("--save", output, [file, options.standing])
-    io.save(output.path(), to_json(plan.tomorrow))
-  }
-
-  io.write_stdout(if options.json { to_json(plan) } else { report(day, plan) })
-}
-
-fn print_settlement(file: cli.File, options: SettleOptions) {
-  day = read_json<Day>(file)
-  morning = read_json<Standing>(options.standing)
-  weighings = read_json<List<Weighing>>(options.landed)
-  settlement = settle_day(day, morning, weighings)
-
-  // Every refusal comes before the first save.
-  inputs = [file, options.standing, options.landed]
-  if options.save is some(output) { check_output("--save", output, inputs) }
-
-  var next: Day? = none
-  if options.next is some(output) {
-    check_output("--next", output, inputs)
-    if options.save is some(other) and is_one_output(output.path(), other.path()) {
-      fail BadInput { message: "--next would replace {other}" }
-    }
-
-    next = next_day(day, weighings)
-  }
-
-  if options.save is some(output) { io.save(output.path(), to_json(settlement.tomorrow)) }
-  if options.next is some(output) and next is some(tomorrow) {
-    io.save(output.path(), to_json(tomorrow))
-  }
-
-  io.write_stdout(landings_report(day, settlement))
-}
-
-fn print_season(file: cli.File, options: SeasonOptions) {
-  day = read_json<Day>(file)
-  last_season = read_json<Standing>(options.standing)
-  standing = start_season(day, last_season)
-
-  // Replacing a file here could wipe out last season's record.
-  io.save_new(options.save.path(), to_json(standing))
-  io.write_stdout(season_report(day, standing))
-}
-
-fn main() -> u8 {
-  command = cli.read<Command>("turns") catch e { return cli.report(e) }
-  {
-    match command {
-      :sales(file, options) => enter_sales(file, options)
-      :plan(file, options) => print_plan(file, options)
-      :settle(file, options) => print_settlement(file, options)
-      :season(file, options) => print_season(file, options)
-    }
-  } catch e {
-    // An `io.Error` is about an output, since `read_json` lets none through. Every other failure
-    // is a mistake in the input, whether it's found here or by the library.
-    return match e {
-      io.Error(reason) => io.report(3, "turns: {reason}")
-      else => io.report(2, "turns: {system.unquoted_line("{e}")}")
-    }
-  }
-
-  0
 }
