@@ -150,9 +150,7 @@ fn least_of(rises: [PerRaft]) -> PerRaft? {
   claim is_the_least(rises, result)
 
   var least: PerRaft? = none
-  for at, rise in rises {
-    invariant is_the_least(rises[..at], least)
-
+  for rise in rises {
     if least is some(so_far) and not rise.is_behind(so_far) { continue }
     least = rise
   }
