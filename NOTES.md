@@ -37,9 +37,8 @@
 
 ### Lost turns
 - The front of the line goes by exact "Per raft", and the same owners are compared before and after a load.
-- An owner with many rafts may lose more kilograms than were sold that day, but no more than their closed rafts
-  held and their boat could have brought in. A load leaves less of a boat's daily limit to lose, but a lost turn
-  leaves all of it to carry.
+- An owner with many rafts may lose more kilograms than were sold that day.
+- A load leaves less of a boat's daily limit to lose, but a lost turn leaves all of it to carry.
 - No turn is lost to a catch-up load, to a declined offer, or by an owner who can take it from an open raft.
 
 ### Catch-up
@@ -76,8 +75,9 @@
 - The season's date isn't saved, so `plan` still takes any day after the last counted one.
 
 ### Files
-- Days may be skipped, so a stale standing is taken without a warning.
-- An owner who isn't in the day's file keeps their account untouched.
+- A day has to be later than the last one in the standing. Days may be skipped, so a stale standing is taken
+  without a warning.
+- `plan` and `settle` don't touch the account of an owner who isn't in the day's file.
 - `sales` and `season` open an account for any new name without a warning, even a misspelled one. `sales` counts
   a file twice if it's entered twice.
 - An unknown field is refused.

@@ -74,7 +74,8 @@ The **front of the line** is the least "Per raft" among them.
 - **A declined load** counts as if it had been sold, and goes to the next in line.
 - **A turn is lost** when an ordinary load goes past an owner only because their waters are closed. They're then
   owed as much as that load moves the front of the line, times their rafts, rounded down to whole kilograms.
-  That may be nothing, and then it isn't listed.
+  That may be nothing, and then it isn't listed. Nobody loses more in a day than their closed rafts hold, or than
+  their boat could bring in.
 - **A closed owner keeps their lead,** which is how far their "Per raft" is below the front of the line. So they may
   take the first ordinary loads when they reopen. The lead may shrink against an owner who wasn't in the line,
   such as one with the wrong grade or too little stock.
@@ -151,24 +152,28 @@ is listed more than they ordered. Catch-up takes no more than the agreed part. A
 nobody in line could bring another worthwhile load for it, and planning always ends.
 
 **Turns go by the rules.** Each plan can be reached by a series of offers that keep the rules in
-[How turns work](#how-turns-work). Accounts change only by their owners' own loads, declines and lost turns, and nobody
-declines unless the office entered it. No load leaves too little for another trip, on its raft or in its boat's day,
-unless it fills the boat, finishes its order, or leaves the order exactly one worthwhile load. So a full boat that
-follows a catch-up load can still leave too little.
+[How turns work](#how-turns-work), with ties broken as in NOTES.md. The proof lets catch-up wait if it would
+leave an order short, but doesn't say that it must. Accounts change only by their owners' own loads, declines and lost
+turns, and nobody declines unless the office entered it.
+
+**Loads don't strand mussels.** No load leaves too little for another trip, on its raft or in its boat's day, unless
+it fills the boat, finishes its order, or leaves the order exactly one worthwhile load. So a full boat that follows
+a catch-up load can still leave too little.
 
 **A closure doesn't cost an owner their priority, within limits.** An owner whose waters are all closed is charged
 nothing, and is owed no less than before. No offer shrinks their lead over the front of the line. They aren't overtaken
-that day by anyone who could still supply every order's grade at its end, though the two may end up level, and the
-other may win the tie. Settling leaves them at least the smaller of the morning's lead and the plan's, apart from under
-a kilogram of rounding. Only that much is proved. A closed owner can still fall behind someone who couldn't supply the
-loads that passed them, and a new season keeps what they're owed but wipes their lead.
+that day by anyone who stays ready for every order, though the two may end up level, and the other may win the tie.
+Ready means that they haven't declined, and could still bring a worthwhile load from an open raft that meets every
+order's grade. Settling leaves the closed owner at least the smaller of the morning's lead and the plan's, apart from
+under a kilogram of rounding. Only that much is proved. A closed owner can still fall behind someone who couldn't
+supply the loads that passed them, and a new season keeps what they're owed but wipes their lead.
 
 **Settling counts what was landed.** Each owner's sales rise by exactly what their rafts landed, and landing exactly
 the list gives exactly the plan's standing. Accounts and lost turns follow the rules in
-[Settling the day](#settling-the-day), going by the report's rows, and each row has the right totals. Nobody is charged
-for what they gave back. No debt falls by more than the catch-up that was offered, apart from the day's own lost turns,
-which settling may strike off. The next date's file changes only as that section says, and past sales change only
-what their owners have sold.
+[Settling the day](#settling-the-day), going by the report's rows, and each row has the right totals. An owner who has
+a `why` for every shortfall isn't charged for any of them. No debt falls by more than the catch-up that was offered,
+apart from the day's own lost turns, which settling may strike off. The next date's file changes only as that section
+says, and past sales change only what their owners have sold.
 
 **A season starts level.** Everyone has sold and declined nothing, is owed what they were, and has the same "Per raft",
 whatever rafts they have. No account is dropped, no counted day can be planned again, and starting the same season
@@ -187,7 +192,8 @@ carries more than its sold, declined and owed together.
 ### Only tested
 These are tested, but not proved:
 - A day is planned and settled, and a season started, without a refusal or a crash if the totals fit.
-- Orders are filled in the right order, from the right one of an owner's rafts, and a load is trimmed when it should be.
+- Orders are filled in the right order, and from the right one of an owner's rafts.
+- A load that would leave an order a little short is trimmed, or waits if it's catch-up, when it should.
 - Debts are paid off in the end if the orders are large enough, and last season's come on top of a fair share.
 - Owners who were level, and keep their rafts, get the same turns after a new season starts.
 - The report of landings has just one row for each order and owner, in the right order.
