@@ -37,11 +37,8 @@ test "catch-up and ties go first to whoever has most left of what they carried, 
 }
 
 test "what's owed waits while the waters are closed, or the agreed part is too small" {
-  day = each(with_closed(sample_day(20_000), "Cangas"), sample_day(3999), Day {
-    ..sample_day(),
-    catch_up_percent: 0,
-  })
-
+  no_agreed_part = Day { ..sample_day(), catch_up_percent: 0 }
+  day = each(with_closed(sample_day(20_000), "Cangas"), sample_day(3999), no_agreed_part)
   plan = plan_day(day, level_but_owed(8000))
   expect plan.list.loads.all(load => load.turn is :ordinary)
   expect plan.tomorrow.accounts["Ana"].owed_kg == 8000 + (plan.list.lost_kg.get("Ana") else 0)

@@ -70,9 +70,9 @@ test "two commands at once act as if one ran after the other" (
   second: Concurrent,
 ) with scenarios {
   // A run refuses to save a file that another run is in the middle of saving.
-  with_tool(Files {}, () => check_concurrent(first.arguments, second.arguments, busy: [
-    "it's busy",
-  ]))
+  with_tool(Files {}, () => {
+    check_concurrent(first.arguments, second.arguments, busy: ["it's busy"])
+  })
 }
 
 // Each of these takes the file named "standing", and saves one named "new".

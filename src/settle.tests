@@ -46,9 +46,9 @@ test "extra kilograms on one order don't make up for a shortfall on another" {
 // Ana's list is 1,000 kg of catch-up and 3,000 kg of ordinary load.
 test "what's landed counts first as the listed catch-up, and no more of it pays a debt" {
   (kg, owed_kg) = each((0, 5000), (400, 4600), (1000, 4000), (2000, 4000), (9000, 4000))
-  expect account(sample_day(), standing_of(ana_first, owed: [5000]), "Ana", [
-    weighed("A1", kg, :buyer),
-  ]) == Account { sold_kg: kg, owed_kg }
+  morning = standing_of(ana_first, owed: [5000])
+  expect account(sample_day(), morning, "Ana", [weighed("A1", kg, :buyer)])
+    == Account { sold_kg: kg, owed_kg }
 }
 
 test "catch-up that doesn't come is declined, and still comes off what's owed" {
@@ -58,20 +58,18 @@ test "catch-up that doesn't come is declined, and still comes off what's owed" {
 
 test "catch-up that was rounded up takes off no more than the plan did" {
   (kg, owed_kg) = each((100, 200), (300, 0), (800, 0))
-  expect account(sample_day(), standing_of(ana_first, owed: [300]), "Ana", [
-    weighed("A1", kg, :closure),
-  ]) == Account { sold_kg: kg, owed_kg }
+  morning = standing_of(ana_first, owed: [300])
+  expect account(sample_day(), morning, "Ana", [weighed("A1", kg, :closure)])
+    == Account { sold_kg: kg, owed_kg }
 }
 
 test "the plan's declines stand and need no weighing, even if the owner then lands something" {
   day = Day { ..sample_day(), declines: [Decline { owner: "Ana" }] }
   declined = Account { declined_kg: 1000, owed_kg: 4000 }
-  expect account(day, standing_of(ana_first, owed: [5000]), "Ana", [weighed("B1", 4000)])
-    == declined
-  expect account(day, standing_of(ana_first, owed: [5000]), "Ana", [
-    weighed("B1", 4000),
-    weighed("A1", 700, :buyer),
-  ]) == Account { ..declined, sold_kg: 700 }
+  morning = standing_of(ana_first, owed: [5000])
+  expect account(day, morning, "Ana", [weighed("B1", 4000)]) == declined
+  expect account(day, morning, "Ana", [weighed("B1", 4000), weighed("A1", 700, :buyer)])
+    == Account { ..declined, sold_kg: 700 }
 }
 
 test "a standing that already counts the day is refused" {
